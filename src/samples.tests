@@ -1,0 +1,27 @@
+// Seasons that the tests share.
+
+// The sums for this one can be done by hand. Chinook are weak, and come early.
+pub const small_season = """
+  \{
+    "reaches": [
+      \{"name": "Mouth", "travel_days": 0},
+      \{"name": "Falls", "travel_days": 2, "loss": 0.1}
+    ],
+    "runs": [
+      \{"name": "Sockeye", "goal": 1000, "first_day": "2027-06-01",
+        "expected": [1000, 2000, 2000, 1000], "cautious": [500, 1000, 1000, 500]},
+      \{"name": "Chinook", "goal": 120, "first_day": "2027-06-01",
+        "expected": [200, 100, 20], "cautious": [100, 40, 10]}
+    ],
+    "gear": [
+      \{"name": "dip net", "catch_rates": \{"Sockeye": 0.2, "Chinook": 0}},
+      \{"name": "gillnet", "catch_rates": \{"Sockeye": 0.5, "Chinook": 0.5}}
+    ],
+    "priorities": [
+      \{"name": "Ceremony", "reach": "Falls", "gear": "dip net", "run": "Sockeye",
+        "wanted": 150, "from": "2027-06-01", "to": "2027-06-10"},
+      \{"name": "Market", "reach": "Mouth", "gear": "gillnet", "run": "Sockeye",
+        "from": "2027-06-01", "to": "2027-06-09"}
+    ]
+  }
+  """

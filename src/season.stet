@@ -1,0 +1,39 @@
+// A season as the planner sees it. Reaches, runs and priorities are named by their places in its
+// lists, and days by their day numbers.
+import ./amounts { Fish, Share }
+
+pub data Season {
+  reaches: List<Text>,  // from the mouth upstream
+  runs: List<Run>,
+  priorities: List<Priority>,  // the highest first, so a priority's place is its rank
+}
+
+pub table Forecast | title: Str {
+  cautious         | "Cautious"
+  expected         | "Expected"
+}
+
+pub data Run {
+  name: Text,
+  goal: Fish,
+  first_day: Int,  // the day on which the first of the daily counts arrives at the mouth
+  cautious: List<Fish>,
+  expected: List<Fish>,
+  route: List<Hazard>,  // in the order in which the fish meet them
+}
+
+// Something that takes a share of the fish that pass it.
+pub data Hazard { cause: Cause, share: Share }
+
+pub type Cause = river | fishery(rank: Size, days_from_mouth: Int)
+
+pub data Priority {
+  name: Text,
+  reach: Size,
+  days_from_mouth: Int,
+  gear: Text,
+  run: Size,
+  wanted: Fish?,  // none means as many as can be spared
+  first_day: Int,
+  last_day: Int,
+}

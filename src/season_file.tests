@@ -1,0 +1,81 @@
+import ./samples { small_season }
+
+// Returns what's said of the small season after one piece of its text is changed.
+fn complaint(before: Str, after: Str) -> Text {
+  expect small_season.contains(before)
+  _ = parse(small_season.replace(before, after)) catch e { return e.message }
+  "accepted"
+}
+
+test "a route meets each reach's loss and then its fishing, from the mouth upstream" {
+  expect parse(small_season).runs[0].route == [
+    Hazard { cause: :river, share: 0 },
+    Hazard { cause: :fishery(1, 0), share: 0.5 },
+    Hazard { cause: :river, share: 0.1 },
+    Hazard { cause: :fishery(0, 2), share: 0.2 },
+    Hazard { cause: :river, share: 0 },
+  ]
+}
+
+test "a run that turns off meets nothing above its last reach" {
+  source =
+    small_season.replace(`"goal": 120`, `"goal": 1, "last_reach": "Mouth", "final_loss": 0.3`)
+  expect parse(source).runs[1].route == [
+    Hazard { cause: :river, share: 0 },
+    Hazard { cause: :fishery(1, 0), share: 0.5 },
+    Hazard { cause: :river, share: 0.3 },
+  ]
+}
+
+test "names have to be distinct, readable and known" {
+  expect complaint(`"Market"`, `"ceremony "`) == "priority 'ceremony ' is listed twice"
+  expect complaint(`"Market"`, `" "`) == "a priority has a blank name"
+  expect complaint(`"Market"`, `"a\nb"`) == "the name of a priority has a control character"
+  expect complaint(`"reach": "Mouth"`, `"reach": "Bay"`)
+    == "priority 'Market': there is no reach named 'Bay'"
+  expect complaint(`"gear": "gillnet"`, `"gear": "weir"`)
+    == "priority 'Market': there is no gear named 'weir'"
+  expect complaint(`"run": "Sockeye"`, `"run": "Coho"`)
+    == "priority 'Ceremony': there is no run named 'Coho'"
+  expect complaint(`"goal": 120`, `"goal": 120, "last_reach": "Bay"`)
+    == "run 'Chinook': there is no reach named 'Bay'"
+}
+
+test "each gear needs one rate for each run" {
+  expect complaint(`, "Chinook": 0.5`, "")
+    == "gear 'gillnet': there is no catch rate for 'Chinook' (write 0 if it takes none)"
+  expect complaint(`"Chinook": 0.5`, `"Chinok": 0.5`)
+    == "gear 'gillnet': there is no run named 'Chinok'"
+  expect complaint(`"Chinook": 0.5`, `"Chinook": 0.5, "Chinook": 0`).contains("appears twice")
+}
+
+test "the two forecasts have to fit each other" {
+  expect complaint("[100, 40, 10]", "[100, 40]")
+    == "run 'Chinook': expected and cautious must have the same number of days"
+  expect complaint("[100, 40, 10]", "[100, 40, 21]")
+    == "run 'Chinook': the cautious forecast is above the expected one on 2027-06-03"
+  expect complaint("[200, 100, 20]", "[1000000000000, 100, 20]")
+    == "run 'Chinook': more than a trillion fish"
+}
+
+test "a priority has to be possible" {
+  expect complaint("2027-06-09", "2027-05-31")
+    == "priority 'Market': its dates end before they begin"
+  expect complaint(`"goal": 1000`, `"goal": 1000, "last_reach": "Mouth"`)
+    == "priority 'Ceremony': 'Sockeye' leaves the river below 'Falls'"
+}
+
+test "a bad value or a misspelled field is refused, with its place" {
+  expect complaint(`"loss": 0.1`, `"loss": 10`).contains("reaches[1].loss")
+  expect complaint(`"loss": 0.1`, `"loss": 0.0000001`).contains("reaches[1].loss")
+  expect complaint(`"travel_days": 2`, `"travel_days": -2`).contains("reaches[1].travel_days")
+  expect complaint("[100, 40, 10]", "[100, 40.5, 10]").contains("runs[1].cautious[1]")
+  expect complaint("2027-06-09", "2027-06-31").contains("priorities[1].to")
+  expect complaint(`"wanted"`, `"want"`).contains("Did you mean wanted?")
+}
+
+test "an empty river is refused" {
+  expect parse(`{"reaches": [], "runs": [], "gear": [], "priorities": []}`) fails Invalid {
+    message: "there are no reaches",
+  }
+}
