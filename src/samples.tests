@@ -1,4 +1,6 @@
 // Seasons that the tests share.
+import time { Date }
+import ./season { Opening }
 
 // The sums for this one can be done by hand. Chinook are weak, and come early.
 pub const small_season = """
@@ -25,3 +27,9 @@ pub const small_season = """
     ]
   }
   """
+
+pub fn june(day: Int) -> Date { Date.of(2027, 6, day) else panic("June has that day") }
+
+pub fn opening(rank: Size, day_in_june: Int) -> Opening {
+  Opening { rank, day: june(day_in_june).day_number() }
+}

@@ -1,6 +1,6 @@
 // A season as the planner sees it. Reaches, runs and priorities are named by their places in its
 // lists, and days by their day numbers.
-import ./amounts { Fish, Share }
+import ./amounts { Amount, Fish, Share, amount_of }
 
 pub data Season {
   reaches: List<Text>,  // from the mouth upstream
@@ -36,4 +36,17 @@ pub data Priority {
   wanted: Fish?,  // none means as many as can be spared
   first_day: Int,
   last_day: Int,
+}
+
+// One priority's gear, in the water at its reach for one day.
+pub data Opening { rank: Size, day: Int }
+
+pub type Calendar = Set<Opening>
+
+// Returns the fish that arrive at the mouth on each day, from `first_day` on.
+pub fn Run.arrivals(self, forecast: Forecast) -> List<Amount> {
+  match forecast {
+    :cautious => @cautious.map(fish => amount_of(fish))
+    :expected => @expected.map(fish => amount_of(fish))
+  }
 }

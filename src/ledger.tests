@@ -1,0 +1,31 @@
+import ./samples { opening, small_season }
+import ./season { Opening }
+import ./season_file
+
+fn cautious_ledger(source: Str, run: Size, openings: [Opening]) -> Ledger {
+  season = season_file.parse(source)
+  ledger(season, season.runs[run], :cautious, Set.of(openings))
+}
+
+test "with no fishing, only the river takes fish" {
+  expect cautious_ledger(small_season, 0, [])
+    == Ledger { arriving: 3000, caught: [0, 0], lost: 300, spawning: 2700 }
+}
+
+test "an upstream opening meets the survivors of the school that arrived two days before" {
+  // Of June 2's 1,000, the mouth takes 500, the river 50 and the falls a fifth of the other 450.
+  expect cautious_ledger(small_season, 0, [opening(1, 2), opening(0, 4)])
+    == Ledger { arriving: 3000, caught: [90, 500], lost: 250, spawning: 2160 }
+}
+
+test "an opening before the fish come or after they've passed catches nothing" {
+  expect cautious_ledger(small_season, 0, [opening(0, 2), opening(0, 7), opening(1, 5)]).caught
+    == [0, 0]
+}
+
+test "small daily catches add up, and the parts of a fish that are left over count as lost" {
+  // The falls take 0.63 of each day's 6.3 fish.
+  source = small_season.replace("[100, 40, 10]", "[7, 7, 7]").replace(`k": 0}`, `k": 0.1}`)
+  expect cautious_ledger(source, 1, [opening(0, 3), opening(0, 4), opening(0, 5)])
+    == Ledger { arriving: 21, caught: [1, 0], lost: 3, spawning: 17 }
+}

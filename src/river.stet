@@ -1,0 +1,80 @@
+// Follows fish upstream. Those of a run that arrive on the same day travel together as a school,
+// and each hazard on the way takes its share of the ones that are left.
+import ./amounts { Amount, left_by, remainder }
+import ./season { Calendar, Forecast, Hazard, Opening, Run, Season }
+
+// What became of some fish of one run, in millionths of a fish.
+pub type Fates {
+  pub readonly arriving: Amount = 0,
+  pub readonly caught: List<Amount>,  // by rank
+  pub readonly lost: Amount = 0,
+  pub readonly spawning: Amount = 0,
+}
+  claim @arriving == @caught.sum() + @lost + @spawning
+
+pub fn Fates.new(priority_count: Size) -> Fates {
+  Fates { caught: List<Amount>.filled(priority_count, 0) }
+}
+
+// Says whether a school that arrived on the given day meets the hazard.
+pub spec fn meets(hazard: Hazard, arrival_day: Int, calendar: Calendar) -> Bool {
+  match hazard.cause {
+    :river => true
+    :fishery(rank, days_from_mouth) => any opening in calendar {
+      opening.rank == rank and opening.day == arrival_day + days_from_mouth
+    }
+  }
+}
+
+// The fish of a school that get past all of a route.
+pub spec fn survivors(school: Int, route: [Hazard], arrival_day: Int, calendar: Calendar) -> Int {
+  last = route.last() else return school
+  before = survivors(school, route[..route.size - 1], arrival_day, calendar)
+  if meets(last, arrival_day, calendar) { left_by(before, last.share) } else { before }
+}
+
+fn Fates.follow(edit self, school: Amount, route: [Hazard], arrival_day: Int, calendar: Calendar) {
+  claim @arriving == old @arriving + school
+  claim @spawning == old @spawning + survivors(school, route, arrival_day, calendar)
+
+  @arriving += school
+  var swimming: Amount = school
+  for at, hazard in route {
+    invariant @arriving == @caught.sum() + @lost + @spawning + swimming
+    invariant swimming == survivors(school, route[..at], arrival_day, calendar)
+
+    match hazard.cause {
+      :river => @lost += take_share(edit swimming, hazard)
+      :fishery(rank, days_from_mouth) => {
+        if calendar.has(Opening { rank, day: arrival_day + days_from_mouth }) {
+          @caught[rank] += take_share(edit swimming, hazard)
+        }
+      }
+    }
+  }
+
+  @spawning += swimming
+}
+
+fn take_share(edit swimming: Amount, hazard: Hazard) -> Amount {
+  before = swimming
+  swimming = remainder(before, hazard.share)
+  before - swimming
+}
+
+// Follows a whole run, given the fish that arrive on each day from its first.
+pub fn follow_run(season: Season, run: Run, arrivals: [Amount], calendar: Calendar) -> Fates {
+  claim result.arriving == arrivals.sum()
+
+  var fates = Fates(season.priorities.size)
+  for index, school in arrivals {
+    fates.follow(school, run.route, run.first_day + index, calendar)
+  }
+
+  fates
+}
+
+// Returns the fates of each run.
+pub fn follow_season(season: Season, forecast: Forecast, calendar: Calendar) -> List<Fates> {
+  season.runs.map(run => follow_run(season, run, run.arrivals(forecast), calendar))
+}
