@@ -1,6 +1,6 @@
 // Follows fish upstream. Those of a run that arrive on the same day travel together as a school,
 // and each hazard on the way takes its share of the ones that are left.
-import ./amounts { Amount, left_by, remainder }
+import ./amounts { Amount, amount_of, left_by, remainder }
 import ./season { Calendar, Forecast, Hazard, Opening, Run, Season }
 
 // What became of some fish of one run, in millionths of a fish.
@@ -77,4 +77,13 @@ pub fn follow_run(season: Season, run: Run, arrivals: [Amount], calendar: Calend
 // Returns the fates of each run.
 pub fn follow_season(season: Season, forecast: Forecast, calendar: Calendar) -> List<Fates> {
   season.runs.map(run => follow_run(season, run, run.arrivals(forecast), calendar))
+}
+
+// Returns the fates of each run's school that arrives on the given day.
+pub fn follow_day(season: Season, forecast: Forecast, day: Int, calendar: Calendar) -> List<Fates> {
+  season.runs.map(run => {
+    var fates = Fates(season.priorities.size)
+    fates.follow(amount_of(run.arriving_on(day, forecast)), run.route, day, calendar)
+    fates
+  })
 }

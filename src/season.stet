@@ -50,3 +50,13 @@ pub fn Run.arrivals(self, forecast: Forecast) -> List<Amount> {
     :expected => @expected.map(fish => amount_of(fish))
   }
 }
+
+// No fish arrive before or after the days of the forecast.
+pub fn Run.arriving_on(self, day: Int, forecast: Forecast) -> Fish {
+  index = day - @first_day
+  if not 0 <= index < @expected.size { return 0 }
+  match forecast {
+    :cautious => @cautious[index]
+    :expected => @expected[index]
+  }
+}

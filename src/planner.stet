@@ -1,0 +1,120 @@
+// Chooses the open days, one priority at a time from the highest down.
+//
+// Each of a priority's days meets a different school, so their effects simply add up. That makes
+// choosing among them a knapsack problem. Its budgets are the spawners that each run can spare and
+// the fish that each higher priority can spare, wherever on the river that one fishes.
+import ./amounts { amount_of }
+import ./knapsack { Item }
+import ./river { Fates }
+import ./rules
+import ./season { Calendar, Forecast, Opening, Season }
+
+pub data Plan { calendar: Calendar }
+
+// Something that an opening mustn't eat into: a run's spawners, or a higher priority's catch.
+pub type Safeguard = goal(run: Size) | need(rank: Size)
+
+fn safeguards(season: Season, rank: Size) -> List<Safeguard> {
+  var all = List<Safeguard>()
+  for run in 0..season.runs.size { all.push(:goal(run)) }
+  for higher in 0..rank { all.push(:need(higher)) }
+  all
+}
+
+// Returns how much of the safeguarded thing there is, given the fates of each run.
+fn Safeguard.level(self, season: Season, fates: [Fates]) -> Int {
+  match self {
+    :goal(run) => fates[run].spawning
+    :need(rank) => fates[season.priorities[rank].run].caught[rank]
+  }
+}
+
+// Returns how much of it can be given up.
+fn Safeguard.spare(self, season: Season, fates: [Fates]) -> Int {
+  required = match self {
+    :goal(run) => season.runs[run].goal
+    :need(rank) => season.priorities[rank].wanted else return 0
+  }
+
+  max(@level(season, fates) - amount_of(required), 0)
+}
+
+// Returns a budget for each safeguard under the cautious forecast, and then under the expected one.
+fn budgets(season: Season, rank: Size, calendar: Calendar) -> List<Int> {
+  Forecast.all.flat_map(forecast => {
+    fates = river.follow_season(season, forecast, calendar)
+    safeguards(season, rank).map(safeguard => safeguard.spare(season, fates))
+  })
+}
+
+// Returns what an opening would catch under the cautious forecast, and its cost to each budget.
+// The calendar is left as it was.
+fn try_opening(season: Season, opening: Opening, edit calendar: Calendar) -> Item {
+  priority = season.priorities[opening.rank]
+  arrival_day = opening.day - priority.days_from_mouth
+  var item = Item { gain: 0, costs: [] }
+  for forecast in Forecast.all {
+    closed = river.follow_day(season, forecast, arrival_day, calendar)
+    _ = calendar.add(opening)
+    open = river.follow_day(season, forecast, arrival_day, calendar)
+    _ = calendar.swap_remove(opening)
+
+    if forecast is :cautious { item.gain = open[priority.run].caught[opening.rank] }
+    for safeguard in safeguards(season, opening.rank) {
+      item.costs.push(safeguard.level(season, closed) - safeguard.level(season, open))
+    }
+  }
+
+  item
+}
+
+// Returns the rank of a higher priority that already has this gear in this reach on this day.
+fn gear_holder(season: Season, opening: Opening, calendar: Calendar) -> Size? {
+  priority = season.priorities[opening.rank]
+  for rank, higher in season.priorities[..opening.rank] {
+    is_rival = higher.reach == priority.reach and higher.gear == priority.gear
+    if is_rival and calendar.has(Opening { rank, day: opening.day }) { return rank }
+  }
+
+  none
+}
+
+// Returns the days within a priority's dates on which its run is passing its reach.
+fn possible_openings(season: Season, rank: Size) -> List<Opening> {
+  priority = season.priorities[rank]
+  run = season.runs[priority.run]
+  var openings = List<Opening>()
+  for index in 0..run.cautious.size {
+    day = run.first_day + index + priority.days_from_mouth
+    if priority.first_day <= day <= priority.last_day { openings.push(Opening { rank, day }) }
+  }
+
+  openings
+}
+
+fn open_days(season: Season, rank: Size, edit calendar: Calendar) {
+  var openings = List<Opening>(), items = List<Item>()
+  for opening in possible_openings(season, rank) {
+    if gear_holder(season, opening, calendar) is not none { continue }
+    item = try_opening(season, opening, edit calendar)
+    if item.gain == 0 { continue }
+    openings.push(opening)
+    items.push(item)
+  }
+
+  wanted =
+    season.priorities[rank].wanted.map(fish => amount_of(fish)) else items.sum(item => item.gain)
+  basket = knapsack.choose(items, budgets(season, rank, calendar), wanted)
+  for index, opening in openings {
+    if basket.holds[index] { _ = calendar.add(opening) }
+  }
+}
+
+pub fn propose(season: Season) -> Plan {
+  claim rules.allow(season, result.calendar)
+
+  var calendar = Calendar()
+  for rank in 0..season.priorities.size { open_days(season, rank, edit calendar) }
+  if not rules.allow(season, calendar) { panic("the planner broke a goal or a priority") }
+  Plan { calendar }
+}

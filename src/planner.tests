@@ -1,0 +1,34 @@
+import ./samples { opening, small_season }
+import ./season_file
+
+fn calendar_for(source: Str) -> Calendar { propose(season_file.parse(source)).calendar }
+
+test "the market gets the days that the ceremony and the Chinook can spare" {
+  expect calendar_for(small_season) == Set.of([opening(0, 4), opening(1, 3), opening(1, 4)])
+}
+
+test "the mouth stays closed while the fish for a higher priority upstream go by" {
+  // With goals of 0, only the ceremony stands in the market's way.
+  source = small_season.replace(`"goal": 120`, `"goal": 0`).replace(`"goal": 1000`, `"goal": 0`)
+  expect calendar_for(source)
+    == Set.of([opening(0, 4), opening(1, 1), opening(1, 3), opening(1, 4)])
+}
+
+test "a higher priority that can't be met gives up none of its fish" {
+  expect calendar_for(small_season.replace(`"wanted": 150`, `"wanted": 9999`))
+    == Set.of([opening(0, 3), opening(0, 4), opening(0, 5), opening(0, 6)])
+}
+
+test "fishing that avoids a run below its goal goes on" {
+  expect calendar_for(small_season.replace(`"goal": 120`, `"goal": 999`))
+    == Set.of([opening(0, 4), opening(1, 4)])
+}
+
+test "nothing is opened when the wanted run has nothing to spare" {
+  expect calendar_for(small_season.replace(`"goal": 1000`, `"goal": 2700`)).is_empty()
+}
+
+test "dates that run far into the future change nothing" {
+  expect calendar_for(small_season.replace("2027-06-09", "9999-12-31"))
+    == calendar_for(small_season)
+}

@@ -1,0 +1,42 @@
+import ./samples { opening, small_season }
+import ./season { Opening }
+import ./season_file
+
+fn allows(openings: [Opening], source: Str = small_season) -> Bool {
+  allow(season_file.parse(source), Set.of(openings))
+}
+
+test "a run may be fished down to its goal, and no further" {
+  // The mouth's gillnets on June 2 leave 117 of the 135 Chinook that would spawn.
+  expect allows([opening(1, 2)], small_season.replace(`"goal": 120`, `"goal": 117`))
+  expect not allows([opening(1, 2)], small_season.replace(`"goal": 120`, `"goal": 118`))
+}
+
+test "a run that misses its goal unfished can't be touched, under either forecast" {
+  weak = small_season.replace(`"goal": 120`, `"goal": 999`)
+  expect allows([opening(0, 4), opening(1, 4)], weak)
+  expect not allows([opening(1, 3)], weak)
+  expect not allows([opening(1, 3)], weak.replace("[100, 40, 10]", "[100, 40, 0]"))
+}
+
+test "a lower priority downstream may take only what a higher one upstream doesn't need" {
+  // The market would halve the ceremony's 180 fish.
+  both = [opening(0, 5), opening(1, 3)]
+  expect allows(both, small_season.replace(`"wanted": 150`, `"wanted": 90`))
+  expect not allows(both, small_season.replace(`"wanted": 150`, `"wanted": 91`))
+  expect not allows(both, small_season.replace(`"wanted": 150,`, ""))
+  expect allows([opening(0, 4), opening(1, 3)])
+}
+
+test "an opening has to be within its dates" {
+  expect allows([opening(1, 9)]) and not allows([opening(1, 10)])
+  expect not allows([opening(1, 4)], small_season.replace(`m": "2027-06-01`, `m": "2027-06-05`))
+}
+
+test "two priorities may share a reach's day only with different gear" {
+  both = [opening(0, 4), opening(1, 4)]
+  one_reach =
+    small_season.replace(`"reach": "Mouth"`, `"reach": "Falls"`).replace(`"goal": 120`, `"goal": 0`)
+  expect allows(both, one_reach)
+  expect not allows(both, one_reach.replace(`"gear": "gillnet"`, `"gear": "dip net"`))
+}
