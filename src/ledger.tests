@@ -1,3 +1,4 @@
+import ./model { Day, World, ZeroToTwo, any_calendar, million }
 import ./samples { opening, small_season }
 import ./season { Opening }
 import ./season_file
@@ -28,4 +29,21 @@ test "small daily catches add up, and the parts of a fish that are left over cou
   source = small_season.replace("[100, 40, 10]", "[7, 7, 7]").replace(`k": 0}`, `k": 0.1}`)
   expect cautious_ledger(source, 1, [opening(0, 3), opening(0, 4), opening(0, 5)])
     == Ledger { arriving: 21, caught: [1, 0], lost: 3, spawning: 17 }
+}
+
+test "the ledger agrees with a day-by-day model" (world: World, openings: List<(ZeroToTwo, Day)>) {
+  season = world.to_season()
+  calendar = any_calendar(openings)
+  for index, run in season.runs {
+    for forecast in Forecast.all {
+      actual = ledger(season, run, forecast, calendar)
+      exact = world.swim(index, forecast is :cautious, calendar)
+      expect actual.arriving * million == exact.arriving
+      expect actual.caught == exact.caught.map(amount => amount / million)
+      expect actual.spawning == exact.spawning / million
+
+      // Three catches and the spawners are each rounded down by less than a fish.
+      expect exact.lost <= actual.lost * million < exact.lost + 4 * million
+    }
+  }
 }

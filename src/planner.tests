@@ -1,3 +1,4 @@
+import ./model { World }
 import ./samples { opening, small_season }
 import ./season_file
 
@@ -31,4 +32,16 @@ test "nothing is opened when the wanted run has nothing to spare" {
 test "dates that run far into the future change nothing" {
   expect calendar_for(small_season.replace("2027-06-09", "9999-12-31"))
     == calendar_for(small_season)
+}
+
+test "every proposal is sound by the model" (world: World) {
+  expect world.is_sound(propose(world.to_season()).calendar)
+}
+
+test "a priority gets the days that it would if there were no lower ones" (world: World) {
+  calendar = propose(world.to_season()).calendar
+  for count in 0..3 {
+    expect propose(world.to_season(count)).calendar
+      == calendar.filter(opening => opening.rank < count)
+  }
 }

@@ -1,3 +1,4 @@
+import ./model { Day, World, ZeroToTwo, any_calendar }
 import ./samples { opening, small_season }
 import ./season { Opening }
 import ./season_file
@@ -39,4 +40,12 @@ test "two priorities may share a reach's day only with different gear" {
     small_season.replace(`"reach": "Mouth"`, `"reach": "Falls"`).replace(`"goal": 120`, `"goal": 0`)
   expect allows(both, one_reach)
   expect not allows(both, one_reach.replace(`"gear": "gillnet"`, `"gear": "dip net"`))
+}
+
+test "the rules agree with the model's" (world: World, openings: List<(ZeroToTwo, Day)>) {
+  season = world.to_season()
+  for count in 0..=min(openings.size, 6) {
+    calendar = any_calendar(openings[..count])
+    expect allow(season, calendar) == world.is_sound(calendar)
+  }
 }
