@@ -3,13 +3,23 @@
 // Each of a priority's days meets a different school, so their effects simply add up. That makes
 // choosing among them a knapsack problem. Its budgets are the spawners that each run can spare and
 // the fish that each higher priority can spare, wherever on the river that one fishes.
-import ./amounts { amount_of }
+import ./amounts { amount_of, one_fish }
 import ./knapsack { Item }
 import ./river { Fates }
 import ./rules
 import ./season { Calendar, Forecast, Opening, Season }
 
-pub data Plan { calendar: Calendar }
+pub data Plan {
+  calendar: Calendar,
+  standings: List<Standing>,  // by rank
+}
+
+// A priority is limited if it would have taken more fish. `is_best` says that no other choice of
+// its days would catch more, given the days of the higher priorities.
+pub type Standing = met | limited(closed_days: Map<Obstacle, Int>, is_best: Bool)
+
+// A reason why a day with fish to catch stays closed.
+pub type Obstacle = protects(Safeguard) | gear_in_use(rank: Size)
 
 // Something that an opening mustn't eat into: a run's spawners, or a higher priority's catch.
 pub type Safeguard = goal(run: Size) | need(rank: Size)
@@ -92,29 +102,54 @@ fn possible_openings(season: Season, rank: Size) -> List<Opening> {
   openings
 }
 
-fn open_days(season: Season, rank: Size, edit calendar: Calendar) {
+fn open_days(season: Season, rank: Size, edit calendar: Calendar) -> Standing {
   var openings = List<Opening>(), items = List<Item>()
+  var obstacles = Map<Obstacle, Int>()
   for opening in possible_openings(season, rank) {
-    if gear_holder(season, opening, calendar) is not none { continue }
     item = try_opening(season, opening, edit calendar)
     if item.gain == 0 { continue }
+    if gear_holder(season, opening, calendar) is some(holder) {
+      obstacles.increment(:gear_in_use(holder))
+      continue
+    }
+
     openings.push(opening)
     items.push(item)
   }
 
-  wanted =
-    season.priorities[rank].wanted.map(fish => amount_of(fish)) else items.sum(item => item.gain)
-  basket = knapsack.choose(items, budgets(season, rank, calendar), wanted)
+  // Wanting more than the whole run has is the same as wanting all that can be spared.
+  priority = season.priorities[rank]
+  wanted = priority.wanted.map(fish => amount_of(fish))
+    else (season.runs[priority.run].cautious.sum() + 1) * one_fish
+  choice = knapsack.choose(items, budgets(season, rank, calendar), wanted, one_fish)
   for index, opening in openings {
-    if basket.holds[index] { _ = calendar.add(opening) }
+    if choice.basket.holds[index] {
+      _ = calendar.add(opening)
+    } else {
+      for safeguard in overspent(safeguards(season, rank), items[index], choice.basket.room) {
+        obstacles.increment(:protects(safeguard))
+      }
+    }
   }
+
+  if choice.basket.gain >= wanted { :met } else { :limited(obstacles, choice.is_best) }
+}
+
+// Returns the safeguards that can't afford the item, under one forecast or both.
+fn overspent(guarded: [Safeguard], item: Item, room: [Int]) -> Set<Safeguard> {
+  var found = Set<Safeguard>()
+  for budget, cost in item.costs {
+    if cost > room[budget] { _ = found.add(guarded[budget % guarded.size]) }
+  }
+
+  found
 }
 
 pub fn propose(season: Season) -> Plan {
   claim rules.allow(season, result.calendar)
 
-  var calendar = Calendar()
-  for rank in 0..season.priorities.size { open_days(season, rank, edit calendar) }
+  var calendar = Calendar(), standings = List<Standing>()
+  for rank in 0..season.priorities.size { standings.push(open_days(season, rank, edit calendar)) }
   if not rules.allow(season, calendar) { panic("the planner broke a goal or a priority") }
-  Plan { calendar }
+  Plan { calendar, standings }
 }

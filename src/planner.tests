@@ -1,4 +1,4 @@
-import ./model { World }
+import ./model { World, million, opening_on }
 import ./samples { opening, small_season }
 import ./season_file
 
@@ -43,5 +43,31 @@ test "a priority gets the days that it would if there were no lower ones" (world
   for count in 0..3 {
     expect propose(world.to_season(count)).calendar
       == calendar.filter(opening => opening.rank < count)
+  }
+}
+
+test "a limited priority is told what closed its other days" {
+  expect propose(season_file.parse(small_season)).standings
+    == [:met, :limited(Map.of_pairs([(:protects(:goal(1)), 2), (:protects(:need(0)), 1)]), true)]
+}
+
+test "a priority is only left short if no choice of its days catches more" (world: World) {
+  plan = propose(world.to_season())
+  for rank, priority in world.priorities {
+    caught = world.catch_of(rank, true, plan.calendar) / million
+    is_met = priority.wanted is some(wanted) and caught >= wanted
+    expect is_met == (plan.standings[rank] is :met)
+    if is_met { continue }
+
+    // Its run passes on four days, so there are 16 choices.
+    first_day = world.runs[priority.run].start + world.travel_days[..world.reach_of(rank) + 1].sum()
+    for days in 0..16 {
+      var other = plan.calendar.filter(opening => opening.rank < rank)
+      for i in 0..4 {
+        if ((days >> i) & 1) == 1 { _ = other.add(opening_on(rank, first_day + i)) }
+      }
+
+      if world.catch_of(rank, true, other) / million > caught { expect not world.is_sound(other) }
+    }
   }
 }
