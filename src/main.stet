@@ -4,6 +4,8 @@
 import cli
 import io
 import system
+import ./planner
+import ./report
 import ./season_file
 
 // Proposes fishing days that meet the council's priorities and each run's spawning goal.
@@ -26,7 +28,7 @@ fn main() -> u8 {
   options = cli.read<Options>("openings") catch e { return cli.report(e) }
   source = read_source(options.season) catch e { return report_error(2, "{e}") }
   season = season_file.parse(source) catch e { return report_error(1, e.message) }
-  output = "{season.runs.size} runs\n"
+  output = report.write(season, planner.propose(season))
   io.with_stdout(add => add(output)) catch e {
     return report_error(3, "the output is incomplete: {e}")
   }

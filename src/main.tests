@@ -6,10 +6,42 @@ fn with_tool(scene: fn()) {
   scenarios.run(main, autostart: false, files: [("season.json", small_season)], scene)
 }
 
+// Worked out by hand.
+const small_plan = """
+  PROPOSED CALENDAR
+  Each opening shows its expected catch of the run that it's for. All other days are closed.
+
+  Date            Mouth           Falls
+  Thu 2027-06-03  Market (1,000)  -
+  Fri 2027-06-04  Market (500)    Ceremony (360)
+
+  PRIORITIES
+  Priority     Reach  Gear     Run      Days  Wanted  Cautious  Expected
+  1. Ceremony  Falls  dip net  Sockeye     1     150       180       360
+  2. Market    Mouth  gillnet  Sockeye     2     any       750     1,500
+
+  Market takes what can be spared:
+    2 days closed for the Chinook spawning goal
+    1 day closed to leave fish for Ceremony
+
+  EXPECTED CATCHES
+  Priority  Sockeye  Chinook
+  Ceremony      360        0
+  Market      1,500       10
+
+  RUNS
+  Run      Forecast  Arriving  Caught  Lost  Spawning   Goal
+  Sockeye  cautious     3,000     930   225     1,845  1,000
+  Sockeye  expected     6,000   1,860   450     3,690  1,000
+  Chinook  cautious       150       5    15       130    120
+  Chinook  expected       320      10    31       279    120
+
+  """
+
 test "a season comes from a file or from standard input" with scenarios {
   with_tool(() => {
     from_file = run_command("season.json")
-    expect from_file == CommandResult { stdout: "2 runs\n" }
+    expect from_file == CommandResult { stdout: small_plan }
     expect run_command("-", input: small_season) == from_file
   })
 }

@@ -8,10 +8,7 @@ pub data Season {
   priorities: List<Priority>,  // the highest first, so a priority's place is its rank
 }
 
-pub table Forecast | title: Str {
-  cautious         | "Cautious"
-  expected         | "Expected"
-}
+pub type Forecast = cautious | expected
 
 pub data Run {
   name: Text,

@@ -1,0 +1,176 @@
+// Writes a plan as the text that staff take to the council.
+import time { Date }
+import unicode { Align }
+import zone
+import ./amounts { whole_fish }
+import ./ledger { Ledger }
+import ./planner { Obstacle, Plan, Standing }
+import ./river
+import ./season { Calendar, Forecast, Opening, Season }
+
+pub fn write(season: Season, plan: Plan) -> Text {
+  sections = [
+    warnings(season),
+    calendar_section(season, plan.calendar),
+    priorities_section(season, plan),
+    catches_section(season, plan.calendar),
+    runs_section(season, plan.calendar),
+  ]
+  sections.filter(section => not section.is_empty()).join("\n")
+}
+
+// Lines up the rows. The columns from `first_number` on are aligned to the right.
+fn columns(rows: [List<Text>], first_number: Int) -> Text {
+  alignments =
+    List.filled_by(rows[0].size, at => if at < first_number { Align.left } else { :right })
+  unicode.format_table(rows, alignments)
+}
+
+fn date_text(day: Int) -> Text {
+  zone.format("%a %F", Date.from_day_number(day).start_of_day())
+}
+
+// Returns each run's ledger.
+fn ledgers(season: Season, forecast: Forecast, calendar: Calendar) -> List<Ledger> {
+  season.runs.map(run => ledger.ledger(season, run, forecast, calendar))
+}
+
+fn warnings(season: Season) -> Text {
+  var text = ""
+  for run in season.runs {
+    unfished = ledger.ledger(season, run, :cautious, Calendar()).spawning
+    if unfished >= run.goal { continue }
+    text.add(
+      "WARNING: {run.name} misses its goal of {run.goal.with_commas()} even with no fishing.\n"
+    )
+    text.add(
+      "The cautious forecast leaves {unfished.with_commas()} to spawn. No opening takes any.\n"
+    )
+  }
+
+  text
+}
+
+// Returns each opening's expected catch of the run that it's for. Part fish are carried on to the
+// priority's next day, so that its days add up to its total.
+fn daily_catches(season: Season, calendar: Calendar) -> Map<Opening, Int> {
+  var catches = Map<Opening, Int>(), totals = List.filled(season.priorities.size, 0)
+  for opening in calendar.keys().sorted_by(each_opening => each_opening.day) {
+    priority = season.priorities[opening.rank]
+    fates = river.follow_day(season, :expected, opening.day - priority.days_from_mouth, calendar)
+    before = whole_fish(totals[opening.rank])
+    totals[opening.rank] += fates[priority.run].caught[opening.rank]
+    catches[opening] = whole_fish(totals[opening.rank]) - before
+  }
+
+  catches
+}
+
+fn calendar_section(season: Season, calendar: Calendar) -> Text {
+  if calendar.is_empty() { return "PROPOSED CALENDAR\nEvery reach stays closed.\n" }
+
+  catches = daily_catches(season, calendar)
+  var rows: List<List<Text>> = [["Date"] + season.reaches]
+  for day in Set.of(calendar.keys().map(opening => opening.day)).keys().sorted() {
+    var cells = List.filled(season.reaches.size, List<Text>())
+    for rank, priority in season.priorities {
+      fish = catches.get(Opening { rank, day }) else continue
+      cells[priority.reach].push("{priority.name} ({fish.with_commas()})")
+    }
+
+    rows.push(
+      [date_text(day)] + cells.map(cell => if cell.is_empty() { "-" } else { cell.join(", ") })
+    )
+  }
+
+  "PROPOSED CALENDAR\n"
+    + "Each opening shows its expected catch of the run that it's for. All other days are closed.\n\n"
+    + columns(rows, rows[0].size)
+}
+
+fn priorities_section(season: Season, plan: Plan) -> Text {
+  if season.priorities.is_empty() { return "" }
+
+  cautious = ledgers(season, :cautious, plan.calendar)
+  expected = ledgers(season, :expected, plan.calendar)
+  var notes = ""
+  var rows: List<List<Text>> = [
+    ["Priority", "Reach", "Gear", "Run", "Days", "Wanted", "Cautious", "Expected"],
+  ]
+  for rank, priority in season.priorities {
+    caught = cautious[priority.run].caught[rank]
+    rows.push([
+      "{rank + 1}. {priority.name}",
+      season.reaches[priority.reach],
+      priority.gear,
+      season.runs[priority.run].name,
+      plan.calendar.count(opening => opening.rank == rank).with_commas(),
+      priority.wanted.map(fish => fish.with_commas()) else "any",
+      caught.with_commas(),
+      expected[priority.run].caught[rank].with_commas(),
+    ])
+    notes.add(standing_note(season, rank, caught, plan.standings[rank]))
+  }
+
+  "PRIORITIES\n" + columns(rows, 4) + notes
+}
+
+// Says why a priority gets no more, unless it has what it wants.
+fn standing_note(season: Season, rank: Size, caught: Int, standing: Standing) -> Text {
+  :limited(closed_days, is_best) = standing else return ""
+  priority = season.priorities[rank]
+  var note = if priority.wanted is some(wanted) {
+    "\n{priority.name} is {(wanted - caught).with_commas()} short under the cautious forecast:\n"
+  } else {
+    "\n{priority.name} takes what can be spared:\n"
+  }
+
+  for obstacle, count in closed_days {
+    note.add("  {count.with_noun("day", "days")} closed {obstacle_text(season, obstacle)}\n")
+  }
+
+  if closed_days.is_empty() {
+    note.add("  no other day within its dates has any to catch\n")
+  }
+
+  if not is_best {
+    note.add("  the search was cut short, so other days might catch more\n")
+  }
+
+  note
+}
+
+fn obstacle_text(season: Season, obstacle: Obstacle) -> Text {
+  match obstacle {
+    :protects(:goal(run)) => "for the {season.runs[run].name} spawning goal"
+    :protects(:need(rank)) => "to leave fish for {season.priorities[rank].name}"
+    :gear_in_use(rank) => "while {season.priorities[rank].name} fishes the same gear there"
+  }
+}
+
+fn catches_section(season: Season, calendar: Calendar) -> Text {
+  if calendar.is_empty() { return "" }
+
+  expected = ledgers(season, :expected, calendar)
+  var rows: List<List<Text>> = [["Priority"] + season.runs.map(run => run.name)]
+  for rank, priority in season.priorities {
+    rows.push([priority.name] + expected.map(account => account.caught[rank].with_commas()))
+  }
+
+  "EXPECTED CATCHES\n" + columns(rows, 1)
+}
+
+fn runs_section(season: Season, calendar: Calendar) -> Text {
+  var rows: List<List<Text>> = [
+    ["Run", "Forecast", "Arriving", "Caught", "Lost", "Spawning", "Goal"],
+  ]
+  for run in season.runs {
+    for forecast in Forecast.all {
+      account = ledger.ledger(season, run, forecast, calendar)
+      counts = [account.arriving, account.caught.sum(), account.lost, account.spawning, run.goal]
+      rows.push([run.name, forecast.name] + counts.map(count => count.with_commas()))
+    }
+  }
+
+  "RUNS\n" + columns(rows, 2)
+}

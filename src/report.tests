@@ -1,0 +1,53 @@
+import ./model { World }
+import ./samples { small_season }
+import ./season_file
+
+fn report_for(source: Str) -> Text {
+  season = season_file.parse(source)
+  write(season, planner.propose(season))
+}
+
+test "a run that misses its goal unfished is the first thing said" {
+  expect report_for(small_season.replace(`"goal": 120`, `"goal": 136`)).starts_with(
+    "WARNING: Chinook misses its goal of 136 even with no fishing.\n"
+      + "The cautious forecast leaves 135 to spawn. No opening takes any.\n\n"
+  )
+  expect not report_for(small_season.replace(`"goal": 120`, `"goal": 135`)).contains("WARNING")
+}
+
+test "a priority that falls short is told by how much, and why" {
+  greedy = report_for(small_season.replace(`"wanted": 150`, `"wanted": 600`))
+  expect greedy.contains(
+    "Ceremony is 60 short under the cautious forecast:\n"
+      + "  no other day within its dates has any to catch\n"
+  )
+
+  rivals = small_season.replace(`"Mouth", "gear": "gillnet"`, `"Falls", "gear": "dip net"`)
+  expect report_for(rivals).contains("  1 day closed while Ceremony fishes the same gear there\n")
+}
+
+test "a search that was cut short is owned up to" {
+  expect standing_note(season_file.parse(small_season), 0, 100, :limited(Map(), false))
+    .ends_with("  the search was cut short, so other days might catch more\n")
+}
+
+test "two gears in one reach share a cell of the calendar" {
+  source =
+    small_season.replace(`"reach": "Mouth"`, `"reach": "Falls"`).replace(`"goal": 120`, `"goal": 0`)
+  expect report_for(source).contains("Fri 2027-06-04  -      Ceremony (360), Market (720)\n")
+}
+
+test "a closed season says so" {
+  expect report_for(small_season.replace(`"goal": 1000`, `"goal": 2700`))
+    .starts_with("PROPOSED CALENDAR\nEvery reach stays closed.\n")
+}
+
+test "a priority's days add up to its expected catch" (world: World) {
+  season = world.to_season()
+  calendar = planner.propose(season).calendar
+  var totals = [0; 3]
+  for opening, fish in daily_catches(season, calendar) { totals[opening.rank] += fish }
+  for rank, total in totals {
+    expect total == world.catch_of(rank, false, calendar) / model.million
+  }
+}
