@@ -36,6 +36,22 @@ const small_plan = """
   Chinook  cautious       150       5    15       130    120
   Chinook  expected       320      10    31       279    120
 
+  OPENINGS TO WITHDRAW FIRST
+  Each row shows the cautious forecast's spawners once it and those above it are withdrawn.
+  A dash means that the opening takes none of that run, and needn't close for its sake.
+
+  Order  Date            Reach  Priority  Sockeye  Chinook
+  1      Thu 2027-06-03  Mouth  Market      2,295      135
+  2      Fri 2027-06-04  Mouth  Market      2,520        -
+  3      Fri 2027-06-04  Falls  Ceremony    2,700        -
+
+  IF A RUN COMES IN BELOW THE CAUTIOUS FORECAST
+  Withdraw these openings to keep its goal. "all!" means that it misses the goal even then.
+
+  Run      5% low  10% low  20% low  30% low  50% low
+  Sockeye    none     none     none     none        1
+  Chinook    none        1     all!     all!     all!
+
   """
 
 test "a season comes from a file or from standard input" with scenarios {

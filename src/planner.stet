@@ -61,7 +61,7 @@ fn budgets(season: Season, rank: Size, calendar: Calendar) -> List<Int> {
 // The calendar is left as it was.
 fn try_opening(season: Season, opening: Opening, edit calendar: Calendar) -> Item {
   priority = season.priorities[opening.rank]
-  arrival_day = opening.day - priority.days_from_mouth
+  arrival_day = season.arrival_day(opening)
   var item = Item { gain: 0, costs: [] }
   for forecast in Forecast.all {
     closed = river.follow_day(season, forecast, arrival_day, calendar)

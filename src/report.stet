@@ -2,19 +2,23 @@
 import time { Date }
 import unicode { Align }
 import zone
-import ./amounts { whole_fish }
+import ./amounts { Share, whole_fish }
 import ./ledger { Ledger }
 import ./planner { Obstacle, Plan, Standing }
 import ./river
 import ./season { Calendar, Forecast, Opening, Season }
+import ./withdrawals
 
 pub fn write(season: Season, plan: Plan) -> Text {
+  order = withdrawals.order(season, plan.calendar)
   sections = [
     warnings(season),
     calendar_section(season, plan.calendar),
     priorities_section(season, plan),
     catches_section(season, plan.calendar),
     runs_section(season, plan.calendar),
+    withdrawals_section(season, order),
+    low_runs_section(season, order),
   ]
   sections.filter(section => not section.is_empty()).join("\n")
 }
@@ -57,7 +61,7 @@ fn daily_catches(season: Season, calendar: Calendar) -> Map<Opening, Int> {
   var catches = Map<Opening, Int>(), totals = List.filled(season.priorities.size, 0)
   for opening in calendar.keys().sorted_by(each_opening => each_opening.day) {
     priority = season.priorities[opening.rank]
-    fates = river.follow_day(season, :expected, opening.day - priority.days_from_mouth, calendar)
+    fates = river.follow_day(season, :expected, season.arrival_day(opening), calendar)
     before = whole_fish(totals[opening.rank])
     totals[opening.rank] += fates[priority.run].caught[opening.rank]
     catches[opening] = whole_fish(totals[opening.rank]) - before
@@ -173,4 +177,61 @@ fn runs_section(season: Season, calendar: Calendar) -> Text {
   }
 
   "RUNS\n" + columns(rows, 2)
+}
+
+fn withdrawals_section(season: Season, order: [Opening]) -> Text {
+  if order.is_empty() { return "" }
+
+  spawners = season.runs.map(run => withdrawals.spawners_after(season, run, order, 0))
+  var rows: List<List<Text>> = [
+    ["Order", "Date", "Reach", "Priority"] + season.runs.map(run => run.name),
+  ]
+  for at, opening in order {
+    priority = season.priorities[opening.rank]
+    var row: List<Text> = [
+      "{at + 1}",
+      date_text(opening.day),
+      season.reaches[priority.reach],
+      priority.name,
+    ]
+    for index, run in season.runs {
+      is_affected = withdrawals.affects(season, opening, run)
+      row.push(if is_affected { whole_fish(spawners[index][at + 1]).with_commas() } else { "-" })
+    }
+
+    rows.push(row)
+  }
+
+  "OPENINGS TO WITHDRAW FIRST\n"
+    + "Each row shows the cautious forecast's spawners once it and those above it are withdrawn.\n"
+    + "A dash means that the opening takes none of that run, and needn't close for its sake.\n\n"
+    + columns(rows, 4)
+}
+
+const shortfall_percents = [5, 10, 20, 30, 50]
+
+fn low_runs_section(season: Season, order: [Opening]) -> Text {
+  if order.is_empty() { return "" }
+
+  var rows: List<List<Text>> = [["Run"] + shortfall_percents.map(percent => "{percent}% low")]
+  for run in season.runs {
+    counts = shortfall_percents.map(percent => {
+      withdrawals.count_needed(season, run, order, Share.units(percent * 10_000))
+    })
+
+    rows.push([run.name] + counts.map(count => count_text(count)))
+  }
+
+  "IF A RUN COMES IN BELOW THE CAUTIOUS FORECAST\n"
+    + "Withdraw these openings to keep its goal. \"all!\" means that it misses the goal even then.\n\n"
+    + columns(rows, 1)
+}
+
+fn count_text(count: Size?) -> Text {
+  match count {
+    none => "all!"
+    some(0) => "none"
+    some(1) => "1"
+    some(last) => "1-{last}"
+  }
 }

@@ -79,11 +79,21 @@ pub fn follow_season(season: Season, forecast: Forecast, calendar: Calendar) -> 
   season.runs.map(run => follow_run(season, run, run.arrivals(forecast), calendar))
 }
 
+pub fn follow_school(
+  season: Season,
+  run: Run,
+  school: Amount,
+  arrival_day: Int,
+  calendar: Calendar,
+) -> Fates {
+  var fates = Fates(season.priorities.size)
+  fates.follow(school, run.route, arrival_day, calendar)
+  fates
+}
+
 // Returns the fates of each run's school that arrives on the given day.
 pub fn follow_day(season: Season, forecast: Forecast, day: Int, calendar: Calendar) -> List<Fates> {
   season.runs.map(run => {
-    var fates = Fates(season.priorities.size)
-    fates.follow(amount_of(run.arriving_on(day, forecast)), run.route, day, calendar)
-    fates
+    follow_school(season, run, amount_of(run.arriving_on(day, forecast)), day, calendar)
   })
 }

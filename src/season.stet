@@ -57,3 +57,8 @@ pub fn Run.arriving_on(self, day: Int, forecast: Forecast) -> Fish {
     :expected => @expected[index]
   }
 }
+
+// Returns the day on which the fish that an opening meets arrived at the mouth.
+pub fn Season.arrival_day(self, opening: Opening) -> Int {
+  opening.day - @priorities[opening.rank].days_from_mouth
+}

@@ -1,0 +1,56 @@
+import ./model { Tenths, World, million }
+import ./planner
+import ./samples { opening, small_season }
+import ./season_file
+
+test "the lowest priority goes first, starting with the day that's hardest on the weak run" {
+  calendar = Set.of([opening(1, 3), opening(0, 6), opening(1, 1), opening(1, 4)])
+  expect order(season_file.parse(small_season), calendar)
+    == [opening(1, 1), opening(1, 3), opening(1, 4), opening(0, 6)]
+}
+
+test "of days that save as much, the latest goes first" {
+  calendar = Set.of([opening(0, 4), opening(0, 5), opening(0, 3)])
+  expect order(season_file.parse(small_season), calendar)
+    == [opening(0, 5), opening(0, 4), opening(0, 3)]
+}
+
+test "each withdrawal leaves a sound calendar, and the spawners that the model does" (
+  world: World,
+) {
+  season = world.to_season()
+  openings = order(season, planner.propose(season).calendar)
+  for index, run in season.runs {
+    totals = spawners_after(season, run, openings, 0)
+    for count in 0..=openings.size {
+      left = Set.of(openings[count..])
+      expect world.is_sound(left) and totals[count] == world.swim(index, true, left).spawning
+    }
+  }
+}
+
+test "the advice for a low run is just enough, and openings that miss it can stay" (
+  world: World,
+  tenths_low: Tenths,
+) {
+  // Schools come in tens, so that the low run is still whole fish for the model.
+  var planned = world, low = world
+  for index, run in world.runs {
+    for day, fish in run.cautious {
+      planned.runs[index].cautious[day] = fish / 10 * 10
+      low.runs[index].cautious[day] = fish / 10 * (10 - tenths_low)
+    }
+  }
+
+  season = planned.to_season()
+  openings = order(season, planner.propose(season).calendar)
+  for index, run in season.runs {
+    var fewest: Size? = none
+    for count in reverse 0..openings.size + 1 {
+      left = openings[count..] + openings[..count].filter(kept => not affects(season, kept, run))
+      if low.swim(index, true, Set.of(left)).spawning >= run.goal * million { fewest = count }
+    }
+
+    expect count_needed(season, run, openings, Share.units(tenths_low * 100_000)) == fewest
+  }
+}
