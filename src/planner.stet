@@ -147,6 +147,7 @@ fn overspent(guarded: [Safeguard], item: Item, room: [Int]) -> Set<Safeguard> {
 
 pub fn propose(season: Season) -> Plan {
   claim rules.allow(season, result.calendar)
+  claim every run in season.runs { rules.is_safe(run, run.arrivals(:cautious), result.calendar) }
 
   var calendar = Calendar(), standings = List<Standing>()
   for rank in 0..season.priorities.size { standings.push(open_days(season, rank, edit calendar)) }

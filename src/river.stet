@@ -33,6 +33,49 @@ pub spec fn survivors(school: Int, route: [Hazard], arrival_day: Int, calendar: 
   if meets(last, arrival_day, calendar) { left_by(before, last.share) } else { before }
 }
 
+// The fish of a run that reach the spawning grounds, given those that arrive on each day.
+pub spec fn spawners(run: Run, arrivals: [Amount], calendar: Calendar) -> Int {
+  last = arrivals.last() else return 0
+  spawners(run, arrivals[..arrivals.size - 1], calendar)
+    + survivors(last, run.route, run.first_day + arrivals.size - 1, calendar)
+}
+
+// A goal that's met stays met if more fish come on any days, or if any openings are withdrawn.
+pub proof fn more_fish_or_less_fishing_never_harms(
+  run: Run,
+  arrivals: [Amount],
+  calendar: Calendar,
+  more: [Amount],
+  fewer: Calendar,
+) {
+  require more.size == arrivals.size, every i in 0..arrivals.size { more[i] >= arrivals[i] }
+  require every opening in fewer { calendar.has(opening) }
+  claim spawners(run, more, fewer) >= spawners(run, arrivals, calendar)
+
+  if arrivals.size > 0 {
+    last = arrivals.size - 1
+    more_fish_or_less_fishing_never_harms(run, arrivals[..last], calendar, more[..last], fewer)
+    more_survive(run.route, run.first_day + last, arrivals[last], calendar, more[last], fewer)
+  }
+}
+
+// The same, for one school.
+proof fn more_survive(
+  route: [Hazard],
+  day: Int,
+  school: Int,
+  calendar: Calendar,
+  more: Int,
+  fewer: Calendar,
+) {
+  require more >= school >= 0, every opening in fewer { calendar.has(opening) }
+  claim survivors(more, route, day, fewer) >= survivors(school, route, day, calendar) >= 0
+
+  if route.size > 0 {
+    more_survive(route[..route.size - 1], day, school, calendar, more, fewer)
+  }
+}
+
 fn Fates.follow(edit self, school: Amount, route: [Hazard], arrival_day: Int, calendar: Calendar) {
   claim @arriving == old @arriving + school
   claim @spawning == old @spawning + survivors(school, route, arrival_day, calendar)
@@ -65,6 +108,7 @@ fn take_share(edit swimming: Amount, hazard: Hazard) -> Amount {
 // Follows a whole run, given the fish that arrive on each day from its first.
 pub fn follow_run(season: Season, run: Run, arrivals: [Amount], calendar: Calendar) -> Fates {
   claim result.arriving == arrivals.sum()
+  claim result.spawning == spawners(run, arrivals, calendar)
 
   var fates = Fates(season.priorities.size)
   for index, school in arrivals {

@@ -1,11 +1,19 @@
 // The rules that a calendar has to keep. They're judged by following the whole season again, and
 // use none of the planner's sums, so that a slip in the planner can't reach the staff.
-import ./amounts { amount_of }
-import ./river
-import ./season { Calendar, Forecast, Season }
+import ./amounts { Amount, amount_of, one_fish }
+import ./river { spawners }
+import ./season { Calendar, Forecast, Run, Season }
+
+// The run meets its goal, or else has all the spawners that it would with no fishing.
+pub spec fn is_safe(run: Run, arrivals: [Amount], calendar: Calendar) -> Bool {
+  spawners(run, arrivals, calendar) >= run.goal * one_fish
+    or spawners(run, arrivals, calendar) >= spawners(run, arrivals, Calendar())
+}
 
 pub fn allow(season: Season, calendar: Calendar) -> Bool {
-  claim if result { keeps_goals(season, :cautious, calendar) }
+  claim if result {
+    every run in season.runs { is_safe(run, run.arrivals(:cautious), calendar) }
+  }
 
   can_be_fished(season, calendar)
     and keeps_goals(season, :cautious, calendar)
@@ -26,8 +34,9 @@ fn can_be_fished(season: Season, calendar: Calendar) -> Bool {
   true
 }
 
-// Each run meets its goal. One that would miss it even unfished loses no spawners to fishing.
-pub fn keeps_goals(season: Season, forecast: Forecast, calendar: Calendar) -> Bool {
+fn keeps_goals(season: Season, forecast: Forecast, calendar: Calendar) -> Bool {
+  claim result == every run in season.runs { is_safe(run, run.arrivals(forecast), calendar) }
+
   season.runs.all(run => {
     arrivals = run.arrivals(forecast)
     fished = river.follow_run(season, run, arrivals, calendar).spawning
