@@ -2,7 +2,7 @@
 //
 // Each of a priority's days meets a different school, so their effects simply add up. That makes
 // choosing among them a knapsack problem. Its budgets are the spawners that each run can spare and
-// the fish that each higher priority can spare, wherever on the river that one fishes.
+// the fish that each priority with days already can spare, wherever on the river that one fishes.
 import ./amounts { amount_of, one_fish }
 import ./knapsack { Item }
 import ./river { Fates }
@@ -21,13 +21,13 @@ pub type Standing = met | limited(closed_days: Map<Obstacle, Int>, is_best: Bool
 // A reason why a day with fish to catch stays closed.
 pub type Obstacle = protects(Safeguard) | gear_in_use(rank: Size)
 
-// Something that an opening mustn't eat into: a run's spawners, or a higher priority's catch.
+// Something that an opening mustn't eat into: a run's spawners, or another priority's catch.
 pub type Safeguard = goal(run: Size) | need(rank: Size)
 
-fn safeguards(season: Season, rank: Size) -> List<Safeguard> {
+fn safeguards(season: Season, calendar: Calendar) -> List<Safeguard> {
   var all = List<Safeguard>()
   for run in 0..season.runs.size { all.push(:goal(run)) }
-  for higher in 0..rank { all.push(:need(higher)) }
+  for rank in Set.of(calendar.keys().map(opening => opening.rank)) { all.push(:need(rank)) }
   all
 }
 
@@ -50,16 +50,21 @@ fn Safeguard.spare(self, season: Season, fates: [Fates]) -> Int {
 }
 
 // Returns a budget for each safeguard under the cautious forecast, and then under the expected one.
-fn budgets(season: Season, rank: Size, calendar: Calendar) -> List<Int> {
+fn budgets(season: Season, guarded: [Safeguard], calendar: Calendar) -> List<Int> {
   Forecast.all.flat_map(forecast => {
     fates = river.follow_season(season, forecast, calendar)
-    safeguards(season, rank).map(safeguard => safeguard.spare(season, fates))
+    guarded.map(safeguard => safeguard.spare(season, fates))
   })
 }
 
 // Returns what an opening would catch under the cautious forecast, and its cost to each budget.
 // The calendar is left as it was.
-fn try_opening(season: Season, opening: Opening, edit calendar: Calendar) -> Item {
+fn try_opening(
+  season: Season,
+  guarded: [Safeguard],
+  opening: Opening,
+  edit calendar: Calendar,
+) -> Item {
   priority = season.priorities[opening.rank]
   arrival_day = season.arrival_day(opening)
   var item = Item { gain: 0, costs: [] }
@@ -70,7 +75,7 @@ fn try_opening(season: Season, opening: Opening, edit calendar: Calendar) -> Ite
     _ = calendar.swap_remove(opening)
 
     if forecast is :cautious { item.gain = open[priority.run].caught[opening.rank] }
-    for safeguard in safeguards(season, opening.rank) {
+    for safeguard in guarded {
       item.costs.push(safeguard.level(season, closed) - safeguard.level(season, open))
     }
   }
@@ -78,11 +83,11 @@ fn try_opening(season: Season, opening: Opening, edit calendar: Calendar) -> Ite
   item
 }
 
-// Returns the rank of a higher priority that already has this gear in this reach on this day.
+// Returns the rank of a priority that already has this gear in this reach on this day.
 fn gear_holder(season: Season, opening: Opening, calendar: Calendar) -> Size? {
   priority = season.priorities[opening.rank]
-  for rank, higher in season.priorities[..opening.rank] {
-    is_rival = higher.reach == priority.reach and higher.gear == priority.gear
+  for rank, other in season.priorities {
+    is_rival = other.reach == priority.reach and other.gear == priority.gear
     if is_rival and calendar.has(Opening { rank, day: opening.day }) { return rank }
   }
 
@@ -102,11 +107,13 @@ fn possible_openings(season: Season, rank: Size) -> List<Opening> {
   openings
 }
 
+// Adds days for a priority that has none yet.
 fn open_days(season: Season, rank: Size, edit calendar: Calendar) -> Standing {
+  guarded = safeguards(season, calendar)
   var openings = List<Opening>(), items = List<Item>()
   var obstacles = Map<Obstacle, Int>()
   for opening in possible_openings(season, rank) {
-    item = try_opening(season, opening, edit calendar)
+    item = try_opening(season, guarded, opening, edit calendar)
     if item.gain == 0 { continue }
     if gear_holder(season, opening, calendar) is some(holder) {
       obstacles.increment(:gear_in_use(holder))
@@ -121,12 +128,12 @@ fn open_days(season: Season, rank: Size, edit calendar: Calendar) -> Standing {
   priority = season.priorities[rank]
   wanted = priority.wanted.map(fish => amount_of(fish))
     else (season.runs[priority.run].cautious.sum() + 1) * one_fish
-  choice = knapsack.choose(items, budgets(season, rank, calendar), wanted, one_fish)
+  choice = knapsack.choose(items, budgets(season, guarded, calendar), wanted, one_fish)
   for index, opening in openings {
     if choice.basket.holds[index] {
       _ = calendar.add(opening)
     } else {
-      for safeguard in overspent(safeguards(season, rank), items[index], choice.basket.room) {
+      for safeguard in overspent(guarded, items[index], choice.basket.room) {
         obstacles.increment(:protects(safeguard))
       }
     }
@@ -145,12 +152,38 @@ fn overspent(guarded: [Safeguard], item: Item, room: [Int]) -> Set<Safeguard> {
   found
 }
 
+// A higher priority may have taken the only days that suit this one, when others would do. So this
+// lets it choose first, and returns the calendar if it and all the higher ones are then met in
+// full.
+fn meet_all_around(season: Season, rank: Size) -> Calendar? {
+  var calendar = Calendar()
+  if open_days(season, rank, edit calendar) is not :met { return none }
+  for higher in 0..rank {
+    if open_days(season, higher, edit calendar) is not :met { return none }
+  }
+
+  calendar
+}
+
 pub fn propose(season: Season) -> Plan {
   claim rules.allow(season, result.calendar)
   claim every run in season.runs { rules.is_safe(run, run.arrivals(:cautious), result.calendar) }
 
   var calendar = Calendar(), standings = List<Standing>()
-  for rank in 0..season.priorities.size { standings.push(open_days(season, rank, edit calendar)) }
+  for rank in 0..season.priorities.size {
+    var standing = open_days(season, rank, edit calendar)
+
+    // Days are only moved while everyone is met, so nobody who is short can lose by it.
+    if standing is not :met and standings.all(higher => higher is :met) {
+      if meet_all_around(season, rank) is some(rearranged) {
+        calendar = rearranged
+        standing = :met
+      }
+    }
+
+    standings.push(standing)
+  }
+
   if not rules.allow(season, calendar) { panic("the planner broke a goal or a priority") }
   Plan { calendar, standings }
 }

@@ -38,12 +38,32 @@ test "every proposal is sound by the model" (world: World) {
   expect world.is_sound(propose(world.to_season()).calendar)
 }
 
-test "a priority gets the days that it would if there were no lower ones" (world: World) {
-  calendar = propose(world.to_season()).calendar
-  for count in 0..3 {
-    expect propose(world.to_season(count)).calendar
-      == calendar.filter(opening => opening.rank < count)
+test "a lower priority changes a higher one's days only if all of them are then met" (
+  world: World,
+) {
+  for rank in 0..3 {
+    before = propose(world.to_season(rank)).calendar
+    after = propose(world.to_season(rank + 1)).calendar
+    if after.filter(opening => opening.rank < rank) == before { continue }
+    for each_rank, priority in world.priorities[..rank + 1] {
+      expect priority.wanted is some(wanted)
+        and world.catch_of(each_rank, true, after) >= wanted * million
+    }
   }
+}
+
+test "a higher priority moves to another day if that meets both, and otherwise stays" {
+  // The market can only fish June 2, whose school is the ceremony's first choice.
+  source = small_season
+    .replace(`"goal": 120`, `"goal": 0`)
+    .replace(
+      `"from": "2027-06-01", "to": "2027-06-09"`,
+      `"wanted": 500, "from": "2027-06-02", "to": "2027-06-02"`,
+    )
+  expect calendar_for(source) == Set.of([opening(0, 5), opening(1, 2)])
+  expect calendar_for(
+    source.replace(`"2027-06-01", "to": "2027-06-10"`, `"2027-06-04", "to": "2027-06-04"`)
+  ) == Set.of([opening(0, 4)])
 }
 
 test "a limited priority is told what closed its other days" {
