@@ -51,3 +51,24 @@ test "a priority's days add up to its expected catch" (world: World) {
     expect total == world.catch_of(rank, false, calendar) / model.million
   }
 }
+
+test "the largest counts and the last dates don't overflow" {
+  source = small_season
+    .replace("[1000, 2000, 2000, 1000]", "[999999999999, 1, 0, 0]")
+    .replace("[500, 1000, 1000, 500]", "[999999999999, 1, 0, 0]")
+    .replace(`"goal": 120`, `"goal": 0`)
+    .replace("2027-06-01", "9999-12-28")
+    .replace("2027-06-09", "9999-12-31")
+    .replace("2027-06-10", "9999-12-31")
+  expect report_for(source).contains("Thu 9999-12-30  -")
+  expect report_for(source.replace(`"travel_days": 2`, `"travel_days": 4294967295`))
+    .contains("Ceremony is 150 short")
+}
+
+test "a damaged season is refused or planned, and never crashes" (position: u16, byte: u8?) {
+  var source = copy small_season.bytes
+  at = Int(position) % source.size
+  if byte is some(changed) { source[at] = changed } else { _ = source.remove(at) }
+  season = season_file.parse(source) catch _ { return }
+  expect write(season, planner.propose(season)).contains("RUNS")
+}
