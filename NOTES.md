@@ -7,6 +7,9 @@
 - **Which forecast must meet a priority?** For now the cautious one, so that a lower priority never
   fishes on the hope of a good year. In an expected year the catch is larger than was asked for.
 - **Can two priorities be equal?** For now they can't. The order of the list decides.
+- **May a higher priority be asked to fish other days, or more of them, for a lower one's sake?** For
+  now only if the lower one and all above it then get all that they want. It isn't moved for a
+  partial gain, or for a priority that wants as many as can be spared.
 - **Must fish be whole on every day?** For now they're whole in all that's printed, and are followed
   upstream in millionths. Rounding each day would make a 3% catch from seven fish either nothing or
   14%, and the weak run is the one with such days.
@@ -24,3 +27,17 @@
    never leaves fewer spawners.
 
 ## Other rules
+- Where two priorities fish one reach on one day, the higher one's gear meets the fish first.
+- A priority's days are chosen to use as little as they can of what the runs and the other
+  priorities can spare, and then to be few. Among equal days the earliest is opened.
+- A day on which a priority would catch none of its run under the cautious forecast isn't opened.
+- The goals and the higher priorities' catches are protected under the expected forecast too.
+- Only a priority's catch of its own run counts toward what it wants, and only that is protected.
+- A priority with no `wanted` needs all that it catches, so no lower one may reduce it.
+- A run with a goal of 0 plays no part in ordering the withdrawals. Among equal days the latest is
+  withdrawn first.
+- A closed day is counted under each reason that closes it.
+- Names can't be blank, hold control characters, or differ only in case. A reference to a name has
+  to match it exactly.
+- A priority is refused if its run leaves the river below its reach.
+- A season that leaves a priority short, or a run below its goal unfished, still exits with 0.
