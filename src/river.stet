@@ -83,6 +83,7 @@ fn Fates.follow(edit self, school: Amount, route: [Hazard], arrival_day: Int, ca
   @arriving += school
   var swimming: Amount = school
   for at, hazard in route {
+    // Until the school spawns, its survivors make up the difference in the account.
     invariant @arriving == @caught.sum() + @lost + @spawning + swimming
     invariant swimming == survivors(school, route[..at], arrival_day, calendar)
 
