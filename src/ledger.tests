@@ -1,4 +1,4 @@
-import ./model { Day, World, ZeroToTwo, any_calendar, million }
+import ./model { Day, Draw, ZeroToFour, million }
 import ./samples { opening, small_season }
 import ./season { Opening }
 import ./season_file
@@ -31,9 +31,10 @@ test "small daily catches add up, and the parts of a fish that are left over cou
     == Ledger { arriving: 21, caught: [1, 0], lost: 3, spawning: 17 }
 }
 
-test "the ledger agrees with a day-by-day model" (world: World, openings: List<(ZeroToTwo, Day)>) {
+test "the ledger agrees with a day-by-day model" (draw: Draw, openings: List<(ZeroToFour, Day)>) {
+  world = draw.world()
   season = world.to_season()
-  calendar = any_calendar(openings)
+  calendar = world.any_calendar(openings)
   for index, run in season.runs {
     for forecast in Forecast.all {
       actual = ledger(season, run, forecast, calendar)
@@ -42,8 +43,8 @@ test "the ledger agrees with a day-by-day model" (world: World, openings: List<(
       expect actual.caught == exact.caught.map(amount => amount / million)
       expect actual.spawning == exact.spawning / million
 
-      // Three catches and the spawners are each rounded down by less than a fish.
-      expect exact.lost <= actual.lost * million < exact.lost + 4 * million
+      // The catches and the spawners are each rounded down by less than a fish.
+      expect exact.lost <= actual.lost * million < exact.lost + (exact.caught.size + 1) * million
     }
   }
 }

@@ -1,89 +1,180 @@
 // Small generated seasons, and a slow model of the river that moves fish along a day at a time.
 // It works from the season as staff would describe it, and calls none of the program's code.
+import random { Rng }
 import time { Date }
 import ./amounts { Share }
 import ./season { Calendar, Opening, Season }
 import ./season_file { GearEntry, PriorityEntry, ReachEntry, RunEntry, SeasonFile }
 
-// A school meets at most six shares, each a number of tenths, so millionths of a fish are exact.
 pub const million = 1_000_000
 
 pub type Tenths = Int where 0 <= it <= 10
+pub type Millionths = Int where 0 <= it <= 1_000_000
 pub type Count = Int where 0 <= it <= 60
 pub type ZeroOrOne = Int where 0 <= it <= 1
 pub type ZeroToTwo = Int where 0 <= it <= 2
+pub type ZeroToFour = Int where 0 <= it <= 4
+
+// All the fish have passed by day 14.
+pub type Day = Int where 0 <= it <= 15
+
+// Tenths land exactly on goals and needs. Sevenths and millionths have to be rounded.
+pub type Rate = tenths(Tenths) | sevenths(ZeroToFour) | millionths(Millionths)
+
+pub fn Rate.units(self) -> Int {
+  match self {
+    :tenths(count) => count * 100_000
+    :sevenths(count) => count * 142_857
+    :millionths(count) => count
+  }
+}
+
+pub fn Rate.share(self) -> Share { Share.units(@units()) }
+
+// Returns the part of an amount that the rate takes. A part of a millionth counts as taken.
+fn Rate.of(self, amount: Int) -> Int { (amount * @units()).ceil_div(million) }
+
+pub data SmallReach { travel_days: ZeroToTwo, loss: Rate }
+pub data SmallDay { cautious: Count, extra: Count }  // `extra` is how many more are expected
 
 pub data SmallRun {
   goal: Count,
   start: ZeroToTwo,
-  cautious: [Count; 4],
-  extra: [Count; 4],   // how many more are expected
-  rates: [Tenths; 2],  // by gear
-  final_loss: Tenths,
-  turns_off: Bool,  // whether it leaves the river after the first reach
+  days: SmallDays,
+  rates: [Rate; 2],  // by gear
+  final_loss: Rate,
+  turns_off_after: ZeroToFour?,
 }
 
+// A reach or a run that's past the end of its list wraps around.
 pub data SmallPriority {
-  reach: ZeroOrOne,
+  reach: ZeroToFour,
   gear: ZeroOrOne,
-  run: ZeroOrOne,
+  run: ZeroToTwo,
   wanted: Count?,
-  from: ZeroToTwo,
-  days_cut: ZeroToTwo,
+  from: Day,
+  days_cut: Day,
 }
 
-pub data World {
-  travel_days: [ZeroToTwo; 2],
-  losses: [ZeroToTwo; 2],  // in tenths
-  runs: [SmallRun; 2],
-  priorities: [SmallPriority; 3],
+pub type SmallDays = List<SmallDay> where it.size <= 5
+pub type SmallReaches = List<SmallReach> where 1 <= it.size <= 4
+pub type SmallRuns = List<SmallRun> where 1 <= it.size <= 3
+pub type SmallPriorities = List<SmallPriority> where it.size <= 5
+
+pub data World { reaches: SmallReaches, runs: SmallRuns, priorities: SmallPriorities }
+
+// Priorities seldom meet in a world whose every field is generated, so some worlds are made
+// crowded.
+pub type Draw = arbitrary(World) | crowded(seed: u64)
+
+pub fn Draw.world(self) -> World {
+  match self {
+    :arbitrary(world) => world
+    :crowded(seed) => crowded_world(seed)
+  }
+}
+
+// Several priorities want a few fish each, often on a day or two, from runs with little to spare.
+fn crowded_world(seed: u64) -> World {
+  var rng = random.new(seed)
+  var world = World {
+    reaches: List.filled_by(1 + rng.below(4), _ => SmallReach {
+      travel_days: rng.below(3),
+      loss: some_rate(edit rng, 2),
+    }),
+    runs: List.filled_by(1 + rng.below(3), _ => some_run(edit rng)),
+    priorities: List.filled_by(2 + rng.below(4), _ => SmallPriority {
+      reach: rng.below(5),
+      gear: rng.below(2),
+      run: rng.below(3),
+      wanted: if rng.chance(0.2) { none } else { 1 + rng.below(12) },
+      from: rng.below(6),
+      days_cut: rng.below(14),
+    }),
+  }
+
+  for index in 0..world.runs.size {
+    unfished = world.swim(index, true, Calendar()).spawning / million
+    world.runs[index].goal = min(unfished * rng.below(12) / 10, 60)
+  }
+
+  world
+}
+
+fn some_run(edit rng: Rng) -> SmallRun {
+  SmallRun {
+    goal: 0,
+    start: rng.below(3),
+    days: List.filled_by(3 + rng.below(3), _ => SmallDay {
+      cautious: if rng.chance(0.2) { 0 } else { rng.below(40) },
+      extra: if rng.chance(0.3) { 0 } else { rng.below(20) },
+    }),
+    rates: [some_rate(edit rng, 6), some_rate(edit rng, 6)],
+    final_loss: some_rate(edit rng, 2),
+    turns_off_after: if rng.chance(0.3) { rng.below(4) } else { none },
+  }
+}
+
+fn some_rate(edit rng: Rng, most: Tenths) -> Rate {
+  if rng.chance(0.5) { return :tenths(rng.below(most + 1)) }
+  :millionths(rng.below(most * 100_000 + 1))
 }
 
 pub fn date(day: Int) -> Date { Date.of(2027, 6, 1 + day) else panic("June has that day") }
 
 pub fn opening_on(rank: Size, day: Int) -> Opening { Opening { rank, day: date(day).day_number() } }
 
-pub fn SmallPriority.to(self) -> Int { 9 - 3 * @days_cut }
+pub fn SmallPriority.to(self) -> Int { max(@from, 15 - @days_cut) }
 
-// A priority fishes the first reach if its run never gets to the second.
-pub fn World.reach_of(self, rank: Size) -> Int {
-  if @runs[@priorities[rank].run].turns_off { 0 } else { @priorities[rank].reach }
+fn World.last_reach(self, run: SmallRun) -> Int {
+  run.turns_off_after.map(reach => reach % @reaches.size) else (@reaches.size - 1)
 }
 
-fn share(tenths: Int) -> Share { Share.units(tenths * 100_000) }
+pub fn World.run_of(self, rank: Size) -> Size { @priorities[rank].run % @runs.size }
 
-pub fn World.to_season(self, priority_count: Size = 3) -> Season {
+pub fn World.reach_of(self, rank: Size) -> Int {
+  @priorities[rank].reach % (@last_reach(@runs[@run_of(rank)]) + 1)
+}
+
+// Returns the season with just the first priorities.
+pub fn World.first(self, priority_count: Size) -> World {
+  World { ..self, priorities: copy @priorities[..priority_count] }
+}
+
+pub fn World.to_season(self) -> Season {
   var file = SeasonFile { reaches: [], runs: [], gear: [], priorities: [] }
-  for i in 0..2 {
-    run = @runs[i]
+  for i, reach in @reaches {
     file.reaches.push(ReachEntry {
       name: "reach {i}",
-      travel_days: u32(@travel_days[i]),
-      loss: share(@losses[i]),
-    })
-
-    file.gear.push(GearEntry {
-      name: "gear {i}",
-      catch_rates: Map.of([0, 1], each_run => ("run {each_run}", share(@runs[each_run].rates[i]))),
-    })
-
-    file.runs.push(RunEntry {
-      name: "run {i}",
-      goal: run.goal,
-      last_reach: if run.turns_off { "reach 0" } else { none },
-      final_loss: share(run.final_loss),
-      first_day: date(run.start),
-      expected: [0, 1, 2, 3].map(day => run.cautious[day] + run.extra[day]),
-      cautious: [0, 1, 2, 3].map(day => run.cautious[day]),
+      travel_days: u32(reach.travel_days),
+      loss: reach.loss.share(),
     })
   }
 
-  for rank, priority in @priorities[..priority_count] {
+  for gear in 0..2 {
+    var catch_rates = Map<Text, Share>()
+    for i, run in reverse @runs { catch_rates["run {i}"] = run.rates[gear].share() }
+    file.gear.push(GearEntry { name: "gear {gear}", catch_rates })
+  }
+
+  for i, run in @runs {
+    file.runs.push(RunEntry {
+      name: "run {i}",
+      goal: run.goal,
+      last_reach: run.turns_off_after.map(_ => "reach {@last_reach(run)}"),
+      final_loss: run.final_loss.share(),
+      first_day: date(run.start),
+      expected: run.days.map(day => day.cautious + day.extra),
+      cautious: run.days.map(day => day.cautious),
+    })
+  }
+
+  for rank, priority in @priorities {
     file.priorities.push(PriorityEntry {
       name: "priority {rank}",
       reach: "reach {@reach_of(rank)}",
       gear: "gear {priority.gear}",
-      run: "run {priority.run}",
+      run: "run {@run_of(rank)}",
       wanted: priority.wanted.map(fish => fish),
       from: date(priority.from),
       to: date(priority.to()),
@@ -94,34 +185,43 @@ pub fn World.to_season(self, priority_count: Size = 3) -> Season {
 }
 
 // In millionths of a fish.
-pub data Outcome { arriving: Int = 0, caught: [Int; 3] = [0; 3], lost: Int = 0, spawning: Int = 0 }
+pub data Outcome { arriving: Int = 0, caught: List<Int>, lost: Int = 0, spawning: Int = 0 }
 
-pub fn World.swim(self, run_index: Size, is_cautious: Bool, calendar: Calendar) -> Outcome {
+// Follows a run that comes in below its forecast by the shortfall on every day.
+pub fn World.swim(
+  self,
+  run_index: Size,
+  is_cautious: Bool,
+  calendar: Calendar,
+  shortfall: Rate = :tenths(0),
+) -> Outcome {
   run = @runs[run_index]
-  var outcome = Outcome {}, due = [[0; 10]; 2]  // the fish that are due at each reach on each day
-  for i in 0..4 {
-    fish = (run.cautious[i] + if is_cautious { 0 } else { run.extra[i] }) * million
+  var outcome = Outcome { caught: List.filled(@priorities.size, 0) }
+  var due = [[0; 15]; 4]  // the fish that are due at each reach on each day
+  for i, day in run.days {
+    var fish = (day.cautious + if is_cautious { 0 } else { day.extra }) * million
+    fish -= shortfall.of(fish)
     outcome.arriving += fish
-    due[0][run.start + i + @travel_days[0]] = fish
+    due[0][run.start + i + @reaches[0].travel_days] = fish
   }
 
-  for day in 0..10 {
-    for reach in 0..2 {
-      var fish = due[reach][day]
+  for day in 0..15 {
+    for at, reach in @reaches {
+      var fish = due[at][day]
       if fish == 0 { continue }
-      outcome.lost += fish * @losses[reach] / 10
-      fish -= fish * @losses[reach] / 10
+      outcome.lost += reach.loss.of(fish)
+      fish -= reach.loss.of(fish)
       for rank, priority in @priorities {
-        if @reach_of(rank) != reach or not calendar.has(opening_on(rank, day)) { continue }
-        outcome.caught[rank] += fish * run.rates[priority.gear] / 10
-        fish -= fish * run.rates[priority.gear] / 10
+        if @reach_of(rank) != at or not calendar.has(opening_on(rank, day)) { continue }
+        outcome.caught[rank] += run.rates[priority.gear].of(fish)
+        fish -= run.rates[priority.gear].of(fish)
       }
 
-      if reach == 0 and not run.turns_off {
-        due[1][day + @travel_days[1]] = fish
+      if at < @last_reach(run) {
+        due[at + 1][day + @reaches[at + 1].travel_days] = fish
       } else {
-        outcome.lost += fish * run.final_loss / 10
-        outcome.spawning += fish - fish * run.final_loss / 10
+        outcome.lost += run.final_loss.of(fish)
+        outcome.spawning += fish - run.final_loss.of(fish)
       }
     }
   }
@@ -131,7 +231,7 @@ pub fn World.swim(self, run_index: Size, is_cautious: Bool, calendar: Calendar) 
 
 // Returns what a priority catches of the run that it wants.
 pub fn World.catch_of(self, rank: Size, is_cautious: Bool, calendar: Calendar) -> Int {
-  @swim(@priorities[rank].run, is_cautious, calendar).caught[rank]
+  @swim(@run_of(rank), is_cautious, calendar).caught[rank]
 }
 
 // Says whether the calendar keeps rules 2 to 4 of NOTES.md.
@@ -165,8 +265,7 @@ fn World.can_fish(self, opening: Opening, calendar: Calendar) -> Bool {
     and date(priority.from).day_number() <= opening.day <= date(priority.to()).day_number()
 }
 
-pub type Day = Int where 0 <= it <= 9
-
-pub fn any_calendar(openings: [(ZeroToTwo, Day)]) -> Calendar {
-  Set.of(openings.map(((rank, day)) => opening_on(rank, day)))
+pub fn World.any_calendar(self, openings: [(ZeroToFour, Day)]) -> Calendar {
+  if @priorities.is_empty() { return Calendar() }
+  Set.of(openings.map(((rank, day)) => opening_on(rank % @priorities.size, day)))
 }

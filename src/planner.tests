@@ -1,4 +1,4 @@
-import ./model { World, million, opening_on }
+import ./model { Draw, million, opening_on }
 import ./samples { opening, small_season }
 import ./season_file
 
@@ -34,16 +34,16 @@ test "dates that run far into the future change nothing" {
     == calendar_for(small_season)
 }
 
-test "every proposal is sound by the model" (world: World) {
+test "every proposal is sound by the model" (draw: Draw) {
+  world = draw.world()
   expect world.is_sound(propose(world.to_season()).calendar)
 }
 
-test "a lower priority changes a higher one's days only if all of them are then met" (
-  world: World,
-) {
-  for rank in 0..3 {
-    before = propose(world.to_season(rank)).calendar
-    after = propose(world.to_season(rank + 1)).calendar
+test "a lower priority changes a higher one's days only if all of them are then met" (draw: Draw) {
+  world = draw.world()
+  for rank in 0..world.priorities.size {
+    before = propose(world.first(rank).to_season()).calendar
+    after = propose(world.first(rank + 1).to_season()).calendar
     if after.filter(opening => opening.rank < rank) == before { continue }
     for each_rank, priority in world.priorities[..rank + 1] {
       expect priority.wanted is some(wanted)
@@ -71,7 +71,8 @@ test "a limited priority is told what closed its other days" {
     == [:met, :limited(Map.of_pairs([(:protects(:goal(1)), 2), (:protects(:need(0)), 1)]), true)]
 }
 
-test "a priority is only left short if no choice of its days catches more" (world: World) {
+test "a priority is only left short if no choice of its days catches more" (draw: Draw) {
+  world = draw.world()
   plan = propose(world.to_season())
   for rank, priority in world.priorities {
     caught = world.catch_of(rank, true, plan.calendar) / million
@@ -79,11 +80,12 @@ test "a priority is only left short if no choice of its days catches more" (worl
     expect is_met == (plan.standings[rank] is :met)
     if is_met { continue }
 
-    // Its run passes on four days, so there are 16 choices.
-    first_day = world.runs[priority.run].start + world.travel_days[..world.reach_of(rank) + 1].sum()
-    for days in 0..16 {
+    // Its run passes on at most five days, so there are 32 choices.
+    first_day = world.runs[world.run_of(rank)].start
+      + world.reaches[..world.reach_of(rank) + 1].sum(reach => reach.travel_days)
+    for days in 0..32 {
       var other = plan.calendar.filter(opening => opening.rank < rank)
-      for i in 0..4 {
+      for i in 0..5 {
         if ((days >> i) & 1) == 1 { _ = other.add(opening_on(rank, first_day + i)) }
       }
 

@@ -1,4 +1,4 @@
-import ./model { World }
+import ./model { Draw }
 import ./samples { small_season }
 import ./season_file
 
@@ -42,10 +42,11 @@ test "a closed season says so" {
     .starts_with("PROPOSED CALENDAR\nEvery reach stays closed.\n")
 }
 
-test "a priority's days add up to its expected catch" (world: World) {
+test "a priority's days add up to its expected catch" (draw: Draw) {
+  world = draw.world()
   season = world.to_season()
   calendar = planner.propose(season).calendar
-  var totals = [0; 3]
+  var totals = List.filled(world.priorities.size, 0)
   for opening, fish in daily_catches(season, calendar) { totals[opening.rank] += fish }
   for rank, total in totals {
     expect total == world.catch_of(rank, false, calendar) / model.million

@@ -1,4 +1,4 @@
-import ./model { Day, World, ZeroToTwo, any_calendar }
+import ./model { Day, Draw, ZeroToFour }
 import ./samples { opening, small_season }
 import ./season { Opening }
 import ./season_file
@@ -42,10 +42,11 @@ test "two priorities may share a reach's day only with different gear" {
   expect not allows(both, one_reach.replace(`"gear": "gillnet"`, `"gear": "dip net"`))
 }
 
-test "the rules agree with the model's" (world: World, openings: List<(ZeroToTwo, Day)>) {
+test "the rules agree with the model's" (draw: Draw, openings: List<(ZeroToFour, Day)>) {
+  world = draw.world()
   season = world.to_season()
   for count in 0..=min(openings.size, 6) {
-    calendar = any_calendar(openings[..count])
+    calendar = world.any_calendar(openings[..count])
     expect allow(season, calendar) == world.is_sound(calendar)
   }
 }

@@ -1,4 +1,4 @@
-import ./model { Tenths, World, million }
+import ./model { Draw, Rate, million }
 import ./planner
 import ./samples { opening, small_season }
 import ./season_file
@@ -15,9 +15,8 @@ test "of days that save as much, the latest goes first" {
     == [opening(0, 5), opening(0, 4), opening(0, 3)]
 }
 
-test "each withdrawal leaves a sound calendar, and the spawners that the model does" (
-  world: World,
-) {
+test "each withdrawal leaves a sound calendar, and the spawners that the model does" (draw: Draw) {
+  world = draw.world()
   season = world.to_season()
   openings = order(season, planner.propose(season).calendar)
   for index, run in season.runs {
@@ -30,27 +29,21 @@ test "each withdrawal leaves a sound calendar, and the spawners that the model d
 }
 
 test "the advice for a low run is just enough, and openings that miss it can stay" (
-  world: World,
-  tenths_low: Tenths,
+  draw: Draw,
+  shortfall: Rate,
 ) {
-  // Schools come in tens, so that the low run is still whole fish for the model.
-  var planned = world, low = world
-  for index, run in world.runs {
-    for day, fish in run.cautious {
-      planned.runs[index].cautious[day] = fish / 10 * 10
-      low.runs[index].cautious[day] = fish / 10 * (10 - tenths_low)
-    }
-  }
-
-  season = planned.to_season()
+  world = draw.world()
+  season = world.to_season()
   openings = order(season, planner.propose(season).calendar)
   for index, run in season.runs {
     var fewest: Size? = none
     for count in reverse 0..openings.size + 1 {
       left = openings[count..] + openings[..count].filter(kept => not affects(season, kept, run))
-      if low.swim(index, true, Set.of(left)).spawning >= run.goal * million { fewest = count }
+      if world.swim(index, true, Set.of(left), shortfall).spawning >= run.goal * million {
+        fewest = count
+      }
     }
 
-    expect count_needed(season, run, openings, Share.units(tenths_low * 100_000)) == fewest
+    expect count_needed(season, run, openings, shortfall.share()) == fewest
   }
 }
