@@ -238,9 +238,8 @@ pub fn World.catch_of(self, rank: Size, is_cautious: Bool, calendar: Calendar) -
 pub fn World.is_sound(self, calendar: Calendar) -> Bool {
   for is_cautious in [true, false] {
     for index, run in @runs {
-      spawning = @swim(index, is_cautious, calendar).spawning
-      unfished = @swim(index, is_cautious, Calendar()).spawning
-      if spawning < run.goal * million and spawning < unfished { return false }
+      is_below_goal = @swim(index, true, calendar).spawning < run.goal * million
+      if is_below_goal and @swim(index, is_cautious, calendar).caught.sum() > 0 { return false }
     }
 
     for rank, priority in @priorities {

@@ -21,12 +21,19 @@ pub type Standing = met | limited(closed_days: Map<Obstacle, Int>, is_best: Bool
 // A reason why a day with fish to catch stays closed.
 pub type Obstacle = protects(Safeguard) | gear_in_use(rank: Size)
 
-// Something that an opening mustn't eat into: a run's spawners, or another priority's catch.
-pub type Safeguard = goal(run: Size) | need(rank: Size)
+// Something that an opening mustn't eat into.
+pub type Safeguard =
+  | goal(run: Size)       // a run's spawners
+  | whole_run(run: Size)  // every fish of a run that misses its goal even unfished
+  | need(rank: Size)      // another priority's catch
 
 fn safeguards(season: Season, calendar: Calendar) -> List<Safeguard> {
   var all = List<Safeguard>()
-  for run in 0..season.runs.size { all.push(:goal(run)) }
+  for run, unfished in river.follow_season(season, :cautious, Calendar()) {
+    can_meet_goal = unfished.spawning >= amount_of(season.runs[run].goal)
+    all.push(if can_meet_goal { :goal(run) } else { :whole_run(run) })
+  }
+
   for rank in Set.of(calendar.keys().map(opening => opening.rank)) { all.push(:need(rank)) }
   all
 }
@@ -35,6 +42,7 @@ fn safeguards(season: Season, calendar: Calendar) -> List<Safeguard> {
 fn Safeguard.level(self, season: Season, fates: [Fates]) -> Int {
   match self {
     :goal(run) => fates[run].spawning
+    :whole_run(run) => fates[run].spawning + fates[run].lost
     :need(rank) => fates[season.priorities[rank].run].caught[rank]
   }
 }
@@ -43,6 +51,7 @@ fn Safeguard.level(self, season: Season, fates: [Fates]) -> Int {
 fn Safeguard.spare(self, season: Season, fates: [Fates]) -> Int {
   required = match self {
     :goal(run) => season.runs[run].goal
+    :whole_run(_) => return 0
     :need(rank) => season.priorities[rank].wanted else return 0
   }
 

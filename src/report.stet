@@ -146,7 +146,7 @@ fn standing_note(season: Season, rank: Size, caught: Int, standing: Standing) ->
 
 fn obstacle_text(season: Season, obstacle: Obstacle) -> Text {
   match obstacle {
-    :protects(:goal(run)) => "for the {season.runs[run].name} spawning goal"
+    :protects(:goal(run) | :whole_run(run)) => "for the {season.runs[run].name} spawning goal"
     :protects(:need(rank)) => "to leave fish for {season.priorities[rank].name}"
     :gear_in_use(rank) => "while {season.priorities[rank].name} fishes the same gear there"
   }

@@ -1,5 +1,5 @@
 import ./model { Draw }
-import ./samples { small_season }
+import ./samples { chinook_that_may_recover, doomed_chinook, small_season }
 import ./season_file
 
 fn report_for(source: Str) -> Text {
@@ -13,6 +13,13 @@ test "a run that misses its goal unfished is the first thing said" {
       + "The cautious forecast leaves 135 to spawn. No opening takes any.\n\n"
   )
   expect not report_for(small_season.replace(`"goal": 120`, `"goal": 135`)).contains("WARNING")
+}
+
+test "a run that's warned of isn't caught, under either forecast" {
+  report = report_for(each(doomed_chinook(), chinook_that_may_recover()))
+  expect report.contains("No opening takes any.\n")
+  expect report.contains("Ceremony      360        0\nMarket        500        0\n")
+  expect report.contains("  3 days closed for the Chinook spawning goal\n")
 }
 
 test "a priority that falls short is told by how much, and why" {

@@ -18,6 +18,7 @@ pub fn allow(season: Season, calendar: Calendar) -> Bool {
   can_be_fished(season, calendar)
     and keeps_goals(season, :cautious, calendar)
     and keeps_goals(season, :expected, calendar)
+    and season.runs.all(run => is_spared_if_below_goal(season, run, calendar))
     and keeps_priorities(season, :cautious, calendar)
     and keeps_priorities(season, :expected, calendar)
 }
@@ -43,6 +44,15 @@ fn keeps_goals(season: Season, forecast: Forecast, calendar: Calendar) -> Bool {
     unfished = river.follow_run(season, run, arrivals, Calendar()).spawning
     fished >= min(amount_of(run.goal), unfished)
   })
+}
+
+// A catch can cost no spawners, or come only in a better year, so spawners alone don't show this.
+fn is_spared_if_below_goal(season: Season, run: Run, calendar: Calendar) -> Bool {
+  cautious = river.follow_run(season, run, run.arrivals(:cautious), calendar)
+  if cautious.spawning >= amount_of(run.goal) { return true }
+
+  expected = river.follow_run(season, run, run.arrivals(:expected), calendar)
+  cautious.caught.all(amount => amount == 0) and expected.caught.all(amount => amount == 0)
 }
 
 // Each priority catches what it wants, or else all that it would if the lower ones stayed ashore.

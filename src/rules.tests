@@ -1,5 +1,5 @@
 import ./model { Day, Draw, ZeroToFour }
-import ./samples { opening, small_season }
+import ./samples { chinook_that_may_recover, doomed_chinook, opening, small_season }
 import ./season { Opening }
 import ./season_file
 
@@ -18,6 +18,13 @@ test "a run that misses its goal unfished can't be touched, under either forecas
   expect allows([opening(0, 4), opening(1, 4)], weak)
   expect not allows([opening(1, 3)], weak)
   expect not allows([opening(1, 3)], weak.replace("[100, 40, 10]", "[100, 40, 0]"))
+}
+
+test "a run below its goal can't be caught even where that costs it no spawners" {
+  expect not allows([opening(1, 3)], doomed_chinook())
+  expect not allows([opening(1, 3)], chinook_that_may_recover())
+  expect allows([opening(1, 4)], doomed_chinook())
+  expect allows([opening(1, 4)], chinook_that_may_recover())
 }
 
 test "a lower priority downstream may take only what a higher one upstream doesn't need" {

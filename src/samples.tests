@@ -28,6 +28,15 @@ pub const small_season = """
   }
   """
 
+// No Chinook would spawn, so catching them costs no spawners.
+pub fn doomed_chinook() -> Text {
+  small_season.replace(`"goal": 120`, `"goal": 120, "final_loss": 1`)
+}
+
+// The Chinook miss their goal under the cautious forecast, and have fish to spare under the
+// expected one. June 2 and 3 have Chinook only under the expected one.
+pub fn chinook_that_may_recover() -> Text { small_season.replace("[100, 40, 10]", "[100, 0, 0]") }
+
 pub fn june(day: Int) -> Date { Date.of(2027, 6, day) else panic("June has that day") }
 
 pub fn opening(rank: Size, day_in_june: Int) -> Opening {
