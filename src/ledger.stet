@@ -18,6 +18,10 @@ pub fn ledger(season: Season, run: Run, forecast: Forecast, calendar: Calendar) 
 
   claim result.arriving == result.caught.sum() + result.lost + result.spawning
   claim result.spawning == river.spawners(run, run.arrivals(forecast), calendar) / one_fish
+  claim result.caught.size == season.priorities.size and every rank, fish in result.caught {
+    fish == river.run_catch(run, run.arrivals(forecast), calendar, rank) / one_fish
+  }
+
   claim result.lost >= 0 and result.spawning >= 0 and every fish in result.caught { fish >= 0 }
 
   in_whole_fish(river.follow_run(season, run, run.arrivals(forecast), calendar))

@@ -40,6 +40,34 @@ pub spec fn spawners(run: Run, arrivals: [Amount], calendar: Calendar) -> Int {
     + survivors(last, run.route, run.first_day + arrivals.size - 1, calendar)
 }
 
+// The fish of a school that one priority catches: whatever its own gear on the route takes.
+pub spec fn school_catch(
+  school: Int,
+  route: [Hazard],
+  arrival_day: Int,
+  calendar: Calendar,
+  rank: Int,
+) -> Int {
+  last = route.last() else return 0
+  below = route[..route.size - 1]
+  earlier = school_catch(school, below, arrival_day, calendar, rank)
+  if not (is_gear_of(last, rank) and meets(last, arrival_day, calendar)) { return earlier }
+
+  passing = survivors(school, below, arrival_day, calendar)
+  earlier + passing - left_by(passing, last.share)
+}
+
+pub spec fn is_gear_of(hazard: Hazard, rank: Int) -> Bool {
+  hazard.cause is :fishery(owner, _) and owner == rank
+}
+
+// The fish of a run that one priority catches in the season.
+pub spec fn run_catch(run: Run, arrivals: [Amount], calendar: Calendar, rank: Int) -> Int {
+  last = arrivals.last() else return 0
+  run_catch(run, arrivals[..arrivals.size - 1], calendar, rank)
+    + school_catch(last, run.route, run.first_day + arrivals.size - 1, calendar, rank)
+}
+
 // A goal that's met stays met if more fish come on any days, or if any openings are withdrawn.
 pub proof fn more_fish_or_less_fishing_never_harms(
   run: Run,
@@ -79,6 +107,9 @@ proof fn more_survive(
 fn Fates.follow(edit self, school: Amount, route: [Hazard], arrival_day: Int, calendar: Calendar) {
   claim @arriving == old @arriving + school
   claim @spawning == old @spawning + survivors(school, route, arrival_day, calendar)
+  claim @caught.size == old @caught.size and every rank, amount in @caught {
+    amount == (old @caught)[rank] + school_catch(school, route, arrival_day, calendar, rank)
+  }
 
   @arriving += school
   var swimming: Amount = school
@@ -86,6 +117,9 @@ fn Fates.follow(edit self, school: Amount, route: [Hazard], arrival_day: Int, ca
     // Until the school spawns, its survivors make up the difference in the account.
     invariant @arriving == @caught.sum() + @lost + @spawning + swimming
     invariant swimming == survivors(school, route[..at], arrival_day, calendar)
+    invariant @caught.size == old @caught.size and every rank, amount in @caught {
+      amount == (old @caught)[rank] + school_catch(school, route[..at], arrival_day, calendar, rank)
+    }
 
     match hazard.cause {
       :river => @lost += take_share(edit swimming, hazard)
@@ -110,6 +144,8 @@ fn take_share(edit swimming: Amount, hazard: Hazard) -> Amount {
 pub fn follow_run(season: Season, run: Run, arrivals: [Amount], calendar: Calendar) -> Fates {
   claim result.arriving == arrivals.sum()
   claim result.spawning == spawners(run, arrivals, calendar)
+  claim result.caught.size == season.priorities.size
+  claim every rank, amount in result.caught { amount == run_catch(run, arrivals, calendar, rank) }
 
   var fates = Fates(season.priorities.size)
   for index, school in arrivals {
