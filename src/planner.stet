@@ -175,7 +175,7 @@ fn meet_all_around(season: Season, rank: Size) -> Calendar? {
 }
 
 pub fn propose(season: Season) -> Plan {
-  claim rules.allow(season, result.calendar)
+  claim rules.is_sound(season, result.calendar)
   claim every run in season.runs { rules.is_safe(run, run.arrivals(:cautious), result.calendar) }
 
   var calendar = Calendar(), standings = List<Standing>()

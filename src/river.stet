@@ -104,6 +104,57 @@ proof fn more_survive(
   }
 }
 
+// A priority that's met stays met if more fish come on any days, or if others' openings are
+// withdrawn.
+pub proof fn more_fish_or_fewer_rivals_never_harm(
+  run: Run,
+  arrivals: [Amount],
+  calendar: Calendar,
+  more: [Amount],
+  fewer: Calendar,
+  rank: Int,
+) {
+  require more.size == arrivals.size, every i in 0..arrivals.size { more[i] >= arrivals[i] }
+  require every opening in fewer { calendar.has(opening) }
+  require every opening in calendar { opening.rank != rank or fewer.has(opening) }
+  claim run_catch(run, more, fewer, rank) >= run_catch(run, arrivals, calendar, rank)
+
+  if arrivals.size > 0 {
+    last = arrivals.size - 1
+    more_fish_or_fewer_rivals_never_harm(run, arrivals[..last], calendar, more[..last], fewer, rank)
+    more_are_caught(
+      run.route,
+      run.first_day + last,
+      arrivals[last],
+      calendar,
+      more[last],
+      fewer,
+      rank,
+    )
+  }
+}
+
+// The same, for one school.
+proof fn more_are_caught(
+  route: [Hazard],
+  day: Int,
+  school: Int,
+  calendar: Calendar,
+  more: Int,
+  fewer: Calendar,
+  rank: Int,
+) {
+  require more >= school >= 0, every opening in fewer { calendar.has(opening) }
+  require every opening in calendar { opening.rank != rank or fewer.has(opening) }
+  claim school_catch(more, route, day, fewer, rank)
+    >= school_catch(school, route, day, calendar, rank)
+
+  if route.size > 0 {
+    more_are_caught(route[..route.size - 1], day, school, calendar, more, fewer, rank)
+    more_survive(route[..route.size - 1], day, school, calendar, more, fewer)
+  }
+}
+
 fn Fates.follow(edit self, school: Amount, route: [Hazard], arrival_day: Int, calendar: Calendar) {
   claim @arriving == old @arriving + school
   claim @spawning == old @spawning + survivors(school, route, arrival_day, calendar)

@@ -1,8 +1,50 @@
 // The rules that a calendar has to keep. They're judged by following the whole season again, and
 // use none of the planner's sums, so that a slip in the planner can't reach the staff.
 import ./amounts { Amount, amount_of, one_fish }
-import ./river { spawners }
-import ./season { Calendar, Forecast, Run, Season }
+import ./river { run_catch, spawners }
+import ./season { Calendar, Forecast, Opening, Priority, Run, Season }
+
+// Rules 2 to 4 of NOTES.md.
+pub spec fn is_sound(season: Season, calendar: Calendar) -> Bool {
+  keeps_to_dates(season, calendar)
+    and counts_no_gear_twice(season, calendar)
+    and (every run in season.runs { is_protected(season, run, calendar) })
+    and (every rank in 0..season.priorities.size {
+      has_its_share(season, rank, :cautious, calendar)
+        and has_its_share(season, rank, :expected, calendar)
+    })
+}
+
+pub spec fn keeps_to_dates(season: Season, calendar: Calendar) -> Bool {
+  every opening in calendar {
+    season.priorities.get(opening.rank) is some(priority)
+      and priority.first_day <= opening.day <= priority.last_day
+  }
+}
+
+pub spec fn counts_no_gear_twice(season: Season, calendar: Calendar) -> Bool {
+  every one in calendar {
+    every other in calendar { one == other or not share_gear(season, one, other) }
+  }
+}
+
+// Two openings are for the same gear in the same reach on the same day.
+pub spec fn share_gear(season: Season, one: Opening, other: Opening) -> Bool {
+  season.priorities.get(one.rank) is some(first)
+    and season.priorities.get(other.rank) is some(second)
+    and first.gear == second.gear
+    and first.reach == second.reach
+    and one.day == other.day
+}
+
+// The run keeps its goal under both forecasts. If it's below it under the cautious one, then nobody
+// catches any of it under either.
+pub spec fn is_protected(season: Season, run: Run, calendar: Calendar) -> Bool {
+  is_safe(run, run.arrivals(:cautious), calendar)
+    and is_safe(run, run.arrivals(:expected), calendar)
+    and (spawners(run, run.arrivals(:cautious), calendar) >= run.goal * one_fish
+      or is_untouched(season, run, calendar))
+}
 
 // The run meets its goal, or else has all the spawners that it would with no fishing.
 pub spec fn is_safe(run: Run, arrivals: [Amount], calendar: Calendar) -> Bool {
@@ -10,21 +52,64 @@ pub spec fn is_safe(run: Run, arrivals: [Amount], calendar: Calendar) -> Bool {
     or spawners(run, arrivals, calendar) >= spawners(run, arrivals, Calendar())
 }
 
-pub fn allow(season: Season, calendar: Calendar) -> Bool {
-  claim if result {
-    every run in season.runs { is_safe(run, run.arrivals(:cautious), calendar) }
+pub spec fn is_untouched(season: Season, run: Run, calendar: Calendar) -> Bool {
+  every rank in 0..season.priorities.size {
+    run_catch(run, run.arrivals(:cautious), calendar, rank) == 0
+      and run_catch(run, run.arrivals(:expected), calendar, rank) == 0
   }
-
-  can_be_fished(season, calendar)
-    and keeps_goals(season, :cautious, calendar)
-    and keeps_goals(season, :expected, calendar)
-    and season.runs.all(run => is_spared_if_below_goal(season, run, calendar))
-    and keeps_priorities(season, :cautious, calendar)
-    and keeps_priorities(season, :expected, calendar)
 }
 
-// Each opening is within its priority's dates, and has that gear in that reach to itself.
+// The priority catches what it wants, or else it would catch no more whatever days the lower ones
+// fished, and even if they all stayed ashore. It doesn't matter where on the river they are.
+pub spec fn has_its_share(
+  season: Season,
+  rank: Int,
+  forecast: Forecast,
+  calendar: Calendar,
+) -> Bool {
+  is_met(season, rank, forecast, calendar) or every other: Calendar {
+    if differ_only_below(rank, calendar, other) {
+      own_catch(season, rank, forecast, other) <= own_catch(season, rank, forecast, calendar)
+    }
+  }
+}
+
+pub spec fn differ_only_below(rank: Int, calendar: Calendar, other: Calendar) -> Bool {
+  (every opening in calendar { opening.rank > rank or other.has(opening) })
+    and (every opening in other { opening.rank > rank or calendar.has(opening) })
+}
+
+pub spec fn is_met(season: Season, rank: Int, forecast: Forecast, calendar: Calendar) -> Bool {
+  season.priorities.get(rank)?.wanted is some(wanted)
+    and own_catch(season, rank, forecast, calendar) >= wanted * one_fish
+}
+
+// What a priority catches of the run that it's for.
+pub spec fn own_catch(season: Season, rank: Int, forecast: Forecast, calendar: Calendar) -> Int {
+  priority = season.priorities.get(rank) else return 0
+  run = season.runs.get(priority.run) else return 0
+  run_catch(run, run.arrivals(forecast), calendar, rank)
+}
+
+pub fn allow(season: Season, calendar: Calendar) -> Bool {
+  claim result == is_sound(season, calendar)
+
+  if not can_be_fished(season, calendar) { return false }
+  for run in season.runs {
+    if not protects(season, run, calendar) { return false }
+  }
+
+  for rank in 0..season.priorities.size {
+    if not gets_share(season, rank, :cautious, calendar) { return false }
+    if not gets_share(season, rank, :expected, calendar) { return false }
+  }
+
+  true
+}
+
 fn can_be_fished(season: Season, calendar: Calendar) -> Bool {
+  claim result == (keeps_to_dates(season, calendar) and counts_no_gear_twice(season, calendar))
+
   var in_use = Set<(Size, Text, Int)>()
   for opening in calendar {
     priority = season.priorities[opening.rank]
@@ -35,15 +120,20 @@ fn can_be_fished(season: Season, calendar: Calendar) -> Bool {
   true
 }
 
-fn keeps_goals(season: Season, forecast: Forecast, calendar: Calendar) -> Bool {
-  claim result == every run in season.runs { is_safe(run, run.arrivals(forecast), calendar) }
+fn protects(season: Season, run: Run, calendar: Calendar) -> Bool {
+  claim result == is_protected(season, run, calendar)
 
-  season.runs.all(run => {
-    arrivals = run.arrivals(forecast)
-    fished = river.follow_run(season, run, arrivals, calendar).spawning
-    unfished = river.follow_run(season, run, arrivals, Calendar()).spawning
-    fished >= min(amount_of(run.goal), unfished)
-  })
+  keeps_goal(season, run, run.arrivals(:cautious), calendar)
+    and keeps_goal(season, run, run.arrivals(:expected), calendar)
+    and is_spared_if_below_goal(season, run, calendar)
+}
+
+fn keeps_goal(season: Season, run: Run, arrivals: [Amount], calendar: Calendar) -> Bool {
+  claim result == is_safe(run, arrivals, calendar)
+
+  fished = river.follow_run(season, run, arrivals, calendar).spawning
+  unfished = river.follow_run(season, run, arrivals, Calendar()).spawning
+  fished >= min(amount_of(run.goal), unfished)
 }
 
 // A catch can cost no spawners, or come only in a better year, so spawners alone don't show this.
@@ -55,17 +145,25 @@ fn is_spared_if_below_goal(season: Season, run: Run, calendar: Calendar) -> Bool
   cautious.caught.all(amount => amount == 0) and expected.caught.all(amount => amount == 0)
 }
 
-// Each priority catches what it wants, or else all that it would if the lower ones stayed ashore.
-fn keeps_priorities(season: Season, forecast: Forecast, calendar: Calendar) -> Bool {
-  for rank, priority in season.priorities {
-    run = season.runs[priority.run]
-    arrivals = run.arrivals(forecast)
-    caught = river.follow_run(season, run, arrivals, calendar).caught[rank]
-    if priority.wanted is some(wanted) and caught >= amount_of(wanted) { continue }
+fn gets_share(season: Season, rank: Size, forecast: Forecast, calendar: Calendar) -> Bool {
+  claim result == has_its_share(season, rank, forecast, calendar)
 
-    without_lower = calendar.filter(opening => opening.rank <= rank)
-    if caught < river.follow_run(season, run, arrivals, without_lower).caught[rank] { return false }
+  priority = season.priorities[rank]
+  run = season.runs[priority.run]
+  arrivals = run.arrivals(forecast)
+  caught = river.follow_run(season, run, arrivals, calendar).caught[rank]
+  if priority.wanted is some(wanted) and caught >= amount_of(wanted) { return true }
+
+  // The lower ones can do no better for it than to stay ashore.
+  without_lower = calendar.filter(opening => opening.rank <= rank)
+  most = river.follow_run(season, run, arrivals, without_lower).caught[rank]
+  prove differ_only_below(rank, calendar, without_lower)
+  prove own_catch(season, rank, forecast, without_lower) == most
+  prove every other: Calendar {
+    if differ_only_below(rank, calendar, other) { own_catch(season, rank, forecast, other) <= most }
+  } by {
+    river.more_fish_or_fewer_rivals_never_harm(run, arrivals, other, arrivals, without_lower, rank)
   }
 
-  true
+  caught >= most
 }

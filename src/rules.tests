@@ -1,4 +1,5 @@
-import ./model { Day, Draw, ZeroToFour }
+import ./model { Day, Draw, ZeroToFour, opening_on }
+import ./planner
 import ./samples { chinook_that_may_recover, doomed_chinook, opening, small_season }
 import ./season { Opening }
 import ./season_file
@@ -55,5 +56,21 @@ test "the rules agree with the model's" (draw: Draw, openings: List<(ZeroToFour,
   for count in 0..=min(openings.size, 6) {
     calendar = world.any_calendar(openings[..count])
     expect allow(season, calendar) == world.is_sound(calendar)
+  }
+}
+
+// Most generated calendars fail on their dates, so this tries those that only just pass or fail.
+test "the rules agree with the model's when a proposal gets one more opening" (
+  draw: Draw,
+  day: Day,
+) {
+  world = draw.world()
+  season = world.to_season()
+  proposed = planner.propose(season).calendar
+  for rank in 0..season.priorities.size {
+    for nearby in max(day - 2, 0)..=day + 2 {
+      calendar = Set.of(proposed.keys() + [opening_on(rank, nearby)])
+      expect allow(season, calendar) == world.is_sound(calendar)
+    }
   }
 }

@@ -1,6 +1,6 @@
 // A season as the planner sees it. Reaches, runs and priorities are named by their places in its
 // lists, and days by their day numbers.
-import ./amounts { Amount, Fish, Share, amount_of }
+import ./amounts { Amount, Fish, Share, amount_of, one_fish }
 
 pub data Season {
   reaches: List<Text>,  // from the mouth upstream
@@ -42,6 +42,9 @@ pub type Calendar = Set<Opening>
 
 // Returns the fish that arrive at the mouth on each day, from `first_day` on.
 pub fn Run.arrivals(self, forecast: Forecast) -> List<Amount> {
+  spec counts = if forecast is :cautious { @cautious } else { @expected }
+  claim result.size == counts.size and every day, fish in counts { result[day] == fish * one_fish }
+
   match forecast {
     :cautious => @cautious.map(fish => amount_of(fish))
     :expected => @expected.map(fish => amount_of(fish))
