@@ -178,6 +178,12 @@ pub fn propose(season: Season) -> Plan {
   claim rules.is_sound(season, result.calendar)
   claim every run in season.runs { rules.is_safe(run, run.arrivals(:cautious), result.calendar) }
 
+  // A priority that's short is never passed off as met, nor one that's met as short.
+  claim result.standings.size == season.priorities.size
+    and every rank, standing in result.standings {
+      (standing is :met) == rules.is_met(season, rank, :cautious, result.calendar)
+    }
+
   var calendar = Calendar(), standings = List<Standing>()
   for rank in 0..season.priorities.size {
     var standing = open_days(season, rank, edit calendar)
@@ -194,5 +200,11 @@ pub fn propose(season: Season) -> Plan {
   }
 
   if not rules.allow(season, calendar) { panic("the planner broke a goal or a priority") }
+  for rank, standing in standings {
+    if (standing is :met) != rules.gets_all_wanted(season, rank, :cautious, calendar) {
+      panic("the planner misjudged whether a priority is met")
+    }
+  }
+
   Plan { calendar, standings }
 }

@@ -2,17 +2,21 @@
 import time { Date }
 import unicode { Align }
 import zone
-import ./amounts { Share, whole_fish }
+import ./amounts { Share, one_fish, whole_fish }
 import ./ledger { Ledger }
 import ./planner { Obstacle, Plan, Standing }
 import ./river
-import ./season { Calendar, Forecast, Opening, Season }
+import ./rules
+import ./season { Calendar, Forecast, Opening, Run, Season }
 import ./withdrawals
 
 pub fn write(season: Season, plan: Plan) -> Text {
+  // No calendar is written out unless it keeps the rules.
+  proved require rules.is_sound(season, plan.calendar)
+
   order = withdrawals.order(season, plan.calendar)
   sections = [
-    warnings(season),
+    warnings(season, plan.calendar),
     calendar_section(season, plan.calendar),
     priorities_section(season, plan),
     catches_section(season, plan.calendar),
@@ -39,11 +43,31 @@ fn ledgers(season: Season, forecast: Forecast, calendar: Calendar) -> List<Ledge
   season.runs.map(run => ledger.ledger(season, run, forecast, calendar))
 }
 
-fn warnings(season: Season) -> Text {
+// Returns the run's cautious spawners if it misses its goal even with no fishing.
+fn spawners_if_short(season: Season, run: Run, calendar: ProofOnly<Calendar>) -> Int? {
+  proved require rules.is_protected(season, run, calendar)
+  spec unfished = river.spawners(run, run.arrivals(:cautious), Calendar()) / one_fish
+  claim if result is some(fish) { fish == unfished < run.goal } else { unfished >= run.goal }
+
+  // The warning can say that no opening takes any, and a run with no warning meets its goal.
+  claim if result is not none {
+    rules.is_untouched(season, run, calendar)
+  } else {
+    river.spawners(run, run.arrivals(:cautious), calendar) >= run.goal * one_fish
+  }
+
+  spec arrivals = run.arrivals(:cautious)
+  proof river.more_fish_or_less_fishing_never_harms(run, arrivals, calendar, arrivals, Calendar())
+  spawning = ledger.ledger(season, run, :cautious, Calendar()).spawning
+  if spawning < run.goal { spawning } else { none }
+}
+
+fn warnings(season: Season, calendar: Calendar) -> Text {
+  proved require rules.is_sound(season, calendar)
+
   var text = ""
   for run in season.runs {
-    unfished = ledger.ledger(season, run, :cautious, Calendar()).spawning
-    if unfished >= run.goal { continue }
+    unfished = spawners_if_short(season, run, proof_only(calendar)) else continue
     text.add(
       "WARNING: {run.name} misses its goal of {run.goal.with_commas()} even with no fishing.\n"
     )

@@ -145,25 +145,36 @@ fn is_spared_if_below_goal(season: Season, run: Run, calendar: Calendar) -> Bool
   cautious.caught.all(amount => amount == 0) and expected.caught.all(amount => amount == 0)
 }
 
+pub fn gets_all_wanted(season: Season, rank: Size, forecast: Forecast, calendar: Calendar) -> Bool {
+  claim result == is_met(season, rank, forecast, calendar)
+
+  season.priorities[rank].wanted is some(wanted)
+    and follow_own_catch(season, rank, forecast, calendar) >= amount_of(wanted)
+}
+
+fn follow_own_catch(season: Season, rank: Size, forecast: Forecast, calendar: Calendar) -> Amount {
+  claim result == own_catch(season, rank, forecast, calendar)
+
+  run = season.runs[season.priorities[rank].run]
+  river.follow_run(season, run, run.arrivals(forecast), calendar).caught[rank]
+}
+
 fn gets_share(season: Season, rank: Size, forecast: Forecast, calendar: Calendar) -> Bool {
   claim result == has_its_share(season, rank, forecast, calendar)
 
-  priority = season.priorities[rank]
-  run = season.runs[priority.run]
-  arrivals = run.arrivals(forecast)
-  caught = river.follow_run(season, run, arrivals, calendar).caught[rank]
-  if priority.wanted is some(wanted) and caught >= amount_of(wanted) { return true }
+  if gets_all_wanted(season, rank, forecast, calendar) { return true }
 
   // The lower ones can do no better for it than to stay ashore.
   without_lower = calendar.filter(opening => opening.rank <= rank)
-  most = river.follow_run(season, run, arrivals, without_lower).caught[rank]
+  most = follow_own_catch(season, rank, forecast, without_lower)
+  spec run = season.runs[season.priorities[rank].run]
+  spec arrivals = run.arrivals(forecast)
   prove differ_only_below(rank, calendar, without_lower)
-  prove own_catch(season, rank, forecast, without_lower) == most
   prove every other: Calendar {
     if differ_only_below(rank, calendar, other) { own_catch(season, rank, forecast, other) <= most }
   } by {
     river.more_fish_or_fewer_rivals_never_harm(run, arrivals, other, arrivals, without_lower, rank)
   }
 
-  caught >= most
+  follow_own_catch(season, rank, forecast, calendar) >= most
 }
