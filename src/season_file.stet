@@ -3,6 +3,7 @@ import json { Json }
 import time { Date }
 import unicode
 import ./amounts { Fish, Share }
+import ./river { is_gear_of }
 import ./season { Hazard, Priority, Run, Season }
 
 pub data SeasonFile is Json {
@@ -40,12 +41,103 @@ pub data Invalid { message: Text }
 
 fn invalid(message: Str) -> Invalid { Invalid { message } }
 
+// The season has the file's reaches, runs and priorities, in the file's order.
+pub spec fn SeasonFile.describes(self, season: Season) -> Bool {
+  season.reaches == @reaches.map(reach => reach.name)
+    and season.priorities.size == @priorities.size
+    and season.runs.size == @runs.size
+    and (every rank, entry in @priorities { @describes_priority(entry, season.priorities[rank]) })
+    and (every at, entry in @runs { @describes_run(entry, season.runs[at], season.priorities) })
+}
+
+pub spec fn SeasonFile.describes_priority(self, entry: PriorityEntry, priority: Priority) -> Bool {
+  priority.name == entry.name
+    and priority.gear == entry.gear
+    and priority.wanted == entry.wanted
+    and priority.first_day == entry.from.day_number()
+    and priority.last_day == entry.to.day_number()
+    and priority.run < @runs.size
+    and @runs[priority.run].name == entry.run
+    and priority.reach < @reaches.size
+    and @reaches[priority.reach].name == entry.reach
+    and priority.days_from_mouth == @reaches[..priority.reach + 1].sum(reach => reach.travel_days)
+}
+
+pub spec fn SeasonFile.describes_run(
+  self,
+  entry: RunEntry,
+  run: Run,
+  priorities: [Priority],
+) -> Bool {
+  run.name == entry.name
+    and run.goal == entry.goal
+    and run.first_day == entry.first_day.day_number()
+    and run.cautious == entry.cautious
+    and run.expected == entry.expected
+    and run.route
+      == @route_through(@reaches_swum(entry), entry.name, priorities)
+        + [Hazard { cause: :river, share: entry.final_loss }]
+}
+
+// How many reaches the run swims through.
+pub spec fn SeasonFile.reaches_swum(self, run: RunEntry) -> Int {
+  name = run.last_reach else return @reaches.size
+  (@reaches.find_where(reach => reach.name == name) else -1) + 1
+}
+
+// What a run meets in the first reaches: in each, its loss and then the gear that's set there.
+pub spec fn SeasonFile.route_through(
+  self,
+  count: Int,
+  run: Str,
+  priorities: [Priority],
+) -> [Hazard] {
+  if not 0 < count <= @reaches.size { return [] }
+  @route_through(count - 1, run, priorities)
+    + [Hazard { cause: :river, share: @reaches[count - 1].loss }]
+    + @gear_in(count - 1, run, priorities)
+}
+
+// The gear of those priorities that fish in a reach, with the highest one's first.
+pub spec fn SeasonFile.gear_in(self, reach: Int, run: Str, priorities: [Priority]) -> [Hazard] {
+  lowest = priorities.last() else return []
+  rank = Size.of(priorities.size - 1) else return []
+  higher = @gear_in(reach, run, priorities[..rank])
+  if lowest.reach != reach { return higher }
+  share = @listed_rate(lowest.gear, run) else return higher
+  higher + [Hazard { cause: :fishery(rank, lowest.days_from_mouth), share }]
+}
+
+pub spec fn SeasonFile.listed_rate(self, gear_name: Str, run: Str) -> Share? {
+  at = try @gear.find_where(gear => gear.name == gear_name)
+  @gear[at].catch_rates.get(run)
+}
+
+pub spec fn are_distinct(names: [Text]) -> Bool {
+  every j in 0..names.size {
+    every i in 0..j { names[i] != names[j] }
+  }
+}
+
 pub fn parse(source: [u8]) -> Season {
+  claim if succeeds {
+    any json.decode_strict<SeasonFile>(_) returned file { file.describes(result) }
+  }
+
   file = json.decode_strict<SeasonFile>(source) catch e { fail invalid("{e}") }
   file.to_season()
 }
 
 pub fn SeasonFile.to_season(self) -> Season {
+  claim if succeeds { @describes(result) }
+
+  // A name can only mean one thing.
+  claim if succeeds {
+    are_distinct(result.reaches)
+      and are_distinct(@runs.map(run => run.name))
+      and are_distinct(@gear.map(gear => gear.name))
+  }
+
   if @reaches.is_empty() { fail invalid("there are no reaches") }
   if @runs.is_empty() { fail invalid("there are no runs") }
   check_names("reach", @reach_names())
@@ -67,6 +159,8 @@ fn SeasonFile.run_names(self) -> List<Text> { @runs.map(run => run.name) }
 
 // Names that differ only in case count as the same, since a reader of the plan would confuse them.
 fn check_names(kind: Str, names: [Text]) {
+  claim if succeeds { are_distinct(names) }
+
   var seen = Set<Text>()
   for name in names {
     if unicode.trim(name).is_empty() { fail invalid("a {kind} has a blank name") }
@@ -114,11 +208,15 @@ fn check_forecast(run: RunEntry) {
 
 // Returns the place of the highest reach that the run swims through.
 fn SeasonFile.last_reach(self, run: RunEntry) -> Size {
+  claim if succeeds and not @reaches.is_empty() { result + 1 == @reaches_swum(run) }
+
   name = run.last_reach else return @reaches.size - 1
   find_name("run '{run.name}'", "reach", name, @reach_names())
 }
 
 fn SeasonFile.to_priority(self, entry: PriorityEntry) -> Priority {
+  claim if succeeds { @describes_priority(entry, result) }
+
   owner = "priority '{entry.name}'"
   reach = find_name(owner, "reach", entry.reach, @reach_names())
   run = find_name(owner, "run", entry.run, @run_names())
@@ -141,17 +239,41 @@ fn SeasonFile.to_priority(self, entry: PriorityEntry) -> Priority {
 }
 
 fn SeasonFile.catch_rate(self, gear_name: Str, run_name: Str) -> Share {
+  claim @listed_rate(gear_name, run_name) == result
+
   gear = @gear.first_where(gear => gear.name == gear_name) else panic("the gear was looked up")
   gear.catch_rates.get(run_name) else panic("each gear has a rate for each run")
 }
 
 fn SeasonFile.to_run(self, entry: RunEntry, priorities: [Priority]) -> Run {
+  claim if succeeds { @describes_run(entry, result, priorities) }
+
+  // No gear that the run swims past is left out of its route, and none is met twice.
+  claim if succeeds {
+    every rank, priority in priorities {
+      result.route.count(hazard => is_gear_of(hazard, rank))
+        == if priority.reach < @reaches_swum(entry) { 1 } else { 0 }
+    }
+  }
+
   var route = List<Hazard>()
-  for reach in 0..=@last_reach(entry) {
+  for reach in 0..@last_reach(entry) + 1 {
+    invariant route == @route_through(reach, entry.name, priorities)
+    invariant every rank, priority in priorities {
+      route.count(hazard => is_gear_of(hazard, rank)) == if priority.reach < reach { 1 } else { 0 }
+    }
+
     route.push(Hazard { cause: :river, share: @reaches[reach].loss })
 
     // Where priorities share a reach, the higher one meets the fish first.
+    spec below = route
     for rank, priority in priorities {
+      invariant route == below + @gear_in(reach, entry.name, priorities[..rank])
+      invariant every owner, other in priorities {
+        route.count(hazard => is_gear_of(hazard, owner))
+          == if other.reach < reach or (other.reach == reach and owner < rank) { 1 } else { 0 }
+      }
+
       if priority.reach != reach { continue }
       share = @catch_rate(priority.gear, entry.name)
       route.push(Hazard { cause: :fishery(rank, priority.days_from_mouth), share })
