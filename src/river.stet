@@ -155,6 +155,60 @@ proof fn more_are_caught(
   }
 }
 
+// If two calendars differ only in what one day's school meets, the run's spawners differ by that
+// school's.
+pub proof fn only_one_school_differs(
+  run: Run,
+  arrivals: [Amount],
+  day: Int,
+  one: Calendar,
+  other: Calendar,
+) {
+  require every i in 0..arrivals.size {
+    run.first_day + i == day or take_the_same(run.route, run.first_day + i, one, other)
+  }
+
+  spec school = arrivals.get(day - run.first_day) else 0
+  claim spawners(run, arrivals, other) - spawners(run, arrivals, one)
+    == survivors(school, run.route, day, other) - survivors(school, run.route, day, one)
+
+  none_survive_of_none(run.route, day, one)
+  none_survive_of_none(run.route, day, other)
+  if arrivals.size > 0 {
+    last = arrivals.size - 1
+    only_one_school_differs(run, arrivals[..last], day, one, other)
+    if run.first_day + last != day {
+      as_many_survive(run.route, run.first_day + last, arrivals[last], one, other)
+    }
+  }
+}
+
+// Under both calendars, a day's school meets the same hazards, apart from any that take nothing.
+pub spec fn take_the_same(route: [Hazard], day: Int, one: Calendar, other: Calendar) -> Bool {
+  every hazard in route {
+    hazard.share == 0 or meets(hazard, day, one) == meets(hazard, day, other)
+  }
+}
+
+pub proof fn as_many_survive(
+  route: [Hazard],
+  day: Int,
+  school: Int,
+  one: Calendar,
+  other: Calendar,
+) {
+  require take_the_same(route, day, one, other)
+  claim survivors(school, route, day, one) == survivors(school, route, day, other)
+
+  if route.size > 0 {
+    as_many_survive(route[..route.size - 1], day, school, one, other)
+  }
+}
+
+pub proof fn none_survive_of_none(route: [Hazard], day: Int, calendar: Calendar) {
+  claim survivors(0, route, day, calendar) == 0
+}
+
 fn Fates.follow(edit self, school: Amount, route: [Hazard], arrival_day: Int, calendar: Calendar) {
   claim @arriving == old @arriving + school
   claim @spawning == old @spawning + survivors(school, route, arrival_day, calendar)

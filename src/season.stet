@@ -2,10 +2,21 @@
 // lists, and days by their day numbers.
 import ./amounts { Amount, Fish, Share, amount_of, one_fish }
 
-pub data Season {
-  reaches: List<Text>,  // from the mouth upstream
-  runs: List<Run>,
-  priorities: List<Priority>,  // the highest first, so a priority's place is its rank
+pub type Season {
+  pub readonly reaches: List<Text>,  // from the mouth upstream
+  pub readonly runs: List<Run>,
+  pub readonly priorities: List<Priority>,  // the highest first, so a priority's place is its rank
+}
+  claim every run in @runs { run.fits(@priorities) }
+
+pub fn Season.new(
+  take reaches: List<Text>,
+  take runs: List<Run>,
+  take priorities: List<Priority>,
+) -> Season {
+  proved require every run in runs { run.fits(priorities) }
+
+  Season { reaches, runs, priorities }
 }
 
 pub type Forecast = cautious | expected
@@ -39,6 +50,14 @@ pub data Priority {
 pub data Opening { rank: Size, day: Int }
 
 pub type Calendar = Set<Opening>
+
+// The run's forecasts cover the same days, and its route agrees with each priority about how far
+// upstream that one fishes. So an opening meets only the school of its `arrival_day`.
+pub spec fn Run.fits(self, priorities: [Priority]) -> Bool {
+  @cautious.size == @expected.size and every hazard in @route {
+    if hazard.cause is :fishery(rank, days) { priorities.get(rank)?.days_from_mouth == days }
+  }
+}
 
 // Returns the fish that arrive at the mouth on each day, from `first_day` on.
 pub fn Run.arrivals(self, forecast: Forecast) -> List<Amount> {

@@ -146,11 +146,19 @@ pub fn SeasonFile.to_season(self) -> Season {
   check_names("priority", @priorities.map(priority => priority.name))
   for gear in @gear { @check_rates(gear) }
   for run in @runs { check_forecast(run) }
+  prove every run in @runs { run.cautious.size == run.expected.size }
 
   var priorities = List<Priority>(), runs = List<Run>()
   for entry in @priorities { priorities.push(@to_priority(entry)) }
-  for entry in @runs { runs.push(@to_run(entry, priorities)) }
-  Season { reaches: @reach_names(), runs, priorities }
+  for at, entry in @runs {
+    invariant runs.size == at
+    invariant every run in runs { run.fits(priorities) }
+    invariant every i in 0..at { @describes_run(@runs[i], runs[i], priorities) }
+
+    runs.push(@to_run(entry, priorities))
+  }
+
+  Season(@reach_names(), runs, priorities)
 }
 
 fn SeasonFile.reach_names(self) -> List<Text> { @reaches.map(reach => reach.name) }
@@ -189,6 +197,8 @@ fn SeasonFile.check_rates(self, gear: GearEntry) {
 }
 
 fn check_forecast(run: RunEntry) {
+  claim if succeeds { run.cautious.size == run.expected.size }
+
   owner = "run '{run.name}'"
   if run.expected.size != run.cautious.size {
     fail invalid("{owner}: expected and cautious must have the same number of days")
@@ -247,6 +257,7 @@ fn SeasonFile.catch_rate(self, gear_name: Str, run_name: Str) -> Share {
 
 fn SeasonFile.to_run(self, entry: RunEntry, priorities: [Priority]) -> Run {
   claim if succeeds { @describes_run(entry, result, priorities) }
+  claim if succeeds and entry.cautious.size == entry.expected.size { result.fits(priorities) }
 
   // No gear that the run swims past is left out of its route, and none is met twice.
   claim if succeeds {

@@ -1,6 +1,6 @@
 // Says which openings to give up first if the runs come in low, and how many it would take.
-import ./amounts { Amount, Share, amount_of, remainder }
-import ./river
+import ./amounts { Amount, Share, amount_of, left_by, one_fish, remainder }
+import ./river { spawners }
 import ./season { Calendar, Opening, Run, Season }
 
 // Returns every opening, with the lowest priority's first. Among a priority's days, the first is
@@ -49,28 +49,97 @@ fn spawners_saved(
   )
 }
 
+// `left` is the calendar once the first openings of the order are withdrawn.
+pub spec fn is_left(left: Calendar, order: [Opening], count: Int) -> Bool {
+  0 <= count <= order.size and every opening: Opening {
+    left.has(opening) == (order.has(opening) and not order[..count].has(opening))
+  }
+}
+
+// Returns the fish that arrive if the run is below its cautious forecast by a share on every day.
+pub fn low_arrivals(run: Run, shortfall: Share) -> List<Amount> {
+  claim result.size == run.cautious.size
+    and every day, fish in run.cautious { result[day] == left_by(fish * one_fish, shortfall) }
+
+  run.cautious.map(fish => remainder(amount_of(fish), shortfall))
+}
+
 // Returns the run's spawners with no opening withdrawn, then with the first, the first two and so
 // on, if it arrives below its cautious forecast by the given share on every day.
 pub fn spawners_after(season: Season, run: Run, order: [Opening], shortfall: Share) -> List<Int> {
-  arrivals = run.arrivals(:cautious).map(school => remainder(school, shortfall))
+  proved require run.fits(season.priorities)
+  claim result.size == order.size + 1 and result.is_sorted()
+  claim every count, amount in result {
+    every left: Calendar {
+      if is_left(left, order, count) { amount == spawners(run, low_arrivals(run, shortfall), left) }
+    }
+  }
+
+  arrivals = low_arrivals(run, shortfall)
   var calendar = Set.of(order)
   var spawning: Int = river.follow_run(season, run, arrivals, calendar).spawning
   var totals: List<Int> = [spawning]
-  for opening in order {
+  prove every left: Calendar {
+    if is_left(left, order, 0) { spawning == spawners(run, arrivals, left) }
+  } by {
+    same_openings_same_spawners(run, arrivals, calendar, left)
+  }
+
+  for at, opening in order {
+    invariant is_left(calendar, order, at) and spawning == spawners(run, arrivals, calendar)
+    invariant totals.size == at + 1 and totals.is_sorted() and totals[at] == spawning
+    invariant every count, amount in totals {
+      every left: Calendar {
+        if is_left(left, order, count) { amount == spawners(run, arrivals, left) }
+      }
+    }
+
     // Only one school passes during an opening, so only that one is followed again.
     day = season.arrival_day(opening)
     school = remainder(amount_of(run.arriving_on(day, :cautious)), shortfall)
+    spec before = calendar
     spawning -= river.follow_school(season, run, school, day, calendar).spawning
     _ = calendar.swap_remove(opening)
     spawning += river.follow_school(season, run, school, day, calendar).spawning
+    proof river.only_one_school_differs(run, arrivals, day, before, calendar)
+    proof river.more_fish_or_less_fishing_never_harms(run, arrivals, before, arrivals, calendar)
+    prove is_left(calendar, order, at + 1)
+    prove spawning == spawners(run, arrivals, calendar)
+    prove every left: Calendar {
+      if is_left(left, order, at + 1) { spawning == spawners(run, arrivals, left) }
+    } by {
+      same_openings_same_spawners(run, arrivals, calendar, left)
+    }
+
     totals.push(spawning)
   }
 
   totals
 }
 
+proof fn same_openings_same_spawners(run: Run, arrivals: [Amount], one: Calendar, other: Calendar) {
+  require every opening: Opening { one.has(opening) == other.has(opening) }
+  claim spawners(run, arrivals, one) == spawners(run, arrivals, other)
+
+  river.more_fish_or_less_fishing_never_harms(run, arrivals, one, arrivals, other)
+  river.more_fish_or_less_fishing_never_harms(run, arrivals, other, arrivals, one)
+}
+
 // Returns how many openings have to go for the run to meet its goal, or none if all aren't enough.
 pub fn count_needed(season: Season, run: Run, order: [Opening], shortfall: Share) -> Size? {
+  proved require run.fits(season.priorities)
+
+  // That many are enough, as is any larger number, and no smaller one is.
+  claim if result is some(needed) { needed <= order.size }
+  claim every count in 0..=order.size {
+    every left: Calendar {
+      if is_left(left, order, count) {
+        (spawners(run, low_arrivals(run, shortfall), left) >= run.goal * one_fish)
+          == (result is some(needed) and count >= needed)
+      }
+    }
+  }
+
   spawners_after(season, run, order, shortfall).find_where(amount => amount >= amount_of(run.goal))
 }
 
