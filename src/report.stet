@@ -206,7 +206,7 @@ fn runs_section(season: Season, calendar: Calendar) -> Text {
 fn withdrawals_section(season: Season, order: [Opening]) -> Text {
   if order.is_empty() { return "" }
 
-  spawners = season.runs.map(run => withdrawals.spawners_after(season, run, order, 0))
+  spawners = season.runs.map(run => withdrawals.column(season, run, order))
   var rows: List<List<Text>> = [
     ["Order", "Date", "Reach", "Priority"] + season.runs.map(run => run.name),
   ]
@@ -218,9 +218,8 @@ fn withdrawals_section(season: Season, order: [Opening]) -> Text {
       season.reaches[priority.reach],
       priority.name,
     ]
-    for index, run in season.runs {
-      is_affected = withdrawals.affects(season, opening, run)
-      row.push(if is_affected { whole_fish(spawners[index][at + 1]).with_commas() } else { "-" })
+    for column in spawners {
+      row.push(column[at].map(fish => fish.with_commas()) else "-")
     }
 
     rows.push(row)

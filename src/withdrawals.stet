@@ -1,6 +1,6 @@
 // Says which openings to give up first if the runs come in low, and how many it would take.
-import ./amounts { Amount, Share, amount_of, left_by, one_fish, remainder }
-import ./river { spawners }
+import ./amounts { Amount, Share, amount_of, left_by, one_fish, remainder, whole_fish }
+import ./river { is_gear_of, spawners }
 import ./season { Calendar, Opening, Run, Season }
 
 // Returns every opening, with the lowest priority's first. Among a priority's days, the first is
@@ -143,10 +143,72 @@ pub fn count_needed(season: Season, run: Run, order: [Opening], shortfall: Share
   spawners_after(season, run, order, shortfall).find_where(amount => amount >= amount_of(run.goal))
 }
 
-// Says whether the opening's gear meets any of the run under the cautious forecast, and catches it.
-pub fn affects(season: Season, opening: Opening, run: Run) -> Bool {
+// Returns a run's column in the table of withdrawals: its whole spawners under the cautious
+// forecast once each opening and those before it are withdrawn, or none for an opening that misses
+// the run.
+pub fn column(season: Season, run: Run, order: [Opening]) -> List<Int?> {
+  proved require run.fits(season.priorities)
+  claim result.size == order.size
+  claim every at, cell in result { (cell is none) == misses(season, order[at], run) }
+  claim every at, cell in result {
+    every left: Calendar {
+      if cell is some(fish) and is_left(left, order, at + 1) {
+        fish == spawners(run, run.arrivals(:cautious), left) / one_fish
+      }
+    }
+  }
+
+  totals = spawners_after(season, run, order, 0)
+  prove low_arrivals(run, 0) == run.arrivals(:cautious)
+  List.filled_by(order.size, at => {
+    if affects(season, order[at], run) { whole_fish(totals[at + 1]) } else { none }
+  })
+}
+
+// The cautious forecast has none of the run passing on the opening's day, or its gear takes none.
+pub spec fn misses(season: Season, opening: Opening, run: Run) -> Bool {
+  priority = season.priorities.get(opening.rank) else return true
+  passing = run.cautious.get(opening.day - priority.days_from_mouth - run.first_day) else 0
+  passing == 0
+    or every hazard in run.route { not is_gear_of(hazard, opening.rank) or hazard.share == 0 }
+}
+
+fn affects(season: Season, opening: Opening, run: Run) -> Bool {
+  proved require run.fits(season.priorities)
+  claim result == not misses(season, opening, run)
+
   run.arriving_on(season.arrival_day(opening), :cautious) > 0
     and run.route.any(
       hazard => hazard.cause is :fishery(rank, _) and rank == opening.rank and hazard.share > 0
     )
+}
+
+// Keeping any of the openings that miss a run costs it no spawners, however far below the cautious
+// forecast it comes in on each day.
+pub proof fn openings_that_miss_a_run_can_stay(
+  season: Season,
+  run: Run,
+  arrivals: [Amount],
+  calendar: Calendar,
+  kept: Calendar,
+) {
+  require run.fits(season.priorities), arrivals.size <= run.cautious.size
+  require every day, school in arrivals { school <= run.cautious[day] * one_fish }
+  require every opening: Opening {
+    kept.has(opening) == calendar.has(opening) or misses(season, opening, run)
+  }
+
+  claim spawners(run, arrivals, kept) == spawners(run, arrivals, calendar)
+
+  if arrivals.size > 0 {
+    last = arrivals.size - 1
+    day = run.first_day + last
+    openings_that_miss_a_run_can_stay(season, run, arrivals[..last], calendar, kept)
+    if arrivals[last] == 0 {
+      river.none_survive_of_none(run.route, day, calendar)
+      river.none_survive_of_none(run.route, day, kept)
+    } else {
+      river.as_many_survive(run.route, day, arrivals[last], calendar, kept)
+    }
+  }
 }
