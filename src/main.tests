@@ -38,7 +38,7 @@ const small_plan = """
 
   OPENINGS TO WITHDRAW FIRST
   Each row shows the cautious forecast's spawners once it and those above it are withdrawn.
-  A dash means that the opening takes none of that run, and needn't close for its sake.
+  A dash means that it takes none of that run in that forecast, and needn't close for its sake.
 
   Order  Date            Reach  Priority  Sockeye  Chinook
   1      Thu 2027-06-03  Mouth  Market      2,295      135

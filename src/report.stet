@@ -227,7 +227,7 @@ fn withdrawals_section(season: Season, order: [Opening]) -> Text {
 
   "OPENINGS TO WITHDRAW FIRST\n"
     + "Each row shows the cautious forecast's spawners once it and those above it are withdrawn.\n"
-    + "A dash means that the opening takes none of that run, and needn't close for its sake.\n\n"
+    + "A dash means that it takes none of that run in that forecast, and needn't close for its sake.\n\n"
     + columns(rows, 4)
 }
 

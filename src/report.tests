@@ -22,6 +22,15 @@ test "a run that's warned of isn't caught, under either forecast" {
   expect report.contains("  3 days closed for the Chinook spawning goal\n")
 }
 
+test "a dash speaks only of the cautious forecast" {
+  // The market fishes June 3, which has Chinook only under the expected forecast.
+  source = small_season.replace("[100, 40, 10]", "[150, 0, 0]")
+  report = report_for(source)
+  expect report.contains("Market      1,500       10\n")
+  expect report.contains("Thu 2027-06-03  Mouth  Market      2,520        -\n")
+  expect report.contains("takes none of that run in that forecast")
+}
+
 test "a priority that falls short is told by how much, and why" {
   greedy = report_for(small_season.replace(`"wanted": 150`, `"wanted": 600`))
   expect greedy.contains(
