@@ -1,12 +1,18 @@
 #!/usr/bin/env python3
-# Plans a year on a long river with the built program, and checks the accounts that it prints.
+# Plans two year-long seasons on a long river with the built program. For each, it reads the calendar
+# that's printed, follows the fish itself from the season file, and checks the rules of NOTES.md and
+# the figures in each table.
+import datetime
 import json
 import math
 import os
 import random
+import re
 import subprocess
 
 DAYS, RUNS, REACHES, GEARS, PRIORITIES = 365, 12, 20, 4, 40
+MILLION = 1_000_000
+FORECASTS = ["cautious", "expected"]
 rng = random.Random(1)
 
 
@@ -21,29 +27,250 @@ def make_run(index):
             "expected": expected, "cautious": cautious}
 
 
-def make_priority(index):
+def make_priority(index, runs):
     run = rng.choice(runs[1:])
     return {"name": f"priority{index}", "reach": f"reach{rng.randrange(REACHES)}",
             "gear": f"gear{rng.randrange(GEARS)}", "run": run["name"],
             "wanted": sum(run["cautious"]) // 50, "from": "2027-01-01", "to": "2028-12-31"}
 
 
-runs = [make_run(index) for index in range(RUNS)]
-season = {
-    "reaches": [{"name": f"reach{i}", "travel_days": 2, "loss": 0.01} for i in range(REACHES)],
-    "runs": runs,
-    "gear": [{"name": f"gear{i}", "catch_rates": {r["name"]: rng.randint(1, 30) / 100 for r in runs}}
-             for i in range(GEARS)],
-    "priorities": [make_priority(index) for index in range(PRIORITIES)],
-}
+def ordinary_season():
+    runs = [make_run(index) for index in range(RUNS)]
+    return {
+        "reaches": [{"name": f"reach{i}", "travel_days": 2, "loss": 0.01} for i in range(REACHES)],
+        "runs": runs,
+        "gear": [{"name": f"gear{i}",
+                  "catch_rates": {run["name"]: rng.randint(1, 30) / 100 for run in runs}}
+                 for i in range(GEARS)],
+        "priorities": [make_priority(index, runs) for index in range(PRIORITIES)],
+    }
 
-plan = subprocess.run([os.environ["PROGRAM"], "-"], input=json.dumps(season), text=True,
-                      stdout=subprocess.PIPE, check=True, timeout=60).stdout
-rows = plan.split("\nRUNS\n")[1].split("\n\n")[0].splitlines()[1:]
-assert len(rows) == 2 * RUNS
-for row in rows:
-    name, forecast, *counts = row.replace(",", "").split()
-    arriving, caught, lost, spawning, goal = map(int, counts)
-    run = next(run for run in runs if run["name"] == name)
-    assert arriving == sum(run[forecast]) == caught + lost + spawning, row
-    assert spawning >= goal == run["goal"] and caught > 0, row
+
+# Priorities want more in less time, and the weak run misses its goal and turns off halfway up.
+def hard_season():
+    season = ordinary_season()
+    for reach in season["reaches"]:
+        reach.update(travel_days=rng.randrange(4), loss=rng.randrange(20_000) / MILLION)
+    for run in season["runs"]:
+        run.update(first_day=str(date_of("2027-01-01", rng.randrange(20))),
+                   final_loss=rng.randrange(50_000) / MILLION)
+    weak = season["runs"][0]
+    weak.update(goal=sum(weak["cautious"]), last_reach=f"reach{REACHES // 2}")
+    for index, priority in enumerate(season["priorities"]):
+        start = date_of("2027-01-01", rng.randrange(60, 260))
+        priority.update({"wanted": None if index % 10 == 9 else priority["wanted"] * 2,
+                         "from": str(start), "to": str(date_of(str(start), rng.randrange(10, 90)))})
+    return season
+
+
+def date_of(text, days_later=0):
+    return datetime.date.fromisoformat(text) + datetime.timedelta(days_later)
+
+
+def day_of(text):
+    return date_of(text[-10:]).toordinal()
+
+
+def left_by(amount, share):
+    return amount * (MILLION - round(share * MILLION)) // MILLION
+
+
+class River:
+    """Follows fish in millionths. A calendar is a set of (rank, day)."""
+
+    def __init__(self, season):
+        self.runs = {run["name"]: run for run in season["runs"]}
+        self.priorities = season["priorities"]
+        self.rates = {gear["name"]: gear["catch_rates"] for gear in season["gear"]}
+        self.reaches = season["reaches"]
+        self.ranks_in, self.days_to, days = {}, {}, 0
+        for reach in self.reaches:
+            days += reach["travel_days"]
+            self.days_to[reach["name"]] = days
+            self.ranks_in[reach["name"]] = [
+                rank for rank, each in enumerate(self.priorities) if each["reach"] == reach["name"]]
+
+    def arrival(self, opening):
+        rank, day = opening
+        return day - self.days_to[self.priorities[rank]["reach"]]
+
+    def school(self, run, forecast, arrival, calendar, shortfall=0):
+        """Returns the spawners of the fish that arrive on one day, and the catches by rank."""
+        index = arrival - day_of(run["first_day"])
+        fish = left_by(run[forecast][index] * MILLION, shortfall) if 0 <= index < DAYS else 0
+        caught = [0] * len(self.priorities)
+        for reach in self.reaches:
+            fish = left_by(fish, reach["loss"])
+            for rank in self.ranks_in[reach["name"]]:
+                if (rank, arrival + self.days_to[reach["name"]]) in calendar:
+                    left = left_by(fish, self.rates[self.priorities[rank]["gear"]][run["name"]])
+                    caught[rank], fish = fish - left, left
+            if reach["name"] == run.get("last_reach"):
+                break
+        return left_by(fish, run.get("final_loss", 0)), caught
+
+    def follow(self, run, forecast, calendar, shortfall=0):
+        """Returns the same for the whole run."""
+        first = day_of(run["first_day"])
+        schools = [self.school(run, forecast, first + i, calendar, shortfall) for i in range(DAYS)]
+        spawners, catches = zip(*schools)
+        return sum(spawners), [sum(by_school) for by_school in zip(*catches)]
+
+    def own_catch(self, rank, forecast, calendar):
+        return self.follow(self.runs[self.priorities[rank]["run"]], forecast, calendar)[1][rank]
+
+
+def table(plan, heading):
+    """Returns the cells of the rows below the one that starts with the given headings."""
+    rows = re.search(rf"^{heading}.*\n((.+\n)+)", plan, re.MULTILINE)[1]
+    rows = re.sub(r"(?<=\d),(?=\d)", "", rows)
+    return [re.split(r" {2,}", row.strip()) for row in rows.splitlines()]
+
+
+def read_calendar(river, plan):
+    """Returns the catch that's shown for each opening, after checking its place, date and gear."""
+    shown, gear_in_use = {}, set()
+    for date, *cells in table(plan, "Date +reach0"):
+        for reach, cell in zip(river.reaches, cells):
+            for rank, fish in re.findall(r"priority(\d+) \((\d+)\)", cell):
+                priority = river.priorities[int(rank)]
+                assert priority["reach"] == reach["name"], (date, cell)
+                assert day_of(priority["from"]) <= day_of(date) <= day_of(priority["to"]), date
+                assert (reach["name"], priority["gear"], date) not in gear_in_use, (date, cell)
+                gear_in_use.add((reach["name"], priority["gear"], date))
+                shown[int(rank), day_of(date)] = int(fish)
+    return shown
+
+
+def check_runs(river, plan, calendar):
+    accounts = {(name, forecast): list(map(int, counts))
+                for name, forecast, *counts in table(plan, "Run +Forecast")}
+    catches = table(plan, "Priority +run0")
+    assert len(accounts) == 2 * RUNS and len(catches) == PRIORITIES
+    for index, (name, run) in enumerate(river.runs.items()):
+        is_short = river.follow(run, "cautious", set())[0] < run["goal"] * MILLION
+        assert is_short == (f"WARNING: {name} misses" in plan), name
+        for forecast in FORECASTS:
+            spawners, by_rank = river.follow(run, forecast, calendar)
+            whole = [amount // MILLION for amount in by_rank]
+            arriving, caught, lost, spawning, goal = accounts[name, forecast]
+            assert arriving == sum(run[forecast]) == caught + lost + spawning, name
+            assert (caught, spawning, goal) == (sum(whole), spawners // MILLION, run["goal"]), name
+            assert not any(by_rank) if is_short else spawning >= goal and caught > 0, name
+            if forecast == "expected":
+                assert [int(row[1 + index]) for row in catches] == whole, name
+
+
+def check_priorities(river, plan, shown):
+    """Returns how many get less than they'd take."""
+    rows = table(plan, "Priority +Reach")
+    assert len(rows) == PRIORITIES
+    short_count = 0
+    for rank, (priority, row) in enumerate(zip(river.priorities, rows)):
+        days = sorted(day for owner, day in shown if owner == rank)
+        caught = {forecast: river.own_catch(rank, forecast, shown) for forecast in FORECASTS}
+        wanted = priority["wanted"]
+        assert row == [f"{rank + 1}. {priority['name']}", priority["reach"], priority["gear"],
+                       priority["run"], str(len(days)), "any" if wanted is None else str(wanted),
+                       str(caught["cautious"] // MILLION), str(caught["expected"] // MILLION)], row
+
+        so_far, run = 0, river.runs[priority["run"]]
+        for day in days:
+            before = so_far // MILLION
+            so_far += river.school(run, "expected", river.arrival((rank, day)), shown)[1][rank]
+            assert shown[rank, day] == so_far // MILLION - before, (rank, day)
+
+        without_lower = {opening for opening in shown if opening[0] <= rank}
+        need = math.inf if wanted is None else wanted * MILLION
+        for forecast in FORECASTS:
+            assert caught[forecast] >= min(need, river.own_catch(rank, forecast, without_lower)), row
+
+        is_short = caught["cautious"] < need
+        note = re.search(rf"^{priority['name']} (.*):$", plan, re.MULTILINE)
+        assert is_short == (note is not None), row
+        if is_short:
+            assert note[1] == ("takes what can be spared" if wanted is None else
+                               f"is {wanted - caught['cautious'] // MILLION:,} short under the "
+                               "cautious forecast"), row
+            check_no_day_is_held_back(river, rank, without_lower)
+            short_count += 1
+    return short_count
+
+
+def check_no_day_is_held_back(river, rank, calendar):
+    """A short priority's other days are closed for a goal or a higher one, never a lower one."""
+    priority = river.priorities[rank]
+    totals = {(name, forecast): river.follow(run, forecast, calendar)
+              for name, run in river.runs.items() for forecast in FORECASTS}
+
+    def does_harm(opening, name, forecast):
+        run, (spawners, by_rank) = river.runs[name], totals[name, forecast]
+        closed = river.school(run, forecast, river.arrival(opening), calendar)
+        opened = river.school(run, forecast, river.arrival(opening), calendar | {opening})
+        if totals[name, "cautious"][0] < run["goal"] * MILLION:
+            return opened[1][rank] > 0
+        return spawners - closed[0] + opened[0] < run["goal"] * MILLION or any(
+            higher["run"] == name and opened[1][at] < closed[1][at] and (
+                higher["wanted"] is None
+                or by_rank[at] - closed[1][at] + opened[1][at] < higher["wanted"] * MILLION)
+            for at, higher in enumerate(river.priorities[:rank]))
+
+    same_gear = [other for other in river.ranks_in[priority["reach"]]
+                 if river.priorities[other]["gear"] == priority["gear"]]
+    run = river.runs[priority["run"]]
+    for day in range(day_of(priority["from"]), day_of(priority["to"]) + 1):
+        opening = (rank, day)
+        if any((other, day) in calendar for other in same_gear):
+            continue
+        if river.school(run, "cautious", river.arrival(opening), calendar | {opening})[1][rank] > 0:
+            assert any(does_harm(opening, *key) for key in totals), opening
+
+
+def check_withdrawals(river, plan, calendar):
+    rows = table(plan, "Order +Date")
+    order = [(int(row[3].removeprefix("priority")), day_of(row[1])) for row in rows]
+    assert sorted(order) == sorted(calendar)
+    assert all(earlier[0] >= later[0] for earlier, later in zip(order, order[1:]))
+    for number, (row, (rank, _)) in enumerate(zip(rows, order), 1):
+        assert (row[0], row[2]) == (str(number), river.priorities[rank]["reach"]), row
+
+    advice = table(plan, "Run +5% low +10% low +20% low +30% low +50% low")
+    for index, (name, run) in enumerate(river.runs.items()):
+        left = set(calendar)
+        spawners = river.follow(run, "cautious", left)[0]
+        for opening, row in zip(order, rows):
+            before, by_rank = river.school(run, "cautious", river.arrival(opening), left)
+            left.remove(opening)
+            spawners += river.school(run, "cautious", river.arrival(opening), left)[0] - before
+            assert row[4 + index] == (str(spawners // MILLION) if by_rank[opening[0]] else "-"), row
+
+        assert advice[index][0] == name and len(advice[index]) == 6
+        for shortfall, cell in zip([0.05, 0.1, 0.2, 0.3, 0.5], advice[index][1:]):
+            def is_enough(count):
+                kept = set(order[count:])
+                return river.follow(run, "cautious", kept, shortfall)[0] >= run["goal"] * MILLION
+
+            if cell == "all!":
+                assert not is_enough(len(order)), (name, shortfall)
+            else:
+                count = 0 if cell == "none" else int(cell.removeprefix("1-"))
+                assert is_enough(count) and not (count and is_enough(count - 1)), (name, shortfall)
+
+
+def check(season):
+    """Returns the plan, and how many priorities get less than they'd take."""
+    plan = subprocess.run([os.environ["PROGRAM"], "-"], input=json.dumps(season), text=True,
+                          stdout=subprocess.PIPE, check=True, timeout=60).stdout
+    river = River(season)
+    shown = read_calendar(river, plan)
+    check_runs(river, plan, shown)
+    check_withdrawals(river, plan, shown)
+    return plan, check_priorities(river, plan, shown)
+
+
+for season, has_warning in [(ordinary_season(), False), (hard_season(), True)]:
+    plan, short_count = check(season)
+    assert ("WARNING" in plan) == has_warning
+
+    # It's only a test of the priorities if they really get in each other's way.
+    assert "to leave fish for" in plan and 0 < short_count < PRIORITIES
