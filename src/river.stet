@@ -173,7 +173,6 @@ pub proof fn only_one_school_differs(
     == survivors(school, run.route, day, other) - survivors(school, run.route, day, one)
 
   none_survive_of_none(run.route, day, one)
-  none_survive_of_none(run.route, day, other)
   if arrivals.size > 0 {
     last = arrivals.size - 1
     only_one_school_differs(run, arrivals[..last], day, one, other)

@@ -169,7 +169,8 @@ fn gets_share(season: Season, rank: Size, forecast: Forecast, calendar: Calendar
   most = follow_own_catch(season, rank, forecast, without_lower)
   spec run = season.runs[season.priorities[rank].run]
   spec arrivals = run.arrivals(forecast)
-  prove differ_only_below(rank, calendar, without_lower)
+
+  // Any other days of theirs only add to that calendar, so they leave it no more.
   prove every other: Calendar {
     if differ_only_below(rank, calendar, other) { own_catch(season, rank, forecast, other) <= most }
   } by {

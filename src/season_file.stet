@@ -146,11 +146,18 @@ pub fn SeasonFile.to_season(self) -> Season {
   check_names("priority", @priorities.map(priority => priority.name))
   for gear in @gear { @check_rates(gear) }
   for run in @runs { check_forecast(run) }
-  prove every run in @runs { run.cautious.size == run.expected.size }
 
   var priorities = List<Priority>(), runs = List<Run>()
-  for entry in @priorities { priorities.push(@to_priority(entry)) }
+  for rank, entry in @priorities {
+    // The priorities so far are the file's first ones.
+    invariant priorities.size == rank
+    invariant every i in 0..rank { @describes_priority(@priorities[i], priorities[i]) }
+
+    priorities.push(@to_priority(entry))
+  }
+
   for at, entry in @runs {
+    // The runs so far are the file's first ones.
     invariant runs.size == at
     invariant every run in runs { run.fits(priorities) }
     invariant every i in 0..at { @describes_run(@runs[i], runs[i], priorities) }
@@ -269,6 +276,7 @@ fn SeasonFile.to_run(self, entry: RunEntry, priorities: [Priority]) -> Run {
 
   var route = List<Hazard>()
   for reach in 0..@last_reach(entry) + 1 {
+    // The route so far is that of the reaches below this one, and has their gear once each.
     invariant route == @route_through(reach, entry.name, priorities)
     invariant every rank, priority in priorities {
       route.count(hazard => is_gear_of(hazard, rank)) == if priority.reach < reach { 1 } else { 0 }

@@ -159,7 +159,6 @@ pub fn column(season: Season, run: Run, order: [Opening]) -> List<Int?> {
   }
 
   totals = spawners_after(season, run, order, 0)
-  prove low_arrivals(run, 0) == run.arrivals(:cautious)
   List.filled_by(order.size, at => {
     if affects(season, order[at], run) { whole_fish(totals[at + 1]) } else { none }
   })
@@ -206,7 +205,6 @@ pub proof fn openings_that_miss_a_run_can_stay(
     openings_that_miss_a_run_can_stay(season, run, arrivals[..last], calendar, kept)
     if arrivals[last] == 0 {
       river.none_survive_of_none(run.route, day, calendar)
-      river.none_survive_of_none(run.route, day, kept)
     } else {
       river.as_many_survive(run.route, day, arrivals[last], calendar, kept)
     }
