@@ -1,4 +1,4 @@
-import ./model { Draw, million, opening_on }
+import ./model { Draw, World, million, opening_on }
 import ./samples { opening, small_season }
 import ./season_file
 
@@ -39,17 +39,33 @@ test "every proposal is sound by the model" (draw: Draw) {
   expect world.is_sound(propose(world.to_season()).calendar)
 }
 
-test "a lower priority changes a higher one's days only if all of them are then met" (draw: Draw) {
-  world = draw.world()
+// Adds the priorities one at a time, and returns how many of them changed a higher one's days.
+fn count_fair_moves(world: World) -> Int {
+  var moves = 0
   for rank in 0..world.priorities.size {
     before = propose(world.first(rank).to_season()).calendar
     after = propose(world.first(rank + 1).to_season()).calendar
-    if after.filter(opening => opening.rank < rank) == before { continue }
+    has_moved = after.filter(opening => opening.rank < rank) != before
+    if has_moved { moves += 1 }
     for each_rank, priority in world.priorities[..rank + 1] {
-      expect priority.wanted is some(wanted)
-        and world.catch_of(each_rank, true, after) >= wanted * million
+      expect not has_moved
+        or (priority.wanted is some(wanted)
+          and world.catch_of(each_rank, true, after) >= wanted * million)
     }
   }
+
+  moves
+}
+
+test "a lower priority changes a higher one's days only if all of them are then met" (draw: Draw) {
+  _ = count_fair_moves(draw.world())
+}
+
+// Days move in few generated seasons, so these make sure that every run of the tests sees some.
+test "days do move in crowded seasons" {
+  var moves = 0
+  for seed in 0..1000 { moves += count_fair_moves(Draw.crowded(u64(seed)).world()) }
+  expect moves >= 5
 }
 
 test "a higher priority moves to another day if that meets both, and otherwise stays" {
