@@ -9,6 +9,27 @@ test "the lowest priority goes first, starting with the day that's hardest on th
     == [opening(1, 1), opening(1, 3), opening(1, 4), opening(0, 6)]
 }
 
+// The market's June 1 is its hardest day on Chinook. Its June 3 is the hardest on Sockeye, since
+// the ceremony would catch some of those that closing June 1 spared.
+fn first_to_go(sockeye_goal: Int, chinook_goal: Int) -> Opening {
+  source = small_season
+    .replace(`"Sockeye", "goal": 1000`, "\"Sockeye\", \"goal\": {sockeye_goal}")
+    .replace(`"Chinook", "goal": 120`, "\"Chinook\", \"goal\": {chinook_goal}")
+  order(season_file.parse(source), Set.of([opening(1, 1), opening(1, 3), opening(0, 3)]))[0]
+}
+
+test "the run that's nearest its goal decides which day goes first, and not the smallest run" {
+  // 1,980 Sockeye and 85 Chinook spawn.
+  expect first_to_go(1000, 80) == opening(1, 1)
+  expect first_to_go(1900, 50) == opening(1, 3)
+}
+
+test "a run with a goal of 0 has no say in the order" {
+  expect first_to_go(1, 0) == opening(1, 3)
+  expect first_to_go(0, 1) == opening(1, 1)
+  expect first_to_go(0, 0) == opening(1, 3)
+}
+
 test "of days that save as much, the latest goes first" {
   calendar = Set.of([opening(0, 4), opening(0, 5), opening(0, 3)])
   expect order(season_file.parse(small_season), calendar)
