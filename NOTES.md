@@ -38,6 +38,8 @@
 - A priority with no `wanted` needs all that it catches, so no lower one may reduce it.
 - A run with a goal of 0 plays no part in ordering the withdrawals. Among equal days the latest is
   withdrawn first.
+- A dash among the withdrawals is about the cautious forecast. That opening may still catch some of
+  the run in an expected year.
 - A closed day is counted under each reason that closes it.
 - Names can't be blank, hold control characters, or differ only in case. A reference to a name has
   to match it exactly.
