@@ -36,6 +36,36 @@ test "of days that save as much, the latest goes first" {
     == [opening(0, 5), opening(0, 4), opening(0, 3)]
 }
 
+// The market's days in June, in their order of withdrawal, if it fishes all four.
+fn market_order(source: Str) -> List<Int> {
+  calendar = Set.of([1, 2, 3, 4].map(day => opening(1, day)))
+  june_1 = opening(1, 1).day
+  order(season_file.parse(source), calendar).map(withdrawn => withdrawn.day - june_1 + 1)
+}
+
+test "the days that catch a weak run go first, however large the strong run is" {
+  fish = each(3_000, 300_000, 30_000_000)
+  source = small_season
+    .replace("[1000, 2000, 2000, 1000]", "{[fish; 4]}")
+    .replace("[500, 1000, 1000, 500]", "{[fish; 4]}")
+    .replace("[100, 40, 10]", "[12, 10, 0]")
+    .replace(`"goal": 120`, `"goal": 18`)
+    .replace(`"Chinook": 0.5`, `"Chinook": 0.05`)
+  expect market_order(source) == [1, 2, 4, 3]
+}
+
+test "millionths of a fish don't outweigh the next run" {
+  // Sockeye are nearest their goal, and each one that's given up is 0.81225 of a spawner.
+  source = small_season
+    .replace(`"travel_days": 0`, `"travel_days": 0, "loss": 0.013`)
+    .replace(`"goal": 1000`, `"goal": 2100, "final_loss": 0.0975`)
+    .replace("[1000, 2000, 2000, 1000]", "[2000, 2000, 2000, 2000]")
+    .replace("[500, 1000, 1000, 500]", "[1001, 1002, 1003, 1004]")
+    .replace(`"Sockeye": 0.5`, `"Sockeye": 0.35`)
+    .replace(`"goal": 120`, `"goal": 50`)
+  expect market_order(source) == [1, 2, 3, 4]
+}
+
 test "each withdrawal leaves a sound calendar, and the spawners that the model does" (draw: Draw) {
   world = draw.world()
   season = world.to_season()
