@@ -142,6 +142,10 @@ pub fn World.first(self, priority_count: Size) -> World {
 }
 
 pub fn World.to_season(self) -> Season {
+  @to_file().to_season() catch e { panic("a small season was refused: {e.message}") }
+}
+
+pub fn World.to_file(self) -> SeasonFile {
   var file = SeasonFile { reaches: [], runs: [], gear: [], priorities: [] }
   for i, reach in @reaches {
     file.reaches.push(ReachEntry {
@@ -181,7 +185,7 @@ pub fn World.to_season(self) -> Season {
     })
   }
 
-  file.to_season() catch e { panic("a small season was refused: {e.message}") }
+  file
 }
 
 // In millionths of a fish.

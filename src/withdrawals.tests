@@ -1,4 +1,4 @@
-import ./model { Draw, Rate, million }
+import ./model { Draw, Rate, World, million }
 import ./planner
 import ./samples { opening, small_season }
 import ./season_file
@@ -64,6 +64,75 @@ test "millionths of a fish don't outweigh the next run" {
     .replace(`"Sockeye": 0.5`, `"Sockeye": 0.35`)
     .replace(`"goal": 120`, `"goal": 50`)
   expect market_order(source) == [1, 2, 3, 4]
+}
+
+type Zeros = Int where 0 <= it <= 7
+
+// Adds zeros to each run's counts, its goal and what's wanted of it, so that one can dwarf another.
+fn enlarged(world: World, zeros: [Zeros]) -> Season {
+  var file = world.to_file()
+  factors = zeros.map(count => Int(10).pow(count))
+  for at, edit run in file.runs {
+    run.goal *= factors[at]
+    run.cautious = run.cautious.map(fish => fish * factors[at])
+    run.expected = run.expected.map(fish => fish * factors[at])
+  }
+
+  for rank, edit priority in file.priorities {
+    priority.wanted = priority.wanted.map(fish => fish * factors[world.run_of(rank)])
+  }
+
+  file.to_season()
+}
+
+// Returns the spawners that closing gains for each fish that it costs its priority, starting with
+// the run that's nearest its goal. It follows the whole season, with and without the opening.
+fn gains_by_closing(season: Season, calendar: Calendar, closed: Opening) -> List<F64> {
+  before = river.follow_season(season, :cautious, calendar)
+  after = river.follow_season(season, :cautious, calendar.filter(other => other != closed))
+  own = season.priorities[closed.rank].run
+  cost = before[own].caught[closed.rank] - after[own].caught[closed.rank]
+  var gains = List<(F64, F64)>()
+  for at, run in season.runs {
+    if run.goal == 0 { continue }
+    margin = F64(before[at].spawning) / F64(run.goal)
+    gains.push((margin, F64(after[at].spawning - before[at].spawning) / F64(cost)))
+  }
+
+  gains.sorted_by(gain => gain.0).map(gain => gain.1)
+}
+
+// The first run that tells two days apart decides, and otherwise the later goes first. Gains within
+// 0.001% are the same, and those more than 0.1% apart aren't. In between, either order will do.
+fn may_go_before(season: Season, calendar: Calendar, first: Opening, second: Opening) -> Bool {
+  others = gains_by_closing(season, calendar, second)
+  for at, gain in gains_by_closing(season, calendar, first) {
+    if (gain - others[at]).abs() > gain * 0.00001 { return others[at] <= gain * 1.001 }
+  }
+
+  first.day > second.day
+}
+
+fn check_hardest_go_first(season: Season) {
+  openings = order(season, planner.propose(season).calendar)
+  for at, first in openings {
+    if first.rank != openings[0].rank { return }
+    for second in openings[at + 1..].filter(later => later.rank == first.rank) {
+      expect may_go_before(season, Set.of(openings), first, second)
+    }
+  }
+}
+
+test "the hardest days go first, whatever the sizes of the runs" (draw: Draw, zeros: [Zeros; 3]) {
+  check_hardest_go_first(enlarged(draw.world(), zeros))
+}
+
+// Few generated seasons give one priority several days, so these make sure that some do.
+test "the hardest days go first in crowded seasons" {
+  zeros: [Zeros; 3] = each([0, 0, 0], [5, 0, 2], [0, 6, 0])
+  for seed in 0..500 {
+    check_hardest_go_first(enlarged(Draw.crowded(u64(seed)).world(), zeros))
+  }
 }
 
 test "each withdrawal leaves a sound calendar, and the spawners that the model does" (draw: Draw) {
