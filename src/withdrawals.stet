@@ -10,16 +10,26 @@ pub fn order(season: Season, calendar: Calendar) -> List<Opening> {
   claim is_permutation(result, calendar.keys())
   claim every i in 1..result.size { result[i - 1].rank >= result[i].rank }
 
-  runs = tightest_first(season, calendar)
-  var savings = Map<Opening, List<i128>>()
-  for opening in calendar {
-    savings[opening] = spawners_saved(season, calendar, opening, runs)
+  var hardness = Map<Opening, List<Int>>()
+  for rank in 0..season.priorities.size {
+    for opening, by_run in grade_days(season, calendar, rank) { hardness[opening] = by_run }
   }
 
   calendar.keys()
-    .sorted_by(opening => (savings[opening], opening.day))
+    .sorted_by(opening => (hardness[opening], opening.day))
     .sorted_by(opening => opening.rank)
     .reversed()
+}
+
+// Grades each of a priority's days by how hard it is on each run, from the tightest run on.
+fn grade_days(season: Season, calendar: Calendar, rank: Size) -> Map<Opening, List<Int>> {
+  days = calendar.keys().filter(opening => opening.rank == rank)
+
+  // Each of its days meets a different school, so closing them all shows what closing each saves.
+  closed = calendar.filter(opening => opening.rank != rank)
+  savings = days.map(opening => spawners_saved(season, opening, calendar, closed))
+  by_run = tightest_first(season, calendar).map(run => grades(savings.map(saved => saved[run])))
+  Map.of_pairs(List.filled_by(days.size, at => (days[at], by_run.map(graded => graded[at]))))
 }
 
 // Returns the places of the runs that have a goal, by their cautious spawners as a share of it.
@@ -31,23 +41,35 @@ fn tightest_first(season: Season, calendar: Calendar) -> List<Size> {
     .sorted_by(run => F64(fates[run].spawning) / F64(season.runs[run].goal))
 }
 
-// Returns each given run's spawners that closing would save, per 10,000 fish given up. They're
-// rounded, so that days which differ only by millionths of a fish count as equal.
-fn spawners_saved(
-  season: Season,
-  calendar: Calendar,
-  opening: Opening,
-  runs: [Size],
-) -> List<i128> {
-  priority = season.priorities[opening.rank]
+// Returns each run's spawners that closing would save, for each fish that the priority gives up.
+fn spawners_saved(season: Season, opening: Opening, open: Calendar, closed: Calendar) -> List<F64> {
   day = season.arrival_day(opening)
-  open = river.follow_day(season, :cautious, day, calendar)
-  closed = river.follow_day(season, :cautious, day, calendar.filter(other => other != opening))
-  given_up = i128(open[priority.run].caught[opening.rank])
-  runs.map(
-    run => (i128(closed[run].spawning - open[run].spawning) * 10_000 + given_up / 2) / given_up
+  fished = river.follow_day(season, :cautious, day, open)
+  spared = river.follow_day(season, :cautious, day, closed)
+  given_up = fished[season.priorities[opening.rank].run].caught[opening.rank]
+  if given_up == 0 { panic("each open day catches some of its run") }
+  List.filled_by(
+    fished.size,
+    run => F64(spared[run].spawning - fished[run].spawning) / F64(given_up),
   )
 }
+
+// Following fish in millionths makes equal savings differ a little. The allowance is a share, since
+// a weak run's savings can all be tiny beside the catch of a strong one.
+const equal_within = 0.0001
+
+// Returns a grade for each saving, from 0 up. One that's barely above the next has the same grade.
+fn grades(savings: [F64]) -> List<Int> {
+  rising = savings.sorted_by(saving => saving)
+  var steps = List<F64>()
+  for at in 1..rising.size {
+    if rising[at] > rising[at - 1] * (1.0 + equal_within) { steps.push(rising[at]) }
+  }
+
+  savings.map(saving => steps.partition_point(step => step <= saving))
+}
+
+expect grades([0.812251, 0.0, 0.812249, 0.00000002, 0.00000001]) == [3, 0, 3, 2, 1]
 
 // `left` is the calendar once the first openings of the order are withdrawn.
 pub spec fn is_left(left: Calendar, order: [Opening], count: Int) -> Bool {
