@@ -66,6 +66,29 @@ test "millionths of a fish don't outweigh the next run" {
   expect market_order(source) == [1, 2, 3, 4]
 }
 
+test "a lower priority's days, which are gone by then, don't hide a higher one's hardest day" {
+  // June 3 at the falls has the most Chinook, once the market stops catching them on June 1.
+  source = small_season
+    .replace(`"Chinook": 0.5`, `"Chinook": 0.95`)
+    .replace(`"Chinook": 0}`, `"Chinook": 0.2}`)
+    .replace(`"goal": 120`, `"goal": 40`)
+  calendar = Set.of([opening(0, 3), opening(0, 4), opening(1, 1)])
+  expect order(season_file.parse(source), calendar) == [opening(1, 1), opening(0, 3), opening(0, 4)]
+}
+
+test "a run that has recovered by a priority's turn doesn't decide its order" {
+  // Coho are nearest their goal only until the market's June 4 is withdrawn. Then Chinook are.
+  coho = `{"name": "Coho", "goal": 120, "first_day": "2027-06-01", `
+    + `"expected": [0, 40, 0, 200], "cautious": [0, 40, 0, 200]}, `
+  source = small_season
+    .replace(`"runs": [`, `"runs": [` + coho)
+    .replace(`"Chinook": 0.5`, `"Chinook": 0.5, "Coho": 0.5`)
+    .replace(`"Chinook": 0}`, `"Chinook": 0.2, "Coho": 0.2}`)
+    .replace(`"Chinook", "goal": 120`, `"Chinook", "goal": 100`)
+  calendar = Set.of([opening(0, 3), opening(0, 4), opening(1, 4)])
+  expect order(season_file.parse(source), calendar) == [opening(1, 4), opening(0, 3), opening(0, 4)]
+}
+
 type Zeros = Int where 0 <= it <= 7
 
 // Adds zeros to each run's counts, its goal and what's wanted of it, so that one can dwarf another.
