@@ -139,9 +139,9 @@ fn may_go_before(season: Season, calendar: Calendar, first: Opening, second: Ope
 fn check_hardest_go_first(season: Season) {
   openings = order(season, planner.propose(season).calendar)
   for at, first in openings {
-    if first.rank != openings[0].rank { return }
+    left_at_its_turn = Set.of(openings.filter(other => other.rank <= first.rank))
     for second in openings[at + 1..].filter(later => later.rank == first.rank) {
-      expect may_go_before(season, Set.of(openings), first, second)
+      expect may_go_before(season, left_at_its_turn, first, second)
     }
   }
 }
