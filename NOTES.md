@@ -36,8 +36,9 @@
 - The goals and the higher priorities' catches are protected under the expected forecast too.
 - Only a priority's catch of its own run counts toward what it wants, and only that is protected.
 - A priority with no `wanted` needs all that it catches, so no lower one may reduce it.
-- A run with a goal of 0 plays no part in ordering the withdrawals. Among equal days the latest is
-  withdrawn first.
+- In ordering the withdrawals, the run nearest its goal is the one with the fewest cautious spawners
+  as a share of it, and a run with a goal of 0 plays no part. Where days save the same of that run,
+  within 0.01%, the next nearest decides. Among equal days the latest is withdrawn first.
 - A dash among the withdrawals is about the cautious forecast. That opening may still catch some of
   the run in an expected year.
 - A closed day is counted under each reason that closes it.

@@ -23,12 +23,14 @@ pub fn order(season: Season, calendar: Calendar) -> List<Opening> {
 
 // Grades each of a priority's days by how hard it is on each run, from the tightest run on.
 fn grade_days(season: Season, calendar: Calendar, rank: Size) -> Map<Opening, List<Int>> {
-  days = calendar.keys().filter(opening => opening.rank == rank)
+  // By its turn, the lower priorities' days have all been withdrawn.
+  open = calendar.filter(opening => opening.rank <= rank)
+  days = open.keys().filter(opening => opening.rank == rank)
 
   // Each of its days meets a different school, so closing them all shows what closing each saves.
-  closed = calendar.filter(opening => opening.rank != rank)
-  savings = days.map(opening => spawners_saved(season, opening, calendar, closed))
-  by_run = tightest_first(season, calendar).map(run => grades(savings.map(saved => saved[run])))
+  closed = open.filter(opening => opening.rank != rank)
+  savings = days.map(opening => spawners_saved(season, opening, open, closed))
+  by_run = tightest_first(season, open).map(run => grades(savings.map(saved => saved[run])))
   Map.of_pairs(List.filled_by(days.size, at => (days[at], by_run.map(graded => graded[at]))))
 }
 
