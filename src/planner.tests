@@ -87,6 +87,16 @@ test "a limited priority is told what closed its other days" {
     == [:met, :limited(Map.of_pairs([(:protects(:goal(1)), 2), (:protects(:need(0)), 1)]), true)]
 }
 
+test "a day whose gear is in use is counted under its other reasons too" {
+  // The Sockeye can spare the ceremony's 180 fish and no more, so no day would suit the market.
+  source = small_season
+    .replace(`"Mouth", "gear": "gillnet"`, `"Falls", "gear": "dip net"`)
+    .replace(`"2027-06-01", "to": "2027-06-10"`, `"2027-06-04", "to": "2027-06-04"`)
+    .replace(`"goal": 1000`, `"goal": 2500`)
+  expect propose(season_file.parse(source)).standings[1]
+    == :limited(Map.of_pairs([(:protects(:goal(0)), 4), (:gear_in_use(0), 1)]), true)
+}
+
 test "a priority is only left short if no choice of its days catches more" (draw: Draw) {
   world = draw.world()
   plan = propose(world.to_season())
