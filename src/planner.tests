@@ -97,6 +97,57 @@ test "a day whose gear is in use is counted under its other reasons too" {
     == :limited(Map.of_pairs([(:protects(:goal(0)), 4), (:gear_in_use(0), 1)]), true)
 }
 
+// Returns everything that stands in the way of one more opening, by the model.
+fn obstacles_to(world: World, added: Opening, calendar: Calendar) -> Set<Obstacle> {
+  opened = Set.of(calendar.keys() + [added])
+  var found = Set<Obstacle>()
+  for is_cautious in [true, false] {
+    for index, run in world.runs {
+      outcome = world.swim(index, is_cautious, opened)
+      if world.swim(index, true, Calendar()).spawning < run.goal * million {
+        if outcome.caught.sum() > 0 { _ = found.add(:protects(:whole_run(index))) }
+      } else if outcome.spawning < run.goal * million {
+        _ = found.add(:protects(:goal(index)))
+      }
+    }
+
+    for rank, higher in world.priorities[..added.rank] {
+      caught = world.catch_of(rank, is_cautious, opened)
+      is_met = higher.wanted is some(wanted) and caught >= wanted * million
+      if not is_met and caught < world.catch_of(rank, is_cautious, calendar) {
+        _ = found.add(:protects(:need(rank)))
+      }
+
+      has_the_gear = higher.gear == world.priorities[added.rank].gear
+        and world.reach_of(rank) == world.reach_of(added.rank)
+        and calendar.has(Opening { rank, day: added.day })
+      if has_the_gear { _ = found.add(:gear_in_use(rank)) }
+    }
+  }
+
+  found
+}
+
+test "each closed day with fish to catch is counted under just the reasons for it" (draw: Draw) {
+  world = draw.world()
+  plan = propose(world.to_season())
+  for rank, priority in world.priorities {
+    :limited(closed_days, _) = plan.standings[rank] else continue
+    calendar = plan.calendar.filter(opening => opening.rank <= rank)
+    var counts = Map<Obstacle, Int>()
+    for day in priority.from..=priority.to() {
+      added = opening_on(rank, day)
+      opened = Set.of(calendar.keys() + [added])
+      if world.catch_of(rank, true, opened) == world.catch_of(rank, true, calendar) { continue }
+      obstacles = obstacles_to(world, added, calendar)
+      expect not obstacles.is_empty()
+      for obstacle in obstacles { counts.increment(obstacle) }
+    }
+
+    expect closed_days == counts
+  }
+}
+
 test "a priority is only left short if no choice of its days catches more" (draw: Draw) {
   world = draw.world()
   plan = propose(world.to_season())
