@@ -120,12 +120,13 @@ fn possible_openings(season: Season, rank: Size) -> List<Opening> {
 fn open_days(season: Season, rank: Size, edit calendar: Calendar) -> Standing {
   guarded = safeguards(season, calendar)
   var openings = List<Opening>(), items = List<Item>()
-  var obstacles = Map<Obstacle, Int>()
+  var closed = List<Item>(), obstacles = Map<Obstacle, Int>()
   for opening in possible_openings(season, rank) {
     item = try_opening(season, guarded, opening, edit calendar)
     if item.gain == 0 { continue }
     if gear_holder(season, opening, calendar) is some(holder) {
       obstacles.increment(:gear_in_use(holder))
+      closed.push(item)
       continue
     }
 
@@ -139,12 +140,12 @@ fn open_days(season: Season, rank: Size, edit calendar: Calendar) -> Standing {
     else (season.runs[priority.run].cautious.sum() + 1) * one_fish
   choice = knapsack.choose(items, budgets(season, guarded, calendar), wanted, one_fish)
   for index, opening in openings {
-    if choice.basket.holds[index] {
-      _ = calendar.add(opening)
-    } else {
-      for safeguard in overspent(guarded, items[index], choice.basket.room) {
-        obstacles.increment(:protects(safeguard))
-      }
+    if choice.basket.holds[index] { _ = calendar.add(opening) } else { closed.push(items[index]) }
+  }
+
+  for item in closed {
+    for safeguard in overspent(guarded, item, choice.basket.room) {
+      obstacles.increment(:protects(safeguard))
     }
   }
 
