@@ -42,6 +42,17 @@ test "a priority that falls short is told by how much, and why" {
   expect report_for(rivals).contains("  1 day closed while Ceremony fishes the same gear there\n")
 }
 
+test "'no other day has any to catch' is said of the cautious forecast" {
+  // The ceremony's June 6 has 1,000 Sockeye, but only under the expected forecast.
+  source = small_season
+    .replace(`"wanted": 150,`, "")
+    .replace("[500, 1000, 1000, 500]", "[500, 1000, 1000, 0]")
+  expect report_for(source).contains(
+    "Ceremony takes what can be spared under the cautious forecast:\n"
+      + "  no other day within its dates has any to catch\n"
+  )
+}
+
 test "a search that was cut short is owned up to" {
   expect standing_note(season_file.parse(small_season), 0, 100, :limited(Map(), false))
     .ends_with("  the search was cut short, so other days might catch more\n")
