@@ -1,4 +1,4 @@
-import ./model { Draw }
+import ./model { Draw, opening_on }
 import ./samples { chinook_that_may_recover, doomed_chinook, small_season }
 import ./season_file
 
@@ -51,6 +51,26 @@ test "'no other day has any to catch' is said of the cautious forecast" {
     "Ceremony takes what can be spared under the cautious forecast:\n"
       + "  no other day within its dates has any to catch\n"
   )
+}
+
+test "a note that no other day has fish is true of each forecast that it covers" (draw: Draw) {
+  world = draw.world()
+  season = world.to_season()
+  plan = planner.propose(season)
+  for rank, priority in world.priorities {
+    note = standing_note(season, rank, 0, plan.standings[rank])
+    if not note.contains("no other day") { continue }
+
+    calendar = plan.calendar.filter(opening => opening.rank <= rank)
+    for is_cautious in [true, false] {
+      if not is_cautious and note.contains("under the cautious forecast") { continue }
+      caught = world.catch_of(rank, is_cautious, calendar)
+      for day in priority.from..=priority.to() {
+        opened = Set.of(calendar.keys() + [opening_on(rank, day)])
+        expect world.catch_of(rank, is_cautious, opened) == caught
+      }
+    }
+  }
 }
 
 test "a search that was cut short is owned up to" {
