@@ -20,7 +20,7 @@ const small_plan = """
   1. Ceremony  Falls  dip net  Sockeye     1     150       180       360
   2. Market    Mouth  gillnet  Sockeye     2     any       750     1,500
 
-  Market takes what can be spared:
+  Market takes what can be spared under the cautious forecast:
     2 days closed for the Chinook spawning goal
     1 day closed to leave fish for Ceremony
 

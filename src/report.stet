@@ -150,7 +150,7 @@ fn standing_note(season: Season, rank: Size, caught: Int, standing: Standing) ->
   var note = if priority.wanted is some(wanted) {
     "\n{priority.name} is {(wanted - caught).with_commas()} short under the cautious forecast:\n"
   } else {
-    "\n{priority.name} takes what can be spared:\n"
+    "\n{priority.name} takes what can be spared under the cautious forecast:\n"
   }
 
   for obstacle, count in closed_days {

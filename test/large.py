@@ -189,9 +189,9 @@ def check_priorities(river, plan, shown):
         note = re.search(rf"^{priority['name']} (.*):$", plan, re.MULTILINE)
         assert is_short == (note is not None), row
         if is_short:
-            assert note[1] == ("takes what can be spared" if wanted is None else
-                               f"is {wanted - caught['cautious'] // MILLION:,} short under the "
-                               "cautious forecast"), row
+            standing = ("takes what can be spared" if wanted is None else
+                        f"is {wanted - caught['cautious'] // MILLION:,} short")
+            assert note[1] == f"{standing} under the cautious forecast", row
             check_no_day_is_held_back(river, rank, without_lower)
             short_count += 1
     return short_count
