@@ -1,6 +1,20 @@
 # Notes
 
 ## Open questions
+- **Should the goals allow for a run that comes early or late?** For now they don't, and nothing
+  warns of it. If the example's Spring Chinook come three days late, 268 spawn against a goal of 275.
+  The alternative is to keep each goal over a few days either way, which would close more days.
+- **Should the advice for a low run protect the higher priorities too?** For now it protects only the
+  goal. It can say to withdraw "none" while a market downstream leaves a ceremony short. The
+  alternative is a row for each priority.
+- **Should a run that no priority's dates overlap be refused, or warned of?** For now it's neither.
+  A wrong year in the weak run's `first_day` gives a plan that fishes straight through the real run,
+  and shows none of it caught.
+- **Should a priority avoid the weak run whenever it can, however many days that takes?** For now few
+  days count too. It may take one day that catches ten of the weak run, within its goal, over two
+  days that catch none.
+- **Should a day be opened for less than a fish?** For now it is, if the priority wants more. The
+  calendar shows "(0)", and that day may take many fish of another run from the lower priorities.
 - **Should any fishing go ahead on a run that misses its goal even unfished?** For now, none does:
   no opening may take any of that run, even for the first priority. The cautious forecast decides
   whether it misses, and its fish are then left alone under both, even if the expected one has some
@@ -11,10 +25,12 @@
 - **Can two priorities be equal?** For now they can't. The order of the list decides.
 - **May a higher priority be asked to fish other days, or more of them, for a lower one's sake?** For
   now only if the lower one and all above it then get all that they want. It isn't moved for a
-  partial gain, or for a priority that wants as many as can be spared.
+  partial gain, or for a priority that wants as many as can be spared. So one that could be given
+  200 of its 201 fish may get none.
 - **Must fish be whole on every day?** For now they're whole in all that's printed, and are followed
   upstream in millionths. Rounding each day would make a 3% catch from seven fish either nothing or
-  14%, and the weak run is the one with such days.
+  14%, and the weak run is the one with such days. Each priority's catch is rounded down, so five
+  that each take 0.9 of the weak run show as 0 caught and 5 lost. Its spawners aren't overstated.
 
 ## Rules that must always hold
 1. Every fish is accounted for. For each run, the whole fish arriving equal those caught, lost or
@@ -30,8 +46,9 @@
 
 ## Other rules
 - Where two priorities fish one reach on one day, the higher one's gear meets the fish first.
-- A priority's days are chosen to use as little as they can of what the runs and the other
-  priorities can spare, and then to be few. Among equal days the earliest is opened.
+- A priority's days are chosen one at a time, by a score that favors both few days and little use of
+  what the runs and the other priorities can spare. Neither is always the least possible. Among
+  equal days the earliest is opened.
 - A day on which a priority would catch none of its run under the cautious forecast isn't opened.
 - The goals and the higher priorities' catches are protected under the expected forecast too.
 - Only a priority's catch of its own run counts toward what it wants, and only that is protected.
@@ -41,7 +58,8 @@
   within 0.01%, the next nearest decides. Among equal days the latest is withdrawn first.
 - A dash among the withdrawals is about the cautious forecast. That opening may still catch some of
   the run in an expected year.
-- A closed day is counted under each reason that closes it.
+- A closed day with fish to catch under the cautious forecast is counted under each reason that
+  closes it.
 - Names can't be blank, hold control characters, or differ only in case. A reference to a name has
   to match it exactly.
 - A priority is refused if its run leaves the river below its reach.
