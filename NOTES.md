@@ -1,36 +1,7 @@
 # Notes
 
 ## Open questions
-- **Should the goals allow for a run that comes early or late?** For now they don't, and nothing
-  warns of it. If the example's Spring Chinook come three days late, 268 spawn against a goal of 275.
-  The alternative is to keep each goal over a few days either way, which would close more days.
-- **Should the advice for a low run protect the higher priorities too?** For now it protects only the
-  goal. It can say to withdraw "none" while a market downstream leaves a ceremony short. The
-  alternative is a row for each priority.
-- **Should a run that no priority's dates overlap be refused, or warned of?** For now it's neither.
-  A wrong year in the weak run's `first_day` gives a plan that fishes straight through the real run,
-  and shows none of it caught.
-- **Should a priority avoid the weak run whenever it can, however many days that takes?** For now few
-  days count too. It may take one day that catches ten of the weak run, within its goal, over two
-  days that catch none.
-- **Should a day be opened for less than a fish?** For now it is, if the priority wants more. The
-  calendar shows "(0)", and that day may take many fish of another run from the lower priorities.
-- **Should any fishing go ahead on a run that misses its goal even unfished?** For now, none does:
-  no opening may take any of that run, even for the first priority. The cautious forecast decides
-  whether it misses, and its fish are then left alone under both, even if the expected one has some
-  to spare. Fishing that avoids it is still proposed. A council that allows a small ceremonial take
-  has to enter a lower goal.
-- **Which forecast must meet a priority?** For now the cautious one, so that a lower priority never
-  fishes on the hope of a good year. In an expected year the catch is larger than was asked for.
-- **Can two priorities be equal?** For now they can't. The order of the list decides.
-- **May a higher priority be asked to fish other days, or more of them, for a lower one's sake?** For
-  now only if the lower one and all above it then get all that they want. It isn't moved for a
-  partial gain, or for a priority that wants as many as can be spared. So one that could be given
-  200 of its 201 fish may get none.
-- **Must fish be whole on every day?** For now they're whole in all that's printed, and are followed
-  upstream in millionths. Rounding each day would make a 3% catch from seven fish either nothing or
-  14%, and the weak run is the one with such days. Each priority's catch is rounded down, so five
-  that each take 0.9 of the weak run show as 0 caught and 5 lost. Its spawners aren't overstated.
+None.
 
 ## Rules that must always hold
 1. Every fish is accounted for. For each run, the whole fish arriving equal those caught, lost or
@@ -43,13 +14,33 @@
    one day.
 5. When runs come in low, the lowest priority gives up its days first, and withdrawing an opening
    never leaves fewer spawners.
+6. Withdrawing what a priority's low-run cell says gives it its target, no fewer would, and only
+   lower priorities lose days. Its target is the whole fish that it would catch with every lower
+   opening withdrawn, or its `wanted` if that's less.
+7. A run with no warning meets its goal under the cautious forecast, even up to three days early or
+   late.
+8. Avoiding the weak run never leaves that priority, or a higher one, with less of what it wants.
 
 ## Other rules
 - Where two priorities fish one reach on one day, the higher one's gear meets the fish first.
 - A priority's days are chosen one at a time, by a score that favors both few days and little use of
   what the runs and the other priorities can spare. Neither is always the least possible. Among
   equal days the earliest is opened.
+- If those days catch any of the weak run, even part of a fish under one forecast, the priority
+  chooses again among the days that catch none. It takes those if they give it all its `wanted`,
+  however many that takes. Moving days so that all are met may override this.
+- The weak run is the one whose whole cautious spawners, unfished, are the smallest share of its
+  goal. Goals of 0 play no part, and among equals it's the first listed.
 - A day on which a priority would catch none of its run under the cautious forecast isn't opened.
+  One on which it would catch less than a fish may be, and can show as "(0)".
+- A run that misses its goal unfished under the cautious forecast is left alone, even by the first
+  priority. A council that allows a small ceremonial take has to enter a lower goal.
+- A priority is met only if the cautious forecast meets it.
+- No two priorities are equal. The order of the list decides.
+- A higher priority's days are moved only if the lower one and all above it then get all that they
+  want. They aren't moved for a partial gain, or for a priority with no `wanted`.
+- Fish are whole only as printed, and are followed upstream in millionths. Each priority's catch is
+  rounded down, so five that each take 0.9 of a fish show as 0 caught and 5 lost.
 - The goals and the higher priorities' catches are protected under the expected forecast too.
 - Only a priority's catch of its own run counts toward what it wants, and only that is protected.
 - A priority with no `wanted` needs all that it catches, so no lower one may reduce it.
@@ -63,4 +54,12 @@
 - Names can't be blank, hold control characters, or differ only in case. A reference to a name has
   to match it exactly.
 - A priority is refused if its run leaves the river below its reach.
-- A season that leaves a priority short, or a run below its goal unfished, still exits with 0.
+- A run's `first_day` is warned of if there are priorities in the reaches that it swims, but none
+  has within its dates a day of the forecast, moved on by the travel days. Days with a count of 0
+  count, and so does gear with a rate of 0. A forecast with no days meets nobody's dates.
+- A run's timing is warned of if it would miss its goal 1, 2 or 3 days early or late, unless it
+  misses it unfished. The warning names the move with the fewest whole spawners, among equals the
+  smallest, and then the early one.
+- Warnings of runs below their goals unfished come first, then those on dates, then those on timing,
+  each kind in the runs' order. The last two kinds change no opening.
+- A season that leaves a priority short, or has any warning, still exits with 0.
