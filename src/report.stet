@@ -23,6 +23,7 @@ pub fn write(season: Season, plan: Plan) -> Text {
     runs_section(season, plan.calendar),
     withdrawals_section(season, order),
     low_runs_section(season, order),
+    relief_section(season, order),
   ]
   sections.filter(section => not section.is_empty()).join("\n")
 }
@@ -233,10 +234,12 @@ fn withdrawals_section(season: Season, order: [Opening]) -> Text {
 
 const shortfall_percents = [5, 10, 20, 30, 50]
 
+fn shortfall_headings() -> List<Text> { shortfall_percents.map(percent => "{percent}% low") }
+
 fn low_runs_section(season: Season, order: [Opening]) -> Text {
   if order.is_empty() { return "" }
 
-  var rows: List<List<Text>> = [["Run"] + shortfall_percents.map(percent => "{percent}% low")]
+  var rows: List<List<Text>> = [["Run"] + shortfall_headings()]
   for run in season.runs {
     counts = shortfall_percents.map(percent => {
       withdrawals.count_needed(season, run, order, Share.units(percent * 10_000))
@@ -247,6 +250,24 @@ fn low_runs_section(season: Season, order: [Opening]) -> Text {
 
   "IF A RUN COMES IN BELOW THE CAUTIOUS FORECAST\n"
     + "Withdraw these openings to keep its goal. \"all!\" means that it misses the goal even then.\n\n"
+    + columns(rows, 1)
+}
+
+fn relief_section(season: Season, order: [Opening]) -> Text {
+  if order.is_empty() { return "" }
+
+  var rows: List<List<Text>> = [["Priority"] + shortfall_headings()]
+  for rank, priority in season.priorities {
+    cells = shortfall_percents.map(percent => {
+      relief = withdrawals.relief(season, rank, order, Share.units(percent * 10_000))
+      "{count_text(relief.count)} ({relief.caught.with_commas()})"
+    })
+
+    rows.push([priority.name] + cells)
+  }
+
+  "TO PROTECT THE PRIORITIES IN A LOW RUN\n"
+    + "Withdraw these lower openings to leave each the catch shown. A goal may need more.\n\n"
     + columns(rows, 1)
 }
 

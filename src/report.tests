@@ -89,6 +89,15 @@ test "a closed season says so" {
     .starts_with("PROPOSED CALENDAR\nEvery reach stays closed.\n")
 }
 
+test "a closed season has no advice for its priorities" {
+  expect not report_for(small_season.replace(`"goal": 1000`, `"goal": 2700`)).contains("TO PROTECT")
+}
+
+test "a priority with no days has its row of low-run advice too" {
+  expect report_for(small_season.replace(`"wanted": 150`, `"wanted": 9999`))
+    .ends_with("Market      none (0)    none (0)    none (0)    none (0)    none (0)\n")
+}
+
 test "a priority's days add up to its expected catch" (draw: Draw) {
   world = draw.world()
   season = world.to_season()

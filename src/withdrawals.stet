@@ -1,6 +1,6 @@
 // Says which openings to give up first if the runs come in low, and how many it would take.
 import ./amounts { Amount, Share, amount_of, left_by, one_fish, remainder, whole_fish }
-import ./river { is_gear_of, spawners }
+import ./river { is_gear_of, run_catch, spawners }
 import ./season { Calendar, Opening, Run, Season }
 
 // Returns every opening, with the lowest priority's first. Among a priority's days, the first is
@@ -165,6 +165,34 @@ pub fn count_needed(season: Season, run: Run, order: [Opening], shortfall: Share
   }
 
   spawners_after(season, run, order, shortfall).find_where(amount => amount >= amount_of(run.goal))
+}
+
+// How many openings to withdraw for a priority's sake, and the whole fish that it then catches.
+pub data Relief { count: Size, caught: Int }
+
+// Returns the fewest openings that have to go for a priority to reach its target, if its run is
+// below the cautious forecast by the given share.
+pub fn relief(season: Season, rank: Size, order: [Opening], shortfall: Share) -> Relief {
+  priority = season.priorities[rank]
+  run = season.runs[priority.run]
+  arrivals = low_arrivals(run, shortfall)
+  var calendar = Set.of(order)
+  without_lower = calendar.filter(opening => opening.rank <= rank)
+  most = whole_fish(river.follow_run(season, run, arrivals, without_lower).caught[rank])
+  target = if priority.wanted is some(wanted) { min(wanted, most) } else { most }
+
+  var caught: Int = river.follow_run(season, run, arrivals, calendar).caught[rank]
+  for count, opening in order {
+    if whole_fish(caught) >= target { return Relief { count, caught: whole_fish(caught) } }
+
+    day = season.arrival_day(opening)
+    school = remainder(amount_of(run.arriving_on(day, :cautious)), shortfall)
+    caught -= river.follow_school(season, run, school, day, calendar).caught[rank]
+    _ = calendar.swap_remove(opening)
+    caught += river.follow_school(season, run, school, day, calendar).caught[rank]
+  }
+
+  Relief { count: order.size, caught: whole_fish(caught) }
 }
 
 // Returns a run's column in the table of withdrawals: its whole spawners under the cautious

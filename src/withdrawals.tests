@@ -190,3 +190,43 @@ test "the advice for a low run is just enough, and openings that miss it can sta
     expect count_needed(season, run, openings, shortfall.share()) == fewest
   }
 }
+
+// Checks each priority's advice by the model, and returns how many need an opening withdrawn.
+fn count_reliefs(world: World, shortfall: Rate) -> Int {
+  season = world.to_season()
+  openings = order(season, planner.propose(season).calendar)
+  var reliefs = 0
+  for rank, priority in world.priorities {
+    catches = List.filled_by(openings.count(open => open.rank > rank) + 1, count => {
+      left = Set.of(openings[count..])
+      world.swim(world.run_of(rank), true, left, shortfall).caught[rank] / million
+    })
+
+    most = catches[catches.size - 1]
+    target = min(most, priority.wanted else most)
+    advice = relief(season, rank, openings, shortfall.share())
+    expect catches.find_where(fish => fish >= target) == advice.count
+    expect advice.caught == catches[advice.count]
+    expect openings[..advice.count].all(withdrawn => withdrawn.rank > rank)
+    if advice.count > 0 { reliefs += 1 }
+  }
+
+  reliefs
+}
+
+test "a priority's advice is just enough, and closes only lower ones" (
+  draw: Draw,
+  shortfall: Rate,
+) {
+  _ = count_reliefs(draw.world(), shortfall)
+}
+
+// Few generated seasons need any withdrawn, so these make sure that some do.
+test "lower priorities do give way in crowded seasons" {
+  var reliefs = 0
+  for seed in 0..2000 {
+    reliefs += count_reliefs(Draw.crowded(u64(seed)).world(), :tenths(3))
+  }
+
+  expect reliefs >= 20
+}

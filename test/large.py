@@ -13,6 +13,7 @@ import subprocess
 DAYS, RUNS, REACHES, GEARS, PRIORITIES = 365, 12, 20, 4, 40
 MILLION = 1_000_000
 FORECASTS = ["cautious", "expected"]
+SHORTFALLS = [0.05, 0.1, 0.2, 0.3, 0.5]
 rng = random.Random(1)
 
 
@@ -116,8 +117,10 @@ class River:
         spawners, catches = zip(*schools)
         return sum(spawners), [sum(by_school) for by_school in zip(*catches)]
 
-    def own_catch(self, rank, forecast, calendar):
-        return self.follow(self.runs[self.priorities[rank]["run"]], forecast, calendar)[1][rank]
+    def own_catch(self, rank, forecast, calendar, shortfall=0):
+        run = self.runs[self.priorities[rank]["run"]]
+        return sum(self.school(run, forecast, self.arrival(opening), calendar, shortfall)[1][rank]
+                   for opening in calendar if opening[0] == rank)
 
 
 def table(plan, heading):
@@ -227,6 +230,7 @@ def check_no_day_is_held_back(river, rank, calendar):
 
 
 def check_withdrawals(river, plan, calendar):
+    """Returns the order of withdrawal."""
     rows = table(plan, "Order +Date")
     order = [(int(row[3].removeprefix("priority")), day_of(row[1])) for row in rows]
     assert sorted(order) == sorted(calendar)
@@ -245,7 +249,7 @@ def check_withdrawals(river, plan, calendar):
             assert row[4 + index] == (str(spawners // MILLION) if by_rank[opening[0]] else "-"), row
 
         assert advice[index][0] == name and len(advice[index]) == 6
-        for shortfall, cell in zip([0.05, 0.1, 0.2, 0.3, 0.5], advice[index][1:]):
+        for shortfall, cell in zip(SHORTFALLS, advice[index][1:]):
             def is_enough(count):
                 kept = set(order[count:])
                 return river.follow(run, "cautious", kept, shortfall)[0] >= run["goal"] * MILLION
@@ -255,6 +259,25 @@ def check_withdrawals(river, plan, calendar):
             else:
                 count = 0 if cell == "none" else int(cell.removeprefix("1-"))
                 assert is_enough(count) and not (count and is_enough(count - 1)), (name, shortfall)
+    return order
+
+
+def check_reliefs(river, plan, order):
+    rows = table(plan, "Priority +5% low +10% low +20% low +30% low +50% low")
+    assert len(rows) == PRIORITIES
+    for rank, (priority, (name, *cells)) in enumerate(zip(river.priorities, rows)):
+        assert name == priority["name"] and len(cells) == len(SHORTFALLS)
+        lower_count = sum(owner > rank for owner, _ in order)
+        for shortfall, cell in zip(SHORTFALLS, cells):
+            def catch_after(count):
+                return river.own_catch(rank, "cautious", set(order[count:]), shortfall) // MILLION
+
+            wanted = math.inf if priority["wanted"] is None else priority["wanted"]
+            target = min(wanted, catch_after(lower_count))
+            openings, fish = re.fullmatch(r"(\S+) \((\d+)\)", cell).groups()
+            count = 0 if openings == "none" else int(openings.removeprefix("1-"))
+            assert count <= lower_count and int(fish) == catch_after(count) >= target, (name, cell)
+            assert count == 0 or catch_after(count - 1) < target, (name, cell)
 
 
 def check(season):
@@ -264,7 +287,8 @@ def check(season):
     river = River(season)
     shown = read_calendar(river, plan)
     check_runs(river, plan, shown)
-    check_withdrawals(river, plan, shown)
+    order = check_withdrawals(river, plan, shown)
+    check_reliefs(river, plan, order)
     return plan, check_priorities(river, plan, shown)
 
 
