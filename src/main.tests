@@ -171,3 +171,153 @@ test "a market downstream gives way to a ceremony in a low run" with scenarios {
     """
   check_plan(source, plan)
 }
+
+test "a wrong year on a run is warned of" with scenarios {
+  source = """
+    \{
+      "reaches": [
+        \{"name": "Mouth", "travel_days": 0}
+      ],
+      "runs": [
+        \{"name": "Sockeye", "goal": 500, "first_day": "2027-06-10", "expected": [1000],
+          "cautious": [1000]},
+        \{"name": "Chinook", "goal": 95, "first_day": "2026-06-10", "expected": [100],
+          "cautious": [100]}
+      ],
+      "gear": [
+        \{"name": "net", "catch_rates": \{"Sockeye": 0.2, "Chinook": 0.2}}
+      ],
+      "priorities": [
+        \{"name": "Market", "reach": "Mouth", "gear": "net", "run": "Sockeye", "wanted": 200,
+          "from": "2027-06-10", "to": "2027-06-20"}
+      ]
+    }
+    """
+  plan = """
+    WARNING: no priority's dates meet Chinook. Check its first_day, 2026-06-10.
+
+    PROPOSED CALENDAR
+    Each opening shows its expected catch of the run that it's for. All other days are closed.
+
+    Date            Mouth
+    Thu 2027-06-10  Market (200)
+
+    PRIORITIES
+    Priority   Reach  Gear  Run      Days  Wanted  Cautious  Expected
+    1. Market  Mouth  net   Sockeye     1     200       200       200
+
+    EXPECTED CATCHES
+    Priority  Sockeye  Chinook
+    Market        200        0
+
+    RUNS
+    Run      Forecast  Arriving  Caught  Lost  Spawning  Goal
+    Sockeye  cautious     1,000     200     0       800   500
+    Sockeye  expected     1,000     200     0       800   500
+    Chinook  cautious       100       0     0       100    95
+    Chinook  expected       100       0     0       100    95
+
+    OPENINGS TO WITHDRAW FIRST
+    Each row shows the cautious forecast's spawners once it and those above it are withdrawn.
+    A dash means that it takes none of that run in that forecast, and needn't close for its sake.
+
+    Order  Date            Reach  Priority  Sockeye  Chinook
+    1      Thu 2027-06-10  Mouth  Market      1,000        -
+
+    IF A RUN COMES IN BELOW THE CAUTIOUS FORECAST
+    Withdraw these openings to keep its goal. "all!" means that it misses the goal even then.
+
+    Run      5% low  10% low  20% low  30% low  50% low
+    Sockeye    none     none     none     none        1
+    Chinook    none     all!     all!     all!     all!
+
+    TO PROTECT THE PRIORITIES IN A LOW RUN
+    Withdraw these lower openings to leave each the catch shown. A goal may need more.
+
+    Priority      5% low     10% low     20% low     30% low     50% low
+    Market    none (190)  none (180)  none (160)  none (140)  none (100)
+
+    """
+  check_plan(source, plan)
+}
+
+test "dates are met after travel, even by a count of 0, and only where a run swims" with scenarios {
+  source = """
+    \{
+      "reaches": [
+        \{"name": "Mouth", "travel_days": 0},
+        \{"name": "Falls", "travel_days": 2}
+      ],
+      "runs": [
+        \{"name": "Sockeye", "goal": 500, "first_day": "2027-06-18", "expected": [1000],
+          "cautious": [1000]},
+        \{"name": "Chinook", "goal": 95, "first_day": "2027-06-07", "expected": [100, 0],
+          "cautious": [100, 0]},
+        \{"name": "Pink", "goal": 10, "first_day": "2027-06-01", "expected": [50],
+          "cautious": [50], "last_reach": "Mouth"},
+        \{"name": "Coho", "goal": 10, "first_day": "2027-06-19", "expected": [50],
+          "cautious": [50]}
+      ],
+      "gear": [
+        \{"name": "net",
+          "catch_rates": \{"Sockeye": 0.2, "Chinook": 0.2, "Pink": 0.2, "Coho": 0.2}}
+      ],
+      "priorities": [
+        \{"name": "Elders", "reach": "Falls", "gear": "net", "run": "Sockeye", "wanted": 200,
+          "from": "2027-06-10", "to": "2027-06-20"}
+      ]
+    }
+    """
+  plan = """
+    WARNING: no priority's dates meet Coho. Check its first_day, 2027-06-19.
+
+    PROPOSED CALENDAR
+    Each opening shows its expected catch of the run that it's for. All other days are closed.
+
+    Date            Mouth  Falls
+    Sun 2027-06-20  -      Elders (200)
+
+    PRIORITIES
+    Priority   Reach  Gear  Run      Days  Wanted  Cautious  Expected
+    1. Elders  Falls  net   Sockeye     1     200       200       200
+
+    EXPECTED CATCHES
+    Priority  Sockeye  Chinook  Pink  Coho
+    Elders        200        0     0     0
+
+    RUNS
+    Run      Forecast  Arriving  Caught  Lost  Spawning  Goal
+    Sockeye  cautious     1,000     200     0       800   500
+    Sockeye  expected     1,000     200     0       800   500
+    Chinook  cautious       100       0     0       100    95
+    Chinook  expected       100       0     0       100    95
+    Pink     cautious        50       0     0        50    10
+    Pink     expected        50       0     0        50    10
+    Coho     cautious        50       0     0        50    10
+    Coho     expected        50       0     0        50    10
+
+    OPENINGS TO WITHDRAW FIRST
+    Each row shows the cautious forecast's spawners once it and those above it are withdrawn.
+    A dash means that it takes none of that run in that forecast, and needn't close for its sake.
+
+    Order  Date            Reach  Priority  Sockeye  Chinook  Pink  Coho
+    1      Sun 2027-06-20  Falls  Elders      1,000        -     -     -
+
+    IF A RUN COMES IN BELOW THE CAUTIOUS FORECAST
+    Withdraw these openings to keep its goal. "all!" means that it misses the goal even then.
+
+    Run      5% low  10% low  20% low  30% low  50% low
+    Sockeye    none     none     none     none        1
+    Chinook    none     all!     all!     all!     all!
+    Pink       none     none     none     none     none
+    Coho       none     none     none     none     none
+
+    TO PROTECT THE PRIORITIES IN A LOW RUN
+    Withdraw these lower openings to leave each the catch shown. A goal may need more.
+
+    Priority      5% low     10% low     20% low     30% low     50% low
+    Elders    none (190)  none (180)  none (160)  none (140)  none (100)
+
+    """
+  check_plan(source, plan)
+}

@@ -126,7 +126,7 @@ pub fn opening_on(rank: Size, day: Int) -> Opening { Opening { rank, day: date(d
 
 pub fn SmallPriority.to(self) -> Int { max(@from, 15 - @days_cut) }
 
-fn World.last_reach(self, run: SmallRun) -> Int {
+pub fn World.last_reach(self, run: SmallRun) -> Int {
   run.turns_off_after.map(reach => reach % @reaches.size) else (@reaches.size - 1)
 }
 

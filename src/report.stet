@@ -8,6 +8,7 @@ import ./planner { Obstacle, Plan, Standing }
 import ./river
 import ./rules
 import ./season { Calendar, Forecast, Opening, Run, Season }
+import ./timing
 import ./withdrawals
 
 pub fn write(season: Season, plan: Plan) -> Text {
@@ -16,7 +17,7 @@ pub fn write(season: Season, plan: Plan) -> Text {
 
   order = withdrawals.order(season, plan.calendar)
   sections = [
-    warnings(season, plan.calendar),
+    goal_warnings(season, plan.calendar) + date_warnings(season),
     calendar_section(season, plan.calendar),
     priorities_section(season, plan),
     catches_section(season, plan.calendar),
@@ -63,7 +64,7 @@ fn spawners_if_short(season: Season, run: Run, calendar: ProofOnly<Calendar>) ->
   if spawning < run.goal { spawning } else { none }
 }
 
-fn warnings(season: Season, calendar: Calendar) -> Text {
+fn goal_warnings(season: Season, calendar: Calendar) -> Text {
   proved require rules.is_sound(season, calendar)
 
   var text = ""
@@ -75,6 +76,17 @@ fn warnings(season: Season, calendar: Calendar) -> Text {
     text.add(
       "The cautious forecast leaves {unfished.with_commas()} to spawn. No opening takes any.\n"
     )
+  }
+
+  text
+}
+
+fn date_warnings(season: Season) -> Text {
+  var text = ""
+  for run in season.runs {
+    if not timing.misses_all_dates(season, run) { continue }
+    first_day = Date.from_day_number(run.first_day)
+    text.add("WARNING: no priority's dates meet {run.name}. Check its first_day, {first_day}.\n")
   }
 
   text
