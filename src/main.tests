@@ -8,6 +8,8 @@ fn with_tool(scene: fn()) {
 
 // Worked out by hand.
 const small_plan = """
+  WARNING: if Chinook comes 2 days late, 72 would spawn against its goal of 120.
+
   PROPOSED CALENDAR
   Each opening shows its expected catch of the run that it's for. All other days are closed.
 
@@ -317,6 +319,221 @@ test "dates are met after travel, even by a count of 0, and only where a run swi
 
     Priority      5% low     10% low     20% low     30% low     50% low
     Elders    none (190)  none (180)  none (160)  none (140)  none (100)
+
+    """
+  check_plan(source, plan)
+}
+
+test "warnings of goals come first, then those on dates, then those on timing" with scenarios {
+  source = """
+    \{
+      "reaches": [
+        \{"name": "Mouth", "travel_days": 0}
+      ],
+      "runs": [
+        \{"name": "Sockeye", "goal": 800, "first_day": "2027-06-10", "expected": [1000],
+          "cautious": [1000]},
+        \{"name": "Chinook", "goal": 1900, "first_day": "2027-06-08",
+          "expected": [500, 500, 0, 500, 500], "cautious": [500, 500, 0, 500, 500]},
+        \{"name": "Coho", "goal": 95, "first_day": "2027-06-06", "expected": [100],
+          "cautious": [100]},
+        \{"name": "Chum", "goal": 95, "first_day": "2027-06-07", "expected": [100],
+          "cautious": [100]},
+        \{"name": "Pink", "goal": 60, "first_day": "2027-06-09", "expected": [50],
+          "cautious": [50]}
+      ],
+      "gear": [
+        \{"name": "net",
+          "catch_rates": \{"Sockeye": 0.2, "Chinook": 0.3, "Coho": 0.2, "Chum": 0.2, "Pink": 0.2}}
+      ],
+      "priorities": [
+        \{"name": "Market", "reach": "Mouth", "gear": "net", "run": "Sockeye", "wanted": 200,
+          "from": "2027-06-07", "to": "2027-06-20"}
+      ]
+    }
+    """
+  plan = """
+    WARNING: Pink misses its goal of 60 even with no fishing.
+    The cautious forecast leaves 50 to spawn. No opening takes any.
+    WARNING: no priority's dates meet Coho. Check its first_day, 2027-06-06.
+    WARNING: if Chinook comes 1 day early, 1,850 would spawn against its goal of 1,900.
+    WARNING: if Chum comes 3 days late, 80 would spawn against its goal of 95.
+
+    PROPOSED CALENDAR
+    Each opening shows its expected catch of the run that it's for. All other days are closed.
+
+    Date            Mouth
+    Thu 2027-06-10  Market (200)
+
+    PRIORITIES
+    Priority   Reach  Gear  Run      Days  Wanted  Cautious  Expected
+    1. Market  Mouth  net   Sockeye     1     200       200       200
+
+    EXPECTED CATCHES
+    Priority  Sockeye  Chinook  Coho  Chum  Pink
+    Market        200        0     0     0     0
+
+    RUNS
+    Run      Forecast  Arriving  Caught  Lost  Spawning   Goal
+    Sockeye  cautious     1,000     200     0       800    800
+    Sockeye  expected     1,000     200     0       800    800
+    Chinook  cautious     2,000       0     0     2,000  1,900
+    Chinook  expected     2,000       0     0     2,000  1,900
+    Coho     cautious       100       0     0       100     95
+    Coho     expected       100       0     0       100     95
+    Chum     cautious       100       0     0       100     95
+    Chum     expected       100       0     0       100     95
+    Pink     cautious        50       0     0        50     60
+    Pink     expected        50       0     0        50     60
+
+    OPENINGS TO WITHDRAW FIRST
+    Each row shows the cautious forecast's spawners once it and those above it are withdrawn.
+    A dash means that it takes none of that run in that forecast, and needn't close for its sake.
+
+    Order  Date            Reach  Priority  Sockeye  Chinook  Coho  Chum  Pink
+    1      Thu 2027-06-10  Mouth  Market      1,000        -     -     -     -
+
+    IF A RUN COMES IN BELOW THE CAUTIOUS FORECAST
+    Withdraw these openings to keep its goal. "all!" means that it misses the goal even then.
+
+    Run      5% low  10% low  20% low  30% low  50% low
+    Sockeye       1        1        1     all!     all!
+    Chinook    none     all!     all!     all!     all!
+    Coho       none     all!     all!     all!     all!
+    Chum       none     all!     all!     all!     all!
+    Pink       all!     all!     all!     all!     all!
+
+    TO PROTECT THE PRIORITIES IN A LOW RUN
+    Withdraw these lower openings to leave each the catch shown. A goal may need more.
+
+    Priority      5% low     10% low     20% low     30% low     50% low
+    Market    none (190)  none (180)  none (160)  none (140)  none (100)
+
+    """
+  check_plan(source, plan)
+}
+
+test "the example's Spring Chinook are warned of, and its Elders are protected" with scenarios {
+  source = """
+    \{
+      "reaches": [
+        \{"name": "Estuary", "travel_days": 0},
+        \{"name": "Canyon", "travel_days": 2, "loss": 0.02},
+        \{"name": "Falls", "travel_days": 3, "loss": 0.04}
+      ],
+      "runs": [
+        \{"name": "Sockeye", "goal": 14000, "final_loss": 0.03, "first_day": "2027-06-14",
+          "expected": [276, 440, 670, 971, 1338, 1756, 2192, 2606, 2949, 3175, 3255, 3175, 2949,
+            2606, 2192, 1756, 1338, 971, 670, 440, 276],
+          "cautious": [207, 330, 502, 728, 1003, 1317, 1644, 1954, 2211, 2381, 2441, 2381, 2211,
+            1954, 1644, 1317, 1003, 728, 502, 330, 207]},
+        \{"name": "Summer Chinook", "goal": 2200, "last_reach": "Canyon",
+          "first_day": "2027-06-16",
+          "expected": [37, 56, 82, 115, 156, 202, 252, 301, 347, 383, 407, 415, 407, 383, 347,
+            301, 252, 202, 156, 115, 82],
+          "cautious": [29, 44, 65, 92, 124, 161, 201, 240, 277, 306, 325, 332, 325, 306, 277,
+            240, 201, 161, 124, 92, 65]},
+        \{"name": "Spring Chinook", "goal": 275, "first_day": "2027-06-10",
+          "expected": [13, 18, 23, 29, 35, 39, 42, 43, 42, 39, 35, 29, 23, 18, 13, 9, 6, 4],
+          "cautious": [9, 12, 16, 20, 24, 27, 29, 30, 29, 27, 24, 20, 16, 12, 9, 6, 4, 2]}
+      ],
+      "gear": [
+        \{"name": "dip net",
+          "catch_rates": \{"Sockeye": 0.08, "Summer Chinook": 0.03, "Spring Chinook": 0.02}},
+        \{"name": "set net",
+          "catch_rates": \{"Sockeye": 0.1, "Summer Chinook": 0.25, "Spring Chinook": 0.2}},
+        \{"name": "drift net",
+          "catch_rates": \{"Sockeye": 0.4, "Summer Chinook": 0.3, "Spring Chinook": 0.3}}
+      ],
+      "priorities": [
+        \{"name": "Ceremony", "reach": "Falls", "gear": "dip net", "run": "Sockeye",
+          "wanted": 250, "from": "2027-06-19", "to": "2027-06-27"},
+        \{"name": "Elders", "reach": "Canyon", "gear": "set net", "run": "Summer Chinook",
+          "wanted": 250, "from": "2027-06-15", "to": "2027-07-10"},
+        \{"name": "Market", "reach": "Estuary", "gear": "drift net", "run": "Sockeye",
+          "wanted": 6000, "from": "2027-06-14", "to": "2027-07-04"}
+      ]
+    }
+    """
+  plan = """
+    WARNING: if Spring Chinook comes 3 days late, 268 would spawn against its goal of 275.
+
+    PROPOSED CALENDAR
+    Each opening shows its expected catch of the run that it's for. All other days are closed.
+
+    Date            Estuary         Canyon       Falls
+    Wed 2027-06-23  Market (1,270)  -            -
+    Thu 2027-06-24  Market (1,302)  -            Ceremony (132)
+    Fri 2027-06-25  Market (1,270)  -            -
+    Sat 2027-06-26  Market (1,179)  -            -
+    Sun 2027-06-27  Market (1,043)  -            Ceremony (222)
+    Mon 2027-06-28  Market (876)    -            -
+    Tue 2027-06-29  Market (703)    -            -
+    Wed 2027-06-30  -               Elders (69)  -
+    Thu 2027-07-01  Market (388)    Elders (66)  -
+    Fri 2027-07-02  -               Elders (85)  -
+    Sun 2027-07-04  -               Elders (62)  -
+    Wed 2027-07-07  -               Elders (28)  -
+    Thu 2027-07-08  -               Elders (20)  -
+
+    PRIORITIES
+    Priority     Reach    Gear       Run             Days  Wanted  Cautious  Expected
+    1. Ceremony  Falls    dip net    Sockeye            2     250       265       354
+    2. Elders    Canyon   set net    Summer Chinook     6     250       263       330
+    3. Market    Estuary  drift net  Sockeye            8   6,000     6,022     8,031
+
+    EXPECTED CATCHES
+    Priority  Sockeye  Summer Chinook  Spring Chinook
+    Ceremony      354               0               1
+    Elders        428             330               0
+    Market      8,031             883              15
+
+    RUNS
+    Run             Forecast  Arriving  Caught   Lost  Spawning    Goal
+    Sockeye         cautious    26,995   6,608  1,806    18,581  14,000
+    Sockeye         expected    36,001   8,813  2,407    24,781  14,000
+    Summer Chinook  cautious     3,987     968     67     2,952   2,200
+    Summer Chinook  expected     4,998   1,213     84     3,701   2,200
+    Spring Chinook  cautious       316       9     20       287     275
+    Spring Chinook  expected       460      16     27       417     275
+
+    OPENINGS TO WITHDRAW FIRST
+    Each row shows the cautious forecast's spawners once it and those above it are withdrawn.
+    A dash means that it takes none of that run in that forecast, and needn't close for its sake.
+
+    Order  Date            Reach    Priority  Sockeye  Summer Chinook  Spring Chinook
+    1      Wed 2027-06-23  Estuary  Market     19,450           3,022             290
+    2      Thu 2027-06-24  Estuary  Market     20,341           3,104             293
+    3      Fri 2027-06-25  Estuary  Market     21,211           3,194             294
+    4      Sat 2027-06-26  Estuary  Market     22,018           3,289             295
+    5      Sun 2027-06-27  Estuary  Market     22,731           3,387             296
+    6      Thu 2027-07-01  Estuary  Market     22,997           3,457               -
+    7      Tue 2027-06-29  Estuary  Market     23,429           3,525               -
+    8      Mon 2027-06-28  Estuary  Market     23,969           3,597               -
+    9      Wed 2027-06-30  Canyon   Elders     24,119           3,676               -
+    10     Thu 2027-07-01  Canyon   Elders     24,240           3,751               -
+    11     Fri 2027-07-02  Canyon   Elders     24,331           3,819               -
+    12     Sun 2027-07-04  Canyon   Elders     24,377           3,868               -
+    13     Thu 2027-07-08  Canyon   Elders          -           3,884               -
+    14     Wed 2027-07-07  Canyon   Elders          -           3,907               -
+    15     Thu 2027-06-24  Falls    Ceremony   24,473               -             296
+    16     Sun 2027-06-27  Falls    Ceremony   24,634               -             297
+
+    IF A RUN COMES IN BELOW THE CAUTIOUS FORECAST
+    Withdraw these openings to keep its goal. "all!" means that it misses the goal even then.
+
+    Run             5% low  10% low  20% low  30% low  50% low
+    Sockeye           none     none     none      1-2     all!
+    Summer Chinook    none     none     none      1-3     all!
+    Spring Chinook       1     all!     all!     all!     all!
+
+    TO PROTECT THE PRIORITIES IN A LOW RUN
+    Withdraw these lower openings to leave each the catch shown. A goal may need more.
+
+    Priority        5% low       10% low       20% low       30% low       50% low
+    Ceremony    none (252)    none (238)    none (212)    none (185)    none (132)
+    Elders      none (250)     1-7 (257)     1-8 (248)     1-8 (217)     1-8 (155)
+    Market    none (5,721)  none (5,420)  none (4,818)  none (4,215)  none (3,011)
 
     """
   check_plan(source, plan)

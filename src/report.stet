@@ -17,7 +17,9 @@ pub fn write(season: Season, plan: Plan) -> Text {
 
   order = withdrawals.order(season, plan.calendar)
   sections = [
-    goal_warnings(season, plan.calendar) + date_warnings(season),
+    goal_warnings(season, plan.calendar)
+      + date_warnings(season)
+      + timing_warnings(season, plan.calendar),
     calendar_section(season, plan.calendar),
     priorities_section(season, plan),
     catches_section(season, plan.calendar),
@@ -87,6 +89,24 @@ fn date_warnings(season: Season) -> Text {
     if not timing.misses_all_dates(season, run) { continue }
     first_day = Date.from_day_number(run.first_day)
     text.add("WARNING: no priority's dates meet {run.name}. Check its first_day, {first_day}.\n")
+  }
+
+  text
+}
+
+fn timing_warnings(season: Season, calendar: Calendar) -> Text {
+  proved require rules.is_sound(season, calendar)
+
+  var text = ""
+  for run in season.runs {
+    if spawners_if_short(season, run, proof_only(calendar)) is not none { continue }
+    shift = timing.worst_shift(season, run, calendar) else continue
+    days = shift.days.abs().with_noun("day", "days")
+    direction = if shift.days < 0 { "early" } else { "late" }
+    text.add(
+      "WARNING: if {run.name} comes {days} {direction}, {shift.spawning.with_commas()} would spawn "
+        + "against its goal of {run.goal.with_commas()}.\n"
+    )
   }
 
   text

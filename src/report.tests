@@ -12,7 +12,9 @@ test "a run that misses its goal unfished is the first thing said" {
     "WARNING: Chinook misses its goal of 136 even with no fishing.\n"
       + "The cautious forecast leaves 135 to spawn. No opening takes any.\n\n"
   )
-  expect not report_for(small_season.replace(`"goal": 120`, `"goal": 135`)).contains("WARNING")
+  expect report_for(small_season.replace(`"goal": 120`, `"goal": 135`)).starts_with(
+    "WARNING: if Chinook comes 3 days late, 90 would spawn against its goal of 135.\n\n"
+  )
 }
 
 test "a run that's warned of isn't caught, under either forecast" {

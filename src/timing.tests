@@ -1,5 +1,7 @@
-import ./model { Draw }
-import ./samples { small_season }
+import ./model { Draw, World, million }
+import ./planner
+import ./samples { opening, small_season }
+import ./season { Opening }
 import ./season_file
 
 fn chinook_miss_all_dates(source: Str) -> Bool {
@@ -40,4 +42,61 @@ test "a run misses all dates just if it passes some gear, and never on its dates
 
     expect misses_all_dates(season, season.runs[index]) == (passed > 0 and days_met == 0)
   }
+}
+
+// The market fishes June 4, and so takes half of the Chinook of that day.
+fn worst_chinook_shift(counts: Str, goal: Int) -> Shift? {
+  source = small_season
+    .replace("[200, 100, 20]", counts)
+    .replace("[100, 40, 10]", counts)
+    .replace(`"goal": 120`, "\"goal\": {goal}")
+  season = season_file.parse(source)
+  worst_shift(season, season.runs[1], Set.of([opening(1, 4)]))
+}
+
+test "a shift that leaves just the goal isn't warned of" {
+  expect worst_chinook_shift("[100, 0, 0, 0]", 45) is none
+  expect worst_chinook_shift("[100, 0, 0, 0]", 46) == Shift { days: 3, spawning: 45 }
+}
+
+test "among equal shifts the smallest is named, and then the early one" {
+  expect worst_chinook_shift("[0, 0, 100, 0, 0, 100]", 180) == Shift { days: 1, spawning: 135 }
+  expect worst_chinook_shift("[0, 100, 0, 0, 0, 100]", 180) == Shift { days: -2, spawning: 135 }
+}
+
+test "shifts are compared by their whole spawners" {
+  // One day late leaves 14.4, and two leave 13.95. With one fish more on each, it's 15.75 and 15.3.
+  expect worst_chinook_shift("[0, 11, 10]", 18) == Shift { days: 2, spawning: 13 }
+  expect worst_chinook_shift("[0, 12, 11]", 18) == Shift { days: 1, spawning: 15 }
+}
+
+// A run that's late meets the openings as if they were that much earlier.
+fn spawners_if_late(world: World, run: Size, calendar: Calendar, days: Int) -> Int {
+  earlier = Set.of(calendar.keys().map(open => Opening { ..open, day: open.day - days }))
+  world.swim(run, true, earlier).spawning / million
+}
+
+// Checks each run's worst shift by the model, and returns how many goals depend on timing.
+fn count_worst_shifts(world: World) -> Int {
+  season = world.to_season()
+  calendar = planner.propose(season).calendar
+  var count = 0
+  for index, run in season.runs {
+    worst = [-3, -2, -1, 1, 2, 3]
+      .map(days => Shift { days, spawning: spawners_if_late(world, index, calendar, days) })
+      .filter(shift => shift.spawning < run.goal)
+      .min_by(shift => (shift.spawning, shift.days.abs(), shift.days))
+    expect worst_shift(season, run, calendar) == worst
+    if worst is not none and spawners_if_late(world, index, calendar, 0) >= run.goal { count += 1 }
+  }
+
+  count
+}
+
+test "the worst shift is the model's" (draw: Draw) { _ = count_worst_shifts(draw.world()) }
+
+test "goals do depend on timing in crowded seasons" {
+  var count = 0
+  for seed in 0..2000 { count += count_worst_shifts(Draw.crowded(u64(seed)).world()) }
+  expect count >= 20
 }

@@ -164,6 +164,22 @@ def check_runs(river, plan, calendar):
                 assert [int(row[1 + index]) for row in catches] == whole, name
 
 
+def check_timing(river, plan, calendar):
+    expected = []
+    for name, run in river.runs.items():
+        def spawners_if_late(days):
+            moved = {**run, "first_day": str(date_of(run["first_day"], days))}
+            return river.follow(moved, "cautious", calendar)[0] // MILLION
+
+        fish, size, days = min((spawners_if_late(days), abs(days), days)
+                               for days in range(-3, 4) if days)
+        if fish < run["goal"] and f"WARNING: {name} misses" not in plan:
+            move = ("1 day" if size == 1 else f"{size} days") + (" early" if days < 0 else " late")
+            expected.append(f"WARNING: if {name} comes {move}, {fish:,} would spawn "
+                            f"against its goal of {run['goal']:,}.")
+    assert re.findall(r"^WARNING: (?!\S+ misses).*", plan, re.MULTILINE) == expected
+
+
 def check_priorities(river, plan, shown):
     """Returns how many get less than they'd take."""
     rows = table(plan, "Priority +Reach")
@@ -287,6 +303,7 @@ def check(season):
     river = River(season)
     shown = read_calendar(river, plan)
     check_runs(river, plan, shown)
+    check_timing(river, plan, shown)
     order = check_withdrawals(river, plan, shown)
     check_reliefs(river, plan, order)
     return plan, check_priorities(river, plan, shown)
@@ -294,7 +311,7 @@ def check(season):
 
 for season, has_warning in [(ordinary_season(), False), (hard_season(), True)]:
     plan, short_count = check(season)
-    assert ("WARNING" in plan) == has_warning
+    assert ("even with no fishing" in plan) == has_warning
 
     # It's only a test of the priorities if they really get in each other's way.
     assert "to leave fish for" in plan and 0 < short_count < PRIORITIES
