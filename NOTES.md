@@ -28,7 +28,9 @@ None.
   equal days the earliest is opened.
 - If those days catch any of the weak run, even part of a fish under one forecast, the priority
   chooses again among the days that catch none. It takes those if they give it all its `wanted`,
-  however many that takes. Moving days so that all are met may override this.
+  however many that takes.
+- When days are moved so that all are met, each priority still avoids the weak run if it can. If that
+  leaves one short, the move is tried again with none of them avoiding it.
 - The weak run is the one whose whole cautious spawners, unfished, are the smallest share of its
   goal. Goals of 0 play no part, and among equals it's the first listed.
 - A day on which a priority would catch none of its run under the cautious forecast isn't opened.

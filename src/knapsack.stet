@@ -171,3 +171,20 @@ pub fn choose(
   basket.trim(items, wanted)
   Choice { basket, is_best: is_complete or basket.gain >= wanted }
 }
+
+// If the choice holds a marked item, replaces it with one that gains what's wanted from unmarked
+// items alone. It stays as it is if the search finds none.
+pub fn Choice.avoid(edit self, marked: [Bool], items: [Item], budgets: [Int], wanted: Int) {
+  places = List.filled_by(items.size, place => Size(place))
+  if not places.any(place => @basket.holds[place] and marked[place]) { return }
+  if @is_best and @basket.gain < wanted { return }
+
+  // Less than all is no use here, so with all as the unit, the search spends no steps on it.
+  unmarked = places.filter(place => not marked[place])
+  other = choose(unmarked.map(place => items[place]), budgets, wanted, unit: wanted).basket
+  if other.gain < wanted { return }
+
+  var holds = List.filled(items.size, false)
+  for at, place in unmarked { holds[place] = other.holds[at] }
+  self = Choice { basket: Basket { ..other, holds }, is_best: true }
+}

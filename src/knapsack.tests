@@ -60,3 +60,17 @@ test "no set of items does better" (
   expect [0, 1].all(budget => chosen.sum(held => held.costs[budget]) <= budgets[budget])
   expect chosen.all(held => gain - held.gain < wanted)
 }
+
+test "a marked item is avoided, even where a cheap one crowds out the only other way" {
+  items = [item(100, 0), item(60, 1), item(100, 10)]
+  var choice = choose(items, [10], 100)
+  choice.avoid([true, false, false], items, [10], 100)
+  expect choice.basket == Basket { holds: [false, false, true], gain: 100, room: [0] }
+}
+
+test "a choice that was cut short is replaced if the unmarked items are enough" {
+  items = [item(60, 1), item(100, 10)]
+  var choice = choose(items, [10], 100, max_steps: 1)
+  choice.avoid([true, false], items, [10], 100)
+  expect choice.basket.holds == [false, true] and choice.is_best
+}

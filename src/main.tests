@@ -538,3 +538,141 @@ test "the example's Spring Chinook are warned of, and its Elders are protected" 
     """
   check_plan(source, plan)
 }
+
+test "two days without the weak run are preferred to one with it" with scenarios {
+  source = """
+    \{
+      "reaches": [
+        \{"name": "Mouth", "travel_days": 0}
+      ],
+      "runs": [
+        \{"name": "Sockeye", "goal": 100, "first_day": "2027-06-10", "expected": [1000, 500, 500],
+          "cautious": [1000, 500, 500]},
+        \{"name": "Chinook", "goal": 800, "first_day": "2027-06-01",
+          "expected": [900, 0, 0, 0, 0, 0, 0, 0, 0, 100],
+          "cautious": [900, 0, 0, 0, 0, 0, 0, 0, 0, 100]}
+      ],
+      "gear": [
+        \{"name": "net", "catch_rates": \{"Sockeye": 0.1, "Chinook": 0.1}}
+      ],
+      "priorities": [
+        \{"name": "Elders", "reach": "Mouth", "gear": "net", "run": "Sockeye", "wanted": 100,
+          "from": "2027-06-10", "to": "2027-06-12"}
+      ]
+    }
+    """
+  plan = """
+    PROPOSED CALENDAR
+    Each opening shows its expected catch of the run that it's for. All other days are closed.
+
+    Date            Mouth
+    Fri 2027-06-11  Elders (50)
+    Sat 2027-06-12  Elders (50)
+
+    PRIORITIES
+    Priority   Reach  Gear  Run      Days  Wanted  Cautious  Expected
+    1. Elders  Mouth  net   Sockeye     2     100       100       100
+
+    EXPECTED CATCHES
+    Priority  Sockeye  Chinook
+    Elders        100        0
+
+    RUNS
+    Run      Forecast  Arriving  Caught  Lost  Spawning  Goal
+    Sockeye  cautious     2,000     100     0     1,900   100
+    Sockeye  expected     2,000     100     0     1,900   100
+    Chinook  cautious     1,000       0     0     1,000   800
+    Chinook  expected     1,000       0     0     1,000   800
+
+    OPENINGS TO WITHDRAW FIRST
+    Each row shows the cautious forecast's spawners once it and those above it are withdrawn.
+    A dash means that it takes none of that run in that forecast, and needn't close for its sake.
+
+    Order  Date            Reach  Priority  Sockeye  Chinook
+    1      Sat 2027-06-12  Mouth  Elders      1,950        -
+    2      Fri 2027-06-11  Mouth  Elders      2,000        -
+
+    IF A RUN COMES IN BELOW THE CAUTIOUS FORECAST
+    Withdraw these openings to keep its goal. "all!" means that it misses the goal even then.
+
+    Run      5% low  10% low  20% low  30% low  50% low
+    Sockeye    none     none     none     none     none
+    Chinook    none     none     none     all!     all!
+
+    TO PROTECT THE PRIORITIES IN A LOW RUN
+    Withdraw these lower openings to leave each the catch shown. A goal may need more.
+
+    Priority     5% low    10% low    20% low    30% low    50% low
+    Elders    none (95)  none (90)  none (80)  none (70)  none (50)
+
+    """
+  check_plan(source, plan)
+}
+
+test "a priority that can't avoid the weak run keeps its best day" with scenarios {
+  source = """
+    \{
+      "reaches": [
+        \{"name": "Mouth", "travel_days": 0}
+      ],
+      "runs": [
+        \{"name": "Sockeye", "goal": 100, "first_day": "2027-06-10", "expected": [1000, 500, 490],
+          "cautious": [1000, 500, 490]},
+        \{"name": "Chinook", "goal": 800, "first_day": "2027-06-01",
+          "expected": [900, 0, 0, 0, 0, 0, 0, 0, 0, 100],
+          "cautious": [900, 0, 0, 0, 0, 0, 0, 0, 0, 100]}
+      ],
+      "gear": [
+        \{"name": "net", "catch_rates": \{"Sockeye": 0.1, "Chinook": 0.1}}
+      ],
+      "priorities": [
+        \{"name": "Elders", "reach": "Mouth", "gear": "net", "run": "Sockeye", "wanted": 100,
+          "from": "2027-06-10", "to": "2027-06-12"}
+      ]
+    }
+    """
+  plan = """
+    PROPOSED CALENDAR
+    Each opening shows its expected catch of the run that it's for. All other days are closed.
+
+    Date            Mouth
+    Thu 2027-06-10  Elders (100)
+
+    PRIORITIES
+    Priority   Reach  Gear  Run      Days  Wanted  Cautious  Expected
+    1. Elders  Mouth  net   Sockeye     1     100       100       100
+
+    EXPECTED CATCHES
+    Priority  Sockeye  Chinook
+    Elders        100       10
+
+    RUNS
+    Run      Forecast  Arriving  Caught  Lost  Spawning  Goal
+    Sockeye  cautious     1,990     100     0     1,890   100
+    Sockeye  expected     1,990     100     0     1,890   100
+    Chinook  cautious     1,000      10     0       990   800
+    Chinook  expected     1,000      10     0       990   800
+
+    OPENINGS TO WITHDRAW FIRST
+    Each row shows the cautious forecast's spawners once it and those above it are withdrawn.
+    A dash means that it takes none of that run in that forecast, and needn't close for its sake.
+
+    Order  Date            Reach  Priority  Sockeye  Chinook
+    1      Thu 2027-06-10  Mouth  Elders      1,990    1,000
+
+    IF A RUN COMES IN BELOW THE CAUTIOUS FORECAST
+    Withdraw these openings to keep its goal. "all!" means that it misses the goal even then.
+
+    Run      5% low  10% low  20% low  30% low  50% low
+    Sockeye    none     none     none     none     none
+    Chinook    none     none        1     all!     all!
+
+    TO PROTECT THE PRIORITIES IN A LOW RUN
+    Withdraw these lower openings to leave each the catch shown. A goal may need more.
+
+    Priority     5% low    10% low    20% low    30% low    50% low
+    Elders    none (95)  none (90)  none (80)  none (70)  none (50)
+
+    """
+  check_plan(source, plan)
+}

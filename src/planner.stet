@@ -5,9 +5,10 @@
 // the fish that each priority with days already can spare, wherever on the river that one fishes.
 import ./amounts { amount_of, one_fish }
 import ./knapsack { Item }
+import ./ledger
 import ./river { Fates }
 import ./rules
-import ./season { Calendar, Forecast, Opening, Season }
+import ./season { Calendar, Forecast, Opening, Run, Season }
 
 pub data Plan {
   calendar: Calendar,
@@ -116,8 +117,41 @@ fn possible_openings(season: Season, rank: Size) -> List<Opening> {
   openings
 }
 
-// Adds days for a priority that has none yet.
-fn open_days(season: Season, rank: Size, edit calendar: Calendar) -> Standing {
+// Returns the place of the run whose whole cautious spawners, unfished, are the smallest share of
+// its goal, and the first among equals. There's none if every goal is 0.
+fn weak_run(season: Season) -> Size? {
+  var weakest: Size? = none, its_spawning = 0
+  for at, run in season.runs {
+    if run.goal == 0 { continue }
+    spawning = ledger.ledger(season, run, :cautious, Calendar()).spawning
+    if weakest is some(other) {
+      if i128(spawning) * season.runs[other].goal >= i128(its_spawning) * run.goal { continue }
+    }
+
+    weakest = at
+    its_spawning = spawning
+  }
+
+  weakest
+}
+
+// Says whether an opening would catch any of the run under either forecast. Its cost to the run's
+// goal doesn't tell, since a catch can cost no spawners. The calendar is left as it was.
+fn would_catch(season: Season, run: Run, opening: Opening, edit calendar: Calendar) -> Bool {
+  day = season.arrival_day(opening)
+  _ = calendar.add(opening)
+  catches = Forecast.all.any(forecast => {
+    school = amount_of(run.arriving_on(day, forecast))
+    river.follow_school(season, run, school, day, calendar).caught[opening.rank] > 0
+  })
+
+  _ = calendar.swap_remove(opening)
+  catches
+}
+
+// Adds days for a priority that has none yet. They catch none of the avoided run, if it can get all
+// that it wants that way.
+fn open_days(season: Season, rank: Size, avoided: Size?, edit calendar: Calendar) -> Standing {
   guarded = safeguards(season, calendar)
   var openings = List<Opening>(), items = List<Item>()
   var closed = List<Item>(), obstacles = Map<Obstacle, Int>()
@@ -138,7 +172,13 @@ fn open_days(season: Season, rank: Size, edit calendar: Calendar) -> Standing {
   priority = season.priorities[rank]
   wanted = priority.wanted.map(fish => amount_of(fish))
     else (season.runs[priority.run].cautious.sum() + 1) * one_fish
-  choice = knapsack.choose(items, budgets(season, guarded, calendar), wanted, one_fish)
+  spare = budgets(season, guarded, calendar)
+  var choice = knapsack.choose(items, spare, wanted, one_fish)
+  if avoided is some(run) and priority.wanted is not none {
+    catches = openings.map(opening => would_catch(season, season.runs[run], opening, edit calendar))
+    choice.avoid(catches, items, spare, wanted)
+  }
+
   for index, opening in openings {
     if choice.basket.holds[index] { _ = calendar.add(opening) } else { closed.push(items[index]) }
   }
@@ -165,11 +205,11 @@ fn overspent(guarded: [Safeguard], item: Item, room: [Int]) -> Set<Safeguard> {
 // A higher priority may have taken the only days that suit this one, when others would do. So this
 // lets it choose first, and returns the calendar if it and all the higher ones are then met in
 // full.
-fn meet_all_around(season: Season, rank: Size) -> Calendar? {
+fn meet_all_around(season: Season, rank: Size, avoided: Size?) -> Calendar? {
   var calendar = Calendar()
-  if open_days(season, rank, edit calendar) is not :met { return none }
+  if open_days(season, rank, avoided, edit calendar) is not :met { return none }
   for higher in 0..rank {
-    if open_days(season, higher, edit calendar) is not :met { return none }
+    if open_days(season, higher, avoided, edit calendar) is not :met { return none }
   }
 
   calendar
@@ -185,13 +225,16 @@ pub fn propose(season: Season) -> Plan {
       (standing is :met) == rules.is_met(season, rank, :cautious, result.calendar)
     }
 
+  weak = weak_run(season)
   var calendar = Calendar(), standings = List<Standing>()
   for rank in 0..season.priorities.size {
-    var standing = open_days(season, rank, edit calendar)
+    var standing = open_days(season, rank, weak, edit calendar)
 
     // Days are only moved while everyone is met, so nobody who is short can lose by it.
     if standing is not :met and standings.all(higher => higher is :met) {
-      if meet_all_around(season, rank) is some(rearranged) {
+      // Meeting them all comes before avoiding the weak run.
+      moved = meet_all_around(season, rank, weak) else meet_all_around(season, rank, none)
+      if moved is some(rearranged) {
         calendar = rearranged
         standing = :met
       }

@@ -170,3 +170,72 @@ test "a priority is only left short if no choice of its days catches more" (draw
     }
   }
 }
+
+// Unfished, 2,700 Sockeye and 135 Chinook spawn.
+fn weak_run_with(sockeye_goal: Int, chinook_goal: Int, source: Str = small_season) -> Size? {
+  with_goals = source
+    .replace(`"Sockeye", "goal": 1000`, "\"Sockeye\", \"goal\": {sockeye_goal}")
+    .replace(`"Chinook", "goal": 120`, "\"Chinook\", \"goal\": {chinook_goal}")
+  weak_run(season_file.parse(with_goals))
+}
+
+test "the weak run has the smallest share of its goal, and is the first among equals" {
+  expect weak_run_with(1999, 100) == 1 and weak_run_with(2000, 100) == 0
+  expect weak_run_with(0, 1) == 1 and weak_run_with(1, 0) == 0 and weak_run_with(0, 0) is none
+}
+
+test "the weak run is judged by whole spawners, and exactly" {
+  // 2,700.9 Sockeye count as 2,700.
+  expect weak_run_with(2000, 100, small_season.replace("[500, 1000,", "[501, 1000,")) == 0
+
+  // Each run is one short of its goal, and the shares differ by less than a float can show.
+  huge = small_season
+    .replace(`"loss": 0.1`, `"loss": 0`)
+    .replace("[1000, 2000, 2000, 1000]", "[999999999999]")
+    .replace("[500, 1000, 1000, 500]", "[999999999999]")
+    .replace("[200, 100, 20]", "[999999999998]")
+    .replace("[100, 40, 10]", "[999999999998]")
+  expect weak_run_with(1_000_000_000_000, 999_999_999_999, huge) == 1
+}
+
+// Two priorities share one net. Its large days, June 1 and 3, are the ones with Chinook.
+const one_net = """
+  \{
+    "reaches": [\{"name": "Mouth", "travel_days": 0}],
+    "runs": [
+      \{"name": "Sockeye", "goal": 2700, "first_day": "2027-06-01",
+        "expected": [1000, 500, 1000, 500], "cautious": [1000, 500, 1000, 500]},
+      \{"name": "Chinook", "goal": 990, "first_day": "2027-06-01",
+        "expected": [2, 0, 1, 0, 997], "cautious": [2, 0, 1, 0, 997]}
+    ],
+    "gear": [\{"name": "net", "catch_rates": \{"Sockeye": 0.1, "Chinook": 0.1}}],
+    "priorities": [
+      \{"name": "Elders", "reach": "Mouth", "gear": "net", "run": "Sockeye",
+        "wanted": 150, "from": "2027-06-01", "to": "2027-06-03"},
+      \{"name": "Market", "reach": "Mouth", "gear": "net", "run": "Sockeye",
+        "wanted": 100, "from": "2027-06-02", "to": "2027-06-04"}
+    ]
+  }
+  """
+
+test "a day is avoided even if it catches the weak run only in an expected year" {
+  source = one_net
+    .replace(`"wanted": 150`, `"wanted": 0`)
+    .replace(`"cautious": [2, 0, 1,`, `"cautious": [2, 0, 0,`)
+  expect calendar_for(source) == Set.of([opening(1, 2), opening(1, 4)])
+}
+
+test "gear that takes none of the weak run needn't avoid its days" {
+  source = one_net.replace(`"wanted": 150`, `"wanted": 0`).replace(`"Chinook": 0.1`, `"Chinook": 0`)
+  expect calendar_for(source) == Set.of([opening(1, 3)])
+}
+
+test "days that are moved avoid the weak run, unless that leaves someone short" {
+  // The Elders first take June 2 and 3, which leaves the market short.
+  expect calendar_for(one_net)
+    == Set.of([opening(0, 1), opening(0, 3), opening(1, 2), opening(1, 4)])
+
+  // With 50 fewer Sockeye to spare, both are met only if the market takes a day with Chinook.
+  expect calendar_for(one_net.replace(`"goal": 2700`, `"goal": 2750`))
+    == Set.of([opening(0, 1), opening(0, 2), opening(1, 3)])
+}
