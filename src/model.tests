@@ -272,3 +272,22 @@ pub fn World.any_calendar(self, openings: [(ZeroToFour, Day)]) -> Calendar {
   if @priorities.is_empty() { return Calendar() }
   Set.of(openings.map(((rank, day)) => opening_on(rank % @priorities.size, day)))
 }
+
+// The counts are small enough for floats to order their shares exactly.
+pub fn World.weak_run(self) -> Size? {
+  List
+    .filled_by(@runs.size, run => Size(run))
+    .filter(run => @runs[run].goal > 0)
+    .min_by(run => F64(@swim(run, true, Calendar()).spawning / million) / F64(@runs[run].goal))
+}
+
+pub fn World.avoids_weak_run(self, rank: Size, calendar: Calendar) -> Bool {
+  weak = @weak_run() else return true
+  [true, false].all(is_cautious => @swim(weak, is_cautious, calendar).caught[rank] == 0)
+}
+
+// Returns a priority's cautious catch, as far as it's wanted.
+pub fn World.wanted_catch(self, rank: Size, calendar: Calendar) -> Int {
+  caught = @catch_of(rank, true, calendar)
+  if @priorities[rank].wanted is some(wanted) { min(caught, wanted * million) } else { caught }
+}

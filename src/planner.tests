@@ -148,6 +148,17 @@ test "each closed day with fish to catch is counted under just the reasons for i
   }
 }
 
+// Returns the higher priorities' calendar with each choice of this one's days. Its run passes on at
+// most five days, so there are 32.
+fn every_choice(world: World, rank: Size, higher: Calendar) -> List<Calendar> {
+  first_day = world.runs[world.run_of(rank)].start
+    + world.reaches[..world.reach_of(rank) + 1].sum(reach => reach.travel_days)
+  List.filled_by(32, days => {
+    chosen = [0, 1, 2, 3, 4].filter(i => ((days >> i) & 1) == 1)
+    Set.of(higher.keys() + chosen.map(i => opening_on(rank, first_day + i)))
+  })
+}
+
 test "a priority is only left short if no choice of its days catches more" (draw: Draw) {
   world = draw.world()
   plan = propose(world.to_season())
@@ -157,15 +168,7 @@ test "a priority is only left short if no choice of its days catches more" (draw
     expect is_met == (plan.standings[rank] is :met)
     if is_met { continue }
 
-    // Its run passes on at most five days, so there are 32 choices.
-    first_day = world.runs[world.run_of(rank)].start
-      + world.reaches[..world.reach_of(rank) + 1].sum(reach => reach.travel_days)
-    for days in 0..32 {
-      var other = plan.calendar.filter(opening => opening.rank < rank)
-      for i in 0..5 {
-        if ((days >> i) & 1) == 1 { _ = other.add(opening_on(rank, first_day + i)) }
-      }
-
+    for other in every_choice(world, rank, plan.calendar.filter(opening => opening.rank < rank)) {
       if world.catch_of(rank, true, other) / million > caught { expect not world.is_sound(other) }
     }
   }
@@ -238,4 +241,54 @@ test "days that are moved avoid the weak run, unless that leaves someone short" 
   // With 50 fewer Sockeye to spare, both are met only if the market takes a day with Chinook.
   expect calendar_for(one_net.replace(`"goal": 2700`, `"goal": 2750`))
     == Set.of([opening(0, 1), opening(0, 2), opening(1, 3)])
+}
+
+fn is_met_without_weak_run(world: World, rank: Size, calendar: Calendar) -> Bool {
+  world.priorities[rank].wanted is some(wanted)
+    and world.catch_of(rank, true, calendar) >= wanted * million
+    and world.avoids_weak_run(rank, calendar)
+    and world.is_sound(calendar)
+}
+
+// Adds the priorities one at a time, and returns how many take other days for the weak run's sake.
+fn count_detours(world: World) -> Int {
+  season = world.to_season()
+  expect weak_run(season) == world.weak_run()
+  var detours = 0, before = Calendar()
+  for rank in 0..world.priorities.size {
+    after = propose(world.first(rank + 1).to_season()).calendar
+    has_moved = after.filter(opening => opening.rank < rank) != before
+    var heedless = copy before
+    _ = open_days(season, rank, none, edit heedless)
+
+    must_detour = not world.avoids_weak_run(rank, heedless)
+      and every_choice(world, rank, before)
+        .any(other => is_met_without_weak_run(world, rank, other))
+    if must_detour {
+      expect is_met_without_weak_run(world, rank, after) and not has_moved
+      detours += 1
+    } else {
+      expect after == heedless or has_moved
+    }
+
+    for each_rank in 0..=rank {
+      expect world.wanted_catch(each_rank, after) >= world.wanted_catch(each_rank, heedless)
+    }
+
+    before = after
+  }
+
+  detours
+}
+
+test "a priority avoids the weak run if it can, and neither it nor a higher one loses" (
+  draw: Draw,
+) {
+  _ = count_detours(draw.world())
+}
+
+test "priorities do change days for the weak run in crowded seasons" {
+  var detours = 0
+  for seed in 0..2000 { detours += count_detours(Draw.crowded(u64(seed)).world()) }
+  expect detours >= 5
 }
