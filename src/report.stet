@@ -94,13 +94,25 @@ fn date_warnings(season: Season) -> Text {
   text
 }
 
+fn shift_to_warn_of(season: Season, run: Run, calendar: Calendar) -> timing.Shift? {
+  proved require rules.is_protected(season, run, calendar)
+
+  // Rule 7 of NOTES.md. A run that misses its goal unfished has a warning of its own.
+  spec unfished = river.spawners(run, run.arrivals(:cautious), Calendar()) / one_fish
+  claim (result is none)
+    == (unfished < run.goal
+      or every days in -3..=3 { timing.spawners_if_late(run, days, calendar) >= run.goal })
+
+  if spawners_if_short(season, run, proof_only(calendar)) is not none { return none }
+  timing.worst_shift(season, run, calendar)
+}
+
 fn timing_warnings(season: Season, calendar: Calendar) -> Text {
   proved require rules.is_sound(season, calendar)
 
   var text = ""
   for run in season.runs {
-    if spawners_if_short(season, run, proof_only(calendar)) is not none { continue }
-    shift = timing.worst_shift(season, run, calendar) else continue
+    shift = shift_to_warn_of(season, run, calendar) else continue
     days = shift.days.abs().with_noun("day", "days")
     direction = if shift.days < 0 { "early" } else { "late" }
     text.add(
