@@ -298,6 +298,8 @@ fn low_runs_section(season: Season, order: [Opening]) -> Text {
 }
 
 fn relief_section(season: Season, order: [Opening]) -> Text {
+  proved require every i in 1..order.size { order[i - 1].rank >= order[i].rank }
+
   if order.is_empty() { return "" }
 
   var rows: List<List<Text>> = [["Priority"] + shortfall_headings()]

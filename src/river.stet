@@ -208,6 +208,62 @@ pub proof fn none_survive_of_none(route: [Hazard], day: Int, calendar: Calendar)
   claim survivors(0, route, day, calendar) == 0
 }
 
+// If two calendars differ only in what one day's school meets, a priority's catch differs by what
+// it takes of that school.
+pub proof fn only_one_catch_differs(
+  run: Run,
+  arrivals: [Amount],
+  day: Int,
+  one: Calendar,
+  other: Calendar,
+  rank: Int,
+) {
+  require every i in 0..arrivals.size {
+    run.first_day + i == day or take_the_same(run.route, run.first_day + i, one, other)
+  }
+
+  spec school = arrivals.get(day - run.first_day) else 0
+  claim run_catch(run, arrivals, other, rank) - run_catch(run, arrivals, one, rank)
+    == school_catch(school, run.route, day, other, rank)
+      - school_catch(school, run.route, day, one, rank)
+
+  none_are_caught_of_none(run.route, day, one, rank)
+  none_are_caught_of_none(run.route, day, other, rank)
+  if arrivals.size > 0 {
+    last = arrivals.size - 1
+    only_one_catch_differs(run, arrivals[..last], day, one, other, rank)
+    if run.first_day + last != day {
+      as_many_are_caught(run.route, run.first_day + last, arrivals[last], one, other, rank)
+    }
+  }
+}
+
+proof fn as_many_are_caught(
+  route: [Hazard],
+  day: Int,
+  school: Int,
+  one: Calendar,
+  other: Calendar,
+  rank: Int,
+) {
+  require take_the_same(route, day, one, other)
+  claim school_catch(school, route, day, one, rank) == school_catch(school, route, day, other, rank)
+
+  if route.size > 0 {
+    as_many_are_caught(route[..route.size - 1], day, school, one, other, rank)
+    as_many_survive(route[..route.size - 1], day, school, one, other)
+  }
+}
+
+proof fn none_are_caught_of_none(route: [Hazard], day: Int, calendar: Calendar, rank: Int) {
+  claim school_catch(0, route, day, calendar, rank) == 0
+
+  if route.size > 0 {
+    none_are_caught_of_none(route[..route.size - 1], day, calendar, rank)
+    none_survive_of_none(route[..route.size - 1], day, calendar)
+  }
+}
+
 fn Fates.follow(edit self, school: Amount, route: [Hazard], arrival_day: Int, calendar: Calendar) {
   claim @arriving == old @arriving + school
   claim @spawning == old @spawning + survivors(school, route, arrival_day, calendar)

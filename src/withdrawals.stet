@@ -1,5 +1,5 @@
 // Says which openings to give up first if the runs come in low, and how many it would take.
-import ./amounts { Amount, Share, amount_of, left_by, one_fish, remainder, whole_fish }
+import ./amounts { Amount, Fish, Share, amount_of, left_by, one_fish, remainder, whole_fish }
 import ./river { is_gear_of, run_catch, spawners }
 import ./season { Calendar, Opening, Run, Season }
 
@@ -170,9 +170,43 @@ pub fn count_needed(season: Season, run: Run, order: [Opening], shortfall: Share
 // How many openings to withdraw for a priority's sake, and the whole fish that it then catches.
 pub data Relief { count: Size, caught: Int }
 
+// `left` is the calendar once every opening of a priority below this one is withdrawn.
+pub spec fn is_without_lower(left: Calendar, order: [Opening], rank: Int) -> Bool {
+  every opening: Opening {
+    left.has(opening) == (order.has(opening) and opening.rank <= rank)
+  }
+}
+
 // Returns the fewest openings that have to go for a priority to reach its target, if its run is
 // below the cautious forecast by the given share.
 pub fn relief(season: Season, rank: Size, order: [Opening], shortfall: Share) -> Relief {
+  proved require every i in 1..order.size { order[i - 1].rank >= order[i].rank }
+  spec its_run = season.runs[season.priorities[rank].run]
+  spec low = low_arrivals(its_run, shortfall)
+
+  // Only lower priorities lose days, and the catch that's shown is the one that they leave it.
+  claim result.count <= order.size and every i in 0..result.count { order[i].rank > rank }
+  claim every left: Calendar {
+    if is_left(left, order, result.count) {
+      result.caught == run_catch(its_run, low, left, rank) / one_fish
+    }
+  }
+
+  // It then has what it wants, or all that it would with no lower opening. With fewer, it hasn't.
+  claim every count in 0..=result.count {
+    every left: Calendar {
+      every alone: Calendar {
+        if is_left(left, order, count) and is_without_lower(alone, order, rank) {
+          (count == result.count) == reaches_target(
+            season.priorities[rank].wanted,
+            run_catch(its_run, low, left, rank),
+            run_catch(its_run, low, alone, rank),
+          )
+        }
+      }
+    }
+  }
+
   priority = season.priorities[rank]
   run = season.runs[priority.run]
   arrivals = low_arrivals(run, shortfall)
@@ -180,19 +214,83 @@ pub fn relief(season: Season, rank: Size, order: [Opening], shortfall: Share) ->
   without_lower = calendar.filter(opening => opening.rank <= rank)
   most = whole_fish(river.follow_run(season, run, arrivals, without_lower).caught[rank])
   target = if priority.wanted is some(wanted) { min(wanted, most) } else { most }
+  prove every alone: Calendar {
+    if is_without_lower(alone, order, rank) {
+      most == run_catch(run, arrivals, alone, rank) / one_fish
+    }
+  } by {
+    same_openings_same_catch(run, arrivals, without_lower, alone, rank)
+  }
 
   var caught: Int = river.follow_run(season, run, arrivals, calendar).caught[rank]
-  for count, opening in order {
-    if whole_fish(caught) >= target { return Relief { count, caught: whole_fish(caught) } }
+  var count: Size = 0
+  while whole_fish(caught) < target {
+    invariant is_left(calendar, order, count) and caught == run_catch(run, arrivals, calendar, rank)
+    invariant every i in 0..count { order[i].rank > rank }
+    invariant every fewer in 0..count {
+      every left: Calendar {
+        if is_left(left, order, fewer) { run_catch(run, arrivals, left, rank) / one_fish < target }
+      }
+    }
 
+    prove every left: Calendar {
+      if is_left(left, order, count) { caught == run_catch(run, arrivals, left, rank) }
+    } by {
+      same_openings_same_catch(run, arrivals, calendar, left, rank)
+    }
+
+    // Once the lower priorities' openings are gone it has its target, so the next is one of theirs.
+    prove if is_without_lower(calendar, order, rank) { whole_fish(caught) == most }
+    proof lower_go_first(calendar, order, count, rank)
+
+    // Only one school passes during an opening, so only that one is followed again.
+    opening = order[count]
     day = season.arrival_day(opening)
     school = remainder(amount_of(run.arriving_on(day, :cautious)), shortfall)
+    spec before = calendar
     caught -= river.follow_school(season, run, school, day, calendar).caught[rank]
     _ = calendar.swap_remove(opening)
     caught += river.follow_school(season, run, school, day, calendar).caught[rank]
+    count += 1
+    proof river.only_one_catch_differs(run, arrivals, day, before, calendar, rank)
+    prove is_left(calendar, order, count)
+    prove caught == run_catch(run, arrivals, calendar, rank)
   }
 
-  Relief { count: order.size, caught: whole_fish(caught) }
+  prove every left: Calendar {
+    if is_left(left, order, count) { caught == run_catch(run, arrivals, left, rank) }
+  } by {
+    same_openings_same_catch(run, arrivals, calendar, left, rank)
+  }
+
+  Relief { count, caught: whole_fish(caught) }
+}
+
+// `most` is what the priority would catch with no lower opening.
+pub spec fn reaches_target(wanted: Fish?, caught: Int, most: Int) -> Bool {
+  caught / one_fish >= most / one_fish or (wanted is some(fish) and caught / one_fish >= fish)
+}
+
+proof fn lower_go_first(left: Calendar, order: [Opening], count: Int, rank: Int) {
+  require every i in 1..order.size { order[i - 1].rank >= order[i].rank }
+  require is_left(left, order, count), every i in 0..count { order[i].rank > rank }
+  claim is_without_lower(left, order, rank) or (count < order.size and order[count].rank > rank)
+
+  prove every i in count..order.size { order[count].rank >= order[i].rank }
+}
+
+proof fn same_openings_same_catch(
+  run: Run,
+  arrivals: [Amount],
+  one: Calendar,
+  other: Calendar,
+  rank: Int,
+) {
+  require every opening: Opening { one.has(opening) == other.has(opening) }
+  claim run_catch(run, arrivals, one, rank) == run_catch(run, arrivals, other, rank)
+
+  river.more_fish_or_fewer_rivals_never_harm(run, arrivals, one, arrivals, other, rank)
+  river.more_fish_or_fewer_rivals_never_harm(run, arrivals, other, arrivals, one, rank)
 }
 
 // Returns a run's column in the table of withdrawals: its whole spawners under the cautious
