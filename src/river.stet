@@ -228,7 +228,6 @@ pub proof fn only_one_catch_differs(
       - school_catch(school, run.route, day, one, rank)
 
   none_are_caught_of_none(run.route, day, one, rank)
-  none_are_caught_of_none(run.route, day, other, rank)
   if arrivals.size > 0 {
     last = arrivals.size - 1
     only_one_catch_differs(run, arrivals[..last], day, one, other, rank)
@@ -251,7 +250,6 @@ proof fn as_many_are_caught(
 
   if route.size > 0 {
     as_many_are_caught(route[..route.size - 1], day, school, one, other, rank)
-    as_many_survive(route[..route.size - 1], day, school, one, other)
   }
 }
 

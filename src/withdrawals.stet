@@ -275,8 +275,6 @@ proof fn lower_go_first(left: Calendar, order: [Opening], count: Int, rank: Int)
   require every i in 1..order.size { order[i - 1].rank >= order[i].rank }
   require is_left(left, order, count), every i in 0..count { order[i].rank > rank }
   claim is_without_lower(left, order, rank) or (count < order.size and order[count].rank > rank)
-
-  prove every i in count..order.size { order[count].rank >= order[i].rank }
 }
 
 proof fn same_openings_same_catch(
