@@ -1,7 +1,10 @@
 # Notes
 
 ## Open questions
-None.
+- **Should a lower priority ever be left short so that a higher one avoids the weak run?** For now it
+  can be. The days without the weak run may be the ones that it needed, and moving days doesn't
+  always find a calendar that meets both. The alternative is to plan again without avoiding the weak
+  run, and keep that plan if it meets them all.
 
 ## Rules that must always hold
 1. Every fish is accounted for. For each run, the whole fish arriving equal those caught, lost or
