@@ -298,7 +298,7 @@ fn low_runs_section(season: Season, order: [Opening]) -> Text {
 }
 
 fn relief_section(season: Season, order: [Opening]) -> Text {
-  proved require every i in 1..order.size { order[i - 1].rank >= order[i].rank }
+  proved require withdrawals.is_lowest_first(order)
 
   if order.is_empty() { return "" }
 

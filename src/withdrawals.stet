@@ -3,12 +3,16 @@ import ./amounts { Amount, Fish, Share, amount_of, left_by, one_fish, remainder,
 import ./river { is_gear_of, run_catch, spawners }
 import ./season { Calendar, Opening, Run, Season }
 
+pub spec fn is_lowest_first(order: [Opening]) -> Bool {
+  every i in 1..order.size { order[i - 1].rank >= order[i].rank }
+}
+
 // Returns every opening, with the lowest priority's first. Among a priority's days, the first is
 // the one that saves the most spawners of the tightest run for each fish given up, or else the
 // latest, since that's the likeliest to be still ahead when the bad news comes.
 pub fn order(season: Season, calendar: Calendar) -> List<Opening> {
   claim is_permutation(result, calendar.keys())
-  claim every i in 1..result.size { result[i - 1].rank >= result[i].rank }
+  claim is_lowest_first(result)
 
   var hardness = Map<Opening, List<Int>>()
   for rank in 0..season.priorities.size {
@@ -180,7 +184,7 @@ pub spec fn is_without_lower(left: Calendar, order: [Opening], rank: Int) -> Boo
 // Returns the fewest openings that have to go for a priority to reach its target, if its run is
 // below the cautious forecast by the given share.
 pub fn relief(season: Season, rank: Size, order: [Opening], shortfall: Share) -> Relief {
-  proved require every i in 1..order.size { order[i - 1].rank >= order[i].rank }
+  proved require is_lowest_first(order)
   spec its_run = season.runs[season.priorities[rank].run]
   spec low = low_arrivals(its_run, shortfall)
 
@@ -272,7 +276,7 @@ pub spec fn reaches_target(wanted: Fish?, caught: Int, most: Int) -> Bool {
 }
 
 proof fn lower_go_first(left: Calendar, order: [Opening], count: Int, rank: Int) {
-  require every i in 1..order.size { order[i - 1].rank >= order[i].rank }
+  require is_lowest_first(order)
   require is_left(left, order, count), every i in 0..count { order[i].rank > rank }
   claim is_without_lower(left, order, rank) or (count < order.size and order[count].rank > rank)
 }
