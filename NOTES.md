@@ -1,18 +1,17 @@
 # Notes
 
 ## Open questions
-- **Should a lower priority ever be left short so that a higher one avoids the weak run?** For now it
-  can be. The days without the weak run may be the ones that it needed, and moving days doesn't
-  always find a calendar that meets both. The alternative is to plan again without avoiding the weak
-  run, and keep that plan if it meets them all.
+- **Should a priority that ended short stop days from being moved for the rest of the season?** For
+  now it does. Days are moved only if a lower priority and all above it are then met, and one whose
+  dates are over can't be. The alternative is to leave out of that rule any that has no days left.
 
 ## Rules that must always hold
 1. Every fish is accounted for. For each run, the whole fish arriving equal those caught, lost or
    reaching the spawning grounds.
-2. No opening takes a run below its spawning goal under the cautious forecast, or takes any fish
-   from a run that's below it already, under either forecast.
-3. A lower priority never takes a fish that a higher one needs, even if it fishes downstream and
-   meets the fish first.
+2. Counting what's been fished, no proposed opening takes a run below its spawning goal under the
+   cautious forecast, or takes any fish from a run that's below it already, under either forecast.
+3. A lower priority's proposed openings never take a fish that a higher one still needs, even if it
+   fishes downstream and meets the fish first. What it has already caught is gone.
 4. Nobody is sent fishing outside their dates, and the same gear isn't counted twice in one reach on
    one day.
 5. When runs come in low, the lowest priority gives up its days first, and withdrawing an opening
@@ -23,15 +22,19 @@
 7. A run with no warning meets its goal under the cautious forecast, even up to three days early or
    late.
 8. Avoiding the weak run never leaves that priority, or a higher one, with less of what it wants.
+9. The plan never changes the past. Nothing before `today` is opened or withdrawn, and each run's
+   account includes every reported catch exactly, under both forecasts.
 
 ## Other rules
+- "Unfished" means with the days already fished, and no others.
 - Where two priorities fish one reach on one day, the higher one's gear meets the fish first.
 - A priority's days are chosen one at a time, by a score that favors both few days and little use of
   what the runs and the other priorities can spare. Neither is always the least possible. Among
   equal days the earliest is opened.
 - If those days catch any of the weak run, even part of a fish under one forecast, the priority
   chooses again among the days that catch none. It takes those if they give it all its `wanted`,
-  however many that takes.
+  however many that takes, and even if that leaves a lower priority short. Its fished days aren't
+  judged.
 - When days are moved so that all are met, each priority still avoids the weak run if it can. If that
   leaves one short, the move is tried again with none of them avoiding it.
 - The weak run is the one whose whole cautious spawners, unfished, are the smallest share of its
@@ -55,16 +58,26 @@
 - A dash among the withdrawals is about the cautious forecast. That opening may still catch some of
   the run in an expected year.
 - A closed day with fish to catch under the cautious forecast is counted under each reason that
-  closes it.
+  closes it. Days before `today` aren't counted.
+- The calendar carries parts of a fish on to a priority's next day, starting with its fished days, so
+  that all its days add up to its expected catch.
+- An empty `fished` or `counted` needs no `today`. Counts may stop short of yesterday, and the
+  forecasts stand for the days after them. The forecasts as written are checked even on counted days.
+- A reported catch may be of a run for which the gear's rate is 0. One of 0 is always accepted. Of
+  several that are too large, the message names the one that the fish met first.
 - Names can't be blank, hold control characters, or differ only in case. A reference to a name has
   to match it exactly.
 - A priority is refused if its run leaves the river below its reach.
 - A run's `first_day` is warned of if there are priorities in the reaches that it swims, but none
   has within its dates a day of the forecast, moved on by the travel days. Days with a count of 0
-  count, and so does gear with a rate of 0. A forecast with no days meets nobody's dates.
+  count, as do days before `today` and gear with a rate of 0. A forecast with no days meets
+  nobody's dates.
 - A run's timing is warned of if it would miss its goal 1, 2 or 3 days early or late, unless it
   misses it unfished. The warning names the move with the fewest whole spawners, among equals the
-  smallest, and then the early one.
+  smallest, and then the early one. Only uncounted days move, and they join any counted fish that
+  they land on.
+- In the low-run tables and the warning on timing, a reported catch stays on its date, and takes at
+  most the fish that pass.
 - Warnings of runs below their goals unfished come first, then those on dates, then those on timing,
-  each kind in the runs' order. The last two kinds change no opening.
+  then those on low counts, each kind in the runs' order. The last three kinds change no opening.
 - A season that leaves a priority short, or has any warning, still exits with 0.
