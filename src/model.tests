@@ -61,17 +61,29 @@ pub type SmallReaches = List<SmallReach> where 1 <= it.size <= 4
 pub type SmallRuns = List<SmallRun> where 1 <= it.size <= 3
 pub type SmallPriorities = List<SmallPriority> where it.size <= 5
 
-pub data World { reaches: SmallReaches, runs: SmallRuns, priorities: SmallPriorities }
+pub data World {
+  reaches: SmallReaches,
+  runs: SmallRuns,
+  priorities: SmallPriorities,
+  today: Day? = none,
+}
 
 // Priorities seldom meet in a world whose every field is generated, so some worlds are made
 // crowded.
-pub type Draw = arbitrary(World) | crowded(seed: u64)
+pub type Draw = arbitrary(World) | crowded(seed: u64) | under_way(seed: u64)
 
 pub fn Draw.world(self) -> World {
   match self {
     :arbitrary(world) => world
     :crowded(seed) => crowded_world(seed)
+    :under_way(seed) => world_under_way(seed)
   }
+}
+
+// A crowded world, some days into its season.
+fn world_under_way(seed: u64) -> World {
+  var rng = random.new(~seed)
+  World { ..crowded_world(seed), today: 1 + rng.below(6) }
 }
 
 // Several priorities want a few fish each, often on a day or two, from runs with little to spare.
@@ -126,6 +138,9 @@ pub fn opening_on(rank: Size, day: Int) -> Opening { Opening { rank, day: date(d
 
 pub fn SmallPriority.to(self) -> Int { max(@from, 15 - @days_cut) }
 
+// Returns the first day that may be opened for a priority. It's after its dates if none is left.
+pub fn World.first_day_left(self, rank: Size) -> Int { max(@priorities[rank].from, @today else 0) }
+
 pub fn World.last_reach(self, run: SmallRun) -> Int {
   run.turns_off_after.map(reach => reach % @reaches.size) else (@reaches.size - 1)
 }
@@ -147,6 +162,7 @@ pub fn World.to_season(self) -> Season {
 
 pub fn World.to_file(self) -> SeasonFile {
   var file = SeasonFile { reaches: [], runs: [], gear: [], priorities: [] }
+  file.today = @today.map(day => date(day))
   for i, reach in @reaches {
     file.reaches.push(ReachEntry {
       name: "reach {i}",
@@ -238,7 +254,7 @@ pub fn World.catch_of(self, rank: Size, is_cautious: Bool, calendar: Calendar) -
   @swim(@run_of(rank), is_cautious, calendar).caught[rank]
 }
 
-// Says whether the calendar keeps rules 2 to 4 of NOTES.md.
+// Says whether the calendar keeps rules 2 to 4 and 9 of NOTES.md.
 pub fn World.is_sound(self, calendar: Calendar) -> Bool {
   for is_cautious in [true, false] {
     for index, run in @runs {
@@ -265,7 +281,9 @@ fn World.can_fish(self, opening: Opening, calendar: Calendar) -> Bool {
       and @priorities[other.rank].gear == priority.gear
   )
   rivals == 1
-    and date(priority.from).day_number() <= opening.day <= date(priority.to()).day_number()
+    and date(@first_day_left(opening.rank)).day_number()
+      <= opening.day
+      <= date(priority.to()).day_number()
 }
 
 pub fn World.any_calendar(self, openings: [(ZeroToFour, Day)]) -> Calendar {

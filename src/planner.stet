@@ -104,13 +104,14 @@ fn gear_holder(season: Season, opening: Opening, calendar: Calendar) -> Size? {
   none
 }
 
-// Returns the days within a priority's dates on which its run is passing its reach.
+// Returns the days left within a priority's dates on which its run is passing its reach.
 fn possible_openings(season: Season, rank: Size) -> List<Opening> {
   priority = season.priorities[rank]
   run = season.runs[priority.run]
   var openings = List<Opening>()
   for index in 0..run.cautious.size {
     day = run.first_day + index + priority.days_from_mouth
+    if season.today is some(today) and day < today { continue }
     if priority.first_day <= day <= priority.last_day { openings.push(Opening { rank, day }) }
   }
 

@@ -1,5 +1,5 @@
 import ./model { Draw, World, million, opening_on }
-import ./samples { opening, small_season }
+import ./samples { opening, small_season, under_way }
 import ./season_file
 
 fn calendar_for(source: Str) -> Calendar { propose(season_file.parse(source)).calendar }
@@ -32,6 +32,12 @@ test "nothing is opened when the wanted run has nothing to spare" {
 test "dates that run far into the future change nothing" {
   expect calendar_for(small_season.replace("2027-06-09", "9999-12-31"))
     == calendar_for(small_season)
+}
+
+test "days are opened from today on" {
+  expect calendar_for(under_way(4)) == Set.of([opening(0, 4), opening(1, 4)])
+  expect calendar_for(under_way(5)) == Set.of([opening(0, 5)])
+  expect calendar_for(under_way(30)).is_empty()
 }
 
 test "every proposal is sound by the model" (draw: Draw) {
@@ -135,7 +141,7 @@ test "each closed day with fish to catch is counted under just the reasons for i
     :limited(closed_days, _) = plan.standings[rank] else continue
     calendar = plan.calendar.filter(opening => opening.rank <= rank)
     var counts = Map<Obstacle, Int>()
-    for day in priority.from..=priority.to() {
+    for day in world.first_day_left(rank)..=priority.to() {
       added = opening_on(rank, day)
       opened = Set.of(calendar.keys() + [added])
       if world.catch_of(rank, true, opened) == world.catch_of(rank, true, calendar) { continue }

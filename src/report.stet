@@ -69,11 +69,12 @@ fn spawners_if_short(season: Season, run: Run, calendar: ProofOnly<Calendar>) ->
 fn goal_warnings(season: Season, calendar: Calendar) -> Text {
   proved require rules.is_sound(season, calendar)
 
+  fishing = if season.today is none { "fishing" } else { "more fishing" }
   var text = ""
   for run in season.runs {
     unfished = spawners_if_short(season, run, proof_only(calendar)) else continue
     text.add(
-      "WARNING: {run.name} misses its goal of {run.goal.with_commas()} even with no fishing.\n"
+      "WARNING: {run.name} misses its goal of {run.goal.with_commas()} even with no {fishing}.\n"
     )
     text.add(
       "The cautious forecast leaves {unfished.with_commas()} to spawn. No opening takes any.\n"
@@ -203,7 +204,8 @@ fn standing_note(season: Season, rank: Size, caught: Int, standing: Standing) ->
   }
 
   if closed_days.is_empty() {
-    note.add("  no other day within its dates has any to catch\n")
+    days = if season.today is none { "day" } else { "day left" }
+    note.add("  no other {days} within its dates has any to catch\n")
   }
 
   if not is_best {

@@ -1,5 +1,5 @@
 import ./model { Draw, opening_on }
-import ./samples { chinook_that_may_recover, doomed_chinook, small_season }
+import ./samples { chinook_that_may_recover, doomed_chinook, small_season, under_way }
 import ./season_file
 
 fn report_for(source: Str) -> Text {
@@ -67,12 +67,25 @@ test "a note that no other day has fish is true of each forecast that it covers"
     for is_cautious in [true, false] {
       if not is_cautious and note.contains("under the cautious forecast") { continue }
       caught = world.catch_of(rank, is_cautious, calendar)
-      for day in priority.from..=priority.to() {
+      for day in world.first_day_left(rank)..=priority.to() {
         opened = Set.of(calendar.keys() + [opening_on(rank, day)])
         expect world.catch_of(rank, is_cautious, opened) == caught
       }
     }
   }
+}
+
+test "a season under way speaks only of what's still ahead" {
+  report = report_for(under_way(6).replace(`"goal": 120`, `"goal": 136`))
+  expect report.starts_with("WARNING: Chinook misses its goal of 136 even with no more fishing.\n")
+  expect report.contains(
+    "Ceremony is 60 short under the cautious forecast:\n"
+      + "  no other day left within its dates has any to catch\n"
+  )
+}
+
+test "dates that are over don't bring the warning on dates" {
+  expect not report_for(under_way(30)).contains("WARNING")
 }
 
 test "a search that was cut short is owned up to" {

@@ -4,7 +4,7 @@ import ./amounts { Amount, amount_of, one_fish }
 import ./river { run_catch, spawners }
 import ./season { Calendar, Forecast, Opening, Priority, Run, Season }
 
-// Rules 2 to 4 of NOTES.md.
+// Rules 2 to 4 and 9 of NOTES.md.
 pub spec fn is_sound(season: Season, calendar: Calendar) -> Bool {
   keeps_to_dates(season, calendar)
     and counts_no_gear_twice(season, calendar)
@@ -19,6 +19,7 @@ pub spec fn keeps_to_dates(season: Season, calendar: Calendar) -> Bool {
   every opening in calendar {
     season.priorities.get(opening.rank) is some(priority)
       and priority.first_day <= opening.day <= priority.last_day
+      and not (season.today is some(today) and opening.day < today)
   }
 }
 
@@ -114,6 +115,7 @@ fn can_be_fished(season: Season, calendar: Calendar) -> Bool {
   for opening in calendar {
     priority = season.priorities[opening.rank]
     if not priority.first_day <= opening.day <= priority.last_day { return false }
+    if season.today is some(today) and opening.day < today { return false }
     if not in_use.add((priority.reach, priority.gear, opening.day)) { return false }
   }
 

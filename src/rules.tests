@@ -1,6 +1,6 @@
 import ./model { Day, Draw, ZeroToFour, opening_on }
 import ./planner
-import ./samples { chinook_that_may_recover, doomed_chinook, opening, small_season }
+import ./samples { chinook_that_may_recover, doomed_chinook, opening, small_season, under_way }
 import ./season { Opening }
 import ./season_file
 
@@ -40,6 +40,10 @@ test "a lower priority downstream may take only what a higher one upstream doesn
 test "an opening has to be within its dates" {
   expect allows([opening(1, 9)]) and not allows([opening(1, 10)])
   expect not allows([opening(1, 4)], small_season.replace(`m": "2027-06-01`, `m": "2027-06-05`))
+}
+
+test "an opening can't be before today" {
+  expect allows([opening(1, 4)], under_way(4)) and not allows([opening(1, 4)], under_way(5))
 }
 
 test "two priorities may share a reach's day only with different gear" {

@@ -6,6 +6,7 @@ pub type Season {
   pub readonly reaches: List<Text>,  // from the mouth upstream
   pub readonly runs: List<Run>,
   pub readonly priorities: List<Priority>,  // the highest first, so a priority's place is its rank
+  pub readonly today: Int?,  // the first day that's still ahead, if the season is under way
 }
   claim every run in @runs { run.fits(@priorities) }
 
@@ -13,10 +14,11 @@ pub fn Season.new(
   take reaches: List<Text>,
   take runs: List<Run>,
   take priorities: List<Priority>,
+  today: Int?,
 ) -> Season {
   proved require every run in runs { run.fits(priorities) }
 
-  Season { reaches, runs, priorities }
+  Season { reaches, runs, priorities, today }
 }
 
 pub type Forecast = cautious | expected

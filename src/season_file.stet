@@ -11,6 +11,7 @@ pub data SeasonFile is Json {
   runs: List<RunEntry>,
   gear: List<GearEntry>,
   priorities: List<PriorityEntry>,
+  today: Date? = none,
 }
 
 pub data ReachEntry { name: Text, travel_days: u32, loss: Share = 0 }
@@ -44,6 +45,7 @@ fn invalid(message: Str) -> Invalid { Invalid { message } }
 // The season has the file's reaches, runs and priorities, in the file's order.
 pub spec fn SeasonFile.describes(self, season: Season) -> Bool {
   season.reaches == @reaches.map(reach => reach.name)
+    and season.today == @today.map(date => date.day_number())
     and season.priorities.size == @priorities.size
     and season.runs.size == @runs.size
     and (every rank, entry in @priorities { @describes_priority(entry, season.priorities[rank]) })
@@ -165,7 +167,7 @@ pub fn SeasonFile.to_season(self) -> Season {
     runs.push(@to_run(entry, priorities))
   }
 
-  Season(@reach_names(), runs, priorities)
+  Season(@reach_names(), runs, priorities, @today.map(date => date.day_number()))
 }
 
 fn SeasonFile.reach_names(self) -> List<Text> { @reaches.map(reach => reach.name) }
