@@ -144,17 +144,19 @@ pub data Choice {
 const default_steps = 100_000_000
 
 // Returns items that gain what's wanted at little cost, or else as many whole units as any can.
-// There has to be a budget, and what's wanted has to be a multiple of the unit.
+// There has to be a budget, and what's wanted has to be a multiple of the unit. What's been
+// gained already counts toward both, and toward the basket's gain.
 pub fn choose(
   items: [Item],
   budgets: [Int],
   wanted: Int,
   unit: Int = 1,
   max_steps: Int = default_steps,
+  gained: Int = 0,
 ) -> Choice {
   require budgets.size > 0, unit > 0, wanted % unit == 0
 
-  var empty = Basket { holds: List.filled(items.size, false), gain: 0, room: copy budgets }
+  var empty = Basket { holds: List.filled(items.size, false), gain: gained, room: copy budgets }
   var basket = copy empty, is_complete = true
   basket.fill(items, wanted)
 
@@ -174,14 +176,22 @@ pub fn choose(
 
 // If the choice holds a marked item, replaces it with one that gains what's wanted from unmarked
 // items alone. It stays as it is if the search finds none.
-pub fn Choice.avoid(edit self, marked: [Bool], items: [Item], budgets: [Int], wanted: Int) {
+pub fn Choice.avoid(
+  edit self,
+  marked: [Bool],
+  items: [Item],
+  budgets: [Int],
+  wanted: Int,
+  gained: Int = 0,
+) {
   places = List.filled_by(items.size, place => Size(place))
   if not places.any(place => @basket.holds[place] and marked[place]) { return }
   if @is_best and @basket.gain < wanted { return }
 
   // Less than all is no use here, so with all as the unit, the search spends no steps on it.
   unmarked = places.filter(place => not marked[place])
-  other = choose(unmarked.map(place => items[place]), budgets, wanted, unit: wanted).basket
+  other =
+    choose(unmarked.map(at => items[at]), budgets, wanted, unit: wanted, gained: gained).basket
   if other.gain < wanted { return }
 
   var holds = List.filled(items.size, false)

@@ -22,6 +22,11 @@ test "nothing is taken when nothing is wanted" {
   expect choose([item(1, 0)], [0], 0).basket.holds == [false]
 }
 
+test "what's been gained already counts toward what's wanted" {
+  expect choose([item(4, 1), item(10, 9)], [10], 10, gained: 6).basket.holds == [true, false]
+  expect choose([item(4, 1), item(10, 9)], [10], 10, gained: 10).basket.holds == [false, false]
+}
+
 test "a cheap item doesn't crowd out the only one that's enough" {
   choice = choose([item(60, 1), item(100, 10)], [10], 100)
   expect choice.basket.holds == [false, true] and choice.is_best
@@ -41,6 +46,7 @@ test "no set of items does better" (
   room: (Cost, Cost),
   unit: Unit,
   units_wanted: u8,
+  gained: Cost,
 ) {
   items = drawn.map(((gain, first, second)) => Item { gain, costs: [first, second] })
   budgets = [2 * room.0, 2 * room.1]
@@ -49,13 +55,13 @@ test "no set of items does better" (
   for set in 0..128 {
     subset = [0, 1, 2, 3, 4, 5, 6].filter(i => ((set >> i) & 1) == 1).map(i => items[i])
     if [0, 1].all(budget => subset.sum(held => held.costs[budget]) <= budgets[budget]) {
-      most = max(most, subset.sum(held => held.gain))
+      most = max(most, gained + subset.sum(held => held.gain))
     }
   }
 
-  choice = choose(items, budgets, wanted, unit)
+  choice = choose(items, budgets, wanted, unit, gained: gained)
   chosen = [0, 1, 2, 3, 4, 5, 6].filter(i => choice.basket.holds[i]).map(i => items[i])
-  gain = chosen.sum(held => held.gain)
+  gain = gained + chosen.sum(held => held.gain)
   expect choice.is_best and min(gain, wanted) / unit == min(most, wanted) / unit
   expect [0, 1].all(budget => chosen.sum(held => held.costs[budget]) <= budgets[budget])
   expect chosen.all(held => gain - held.gain < wanted)
@@ -73,4 +79,11 @@ test "a choice that was cut short is replaced if the unmarked items are enough" 
   var choice = choose(items, [10], 100, max_steps: 1)
   choice.avoid([true, false], items, [10], 100)
   expect choice.basket.holds == [false, true] and choice.is_best
+}
+
+test "the unmarked items need only add what hasn't been gained already" {
+  items = [item(40, 0), item(40, 5)]
+  var choice = choose(items, [10], 100, gained: 60)
+  choice.avoid([true, false], items, [10], 100, gained: 60)
+  expect choice.basket == Basket { holds: [false, true], gain: 100, room: [5] }
 }
