@@ -1,5 +1,5 @@
 import ./model { Day, Draw, ZeroToFour, million }
-import ./samples { opening, small_season }
+import ./samples { opening, small_season, under_way }
 import ./season { Opening }
 import ./season_file
 
@@ -17,6 +17,14 @@ test "an upstream opening meets the survivors of the school that arrived two day
   // Of June 2's 1,000, the mouth takes 500, the river 50 and the falls a fifth of the other 450.
   expect cautious_ledger(small_season, 0, [opening(1, 2), opening(0, 4)])
     == Ledger { arriving: 3000, caught: [90, 500], lost: 250, spawning: 2160 }
+}
+
+test "a fished day takes what's reported or else its rate, and the survivors swim on" {
+  // Of June 2's 1,000 Sockeye, the mouth takes 100, the river 90 and the falls a fifth of 810.
+  source = under_way(3, `{"priority": "Market", "date": "2027-06-02", "caught": {"Sockeye": 100}}`)
+  expect cautious_ledger(source, 0, [opening(0, 4)])
+    == Ledger { arriving: 3000, caught: [162, 100], lost: 290, spawning: 2448 }
+  expect cautious_ledger(source, 1, []).caught == [0, 20]
 }
 
 test "an opening before the fish come or after they've passed catches nothing" {

@@ -2,9 +2,9 @@
 // It works from the season as staff would describe it, and calls none of the program's code.
 import random { Rng }
 import time { Date }
-import ./amounts { Share }
+import ./amounts { Fish, Share }
 import ./season { Calendar, Opening, Season }
-import ./season_file { GearEntry, PriorityEntry, ReachEntry, RunEntry, SeasonFile }
+import ./season_file { FishedEntry, GearEntry, PriorityEntry, ReachEntry, RunEntry, SeasonFile }
 
 pub const million = 1_000_000
 
@@ -56,25 +56,33 @@ pub data SmallPriority {
   days_cut: Day,
 }
 
+pub data SmallFished { rank: ZeroToFour, day: Day, caught: [Count?; 3] }  // `caught` is by run
+
 pub type SmallDays = List<SmallDay> where it.size <= 5
 pub type SmallReaches = List<SmallReach> where 1 <= it.size <= 4
 pub type SmallRuns = List<SmallRun> where 1 <= it.size <= 3
 pub type SmallPriorities = List<SmallPriority> where it.size <= 5
+
+pub type SmallFishedDays = List<SmallFished> where it.size <= 8
 
 pub data World {
   reaches: SmallReaches,
   runs: SmallRuns,
   priorities: SmallPriorities,
   today: Day? = none,
+  fished: SmallFishedDays = [],
 }
 
 // Priorities seldom meet in a world whose every field is generated, so some worlds are made
 // crowded.
 pub type Draw = arbitrary(World) | crowded(seed: u64) | under_way(seed: u64)
 
-pub fn Draw.world(self) -> World {
+pub fn Draw.world(self) -> World { @as_reported().with_possible_catches() }
+
+// The world may report catches of more fish than passed.
+pub fn Draw.as_reported(self) -> World {
   match self {
-    :arbitrary(world) => world
+    :arbitrary(world) => world.with_possible_days()
     :crowded(seed) => crowded_world(seed)
     :under_way(seed) => world_under_way(seed)
   }
@@ -83,7 +91,40 @@ pub fn Draw.world(self) -> World {
 // A crowded world, some days into its season.
 fn world_under_way(seed: u64) -> World {
   var rng = random.new(~seed)
-  World { ..crowded_world(seed), today: 1 + rng.below(6) }
+  var world = World { ..crowded_world(seed), today: 1 + rng.below(6) }
+  world.fished = List.filled_by(rng.below(9), _ => SmallFished {
+    rank: rng.below(5),
+    day: rng.below(6),
+    caught: [some_catch(edit rng), some_catch(edit rng), some_catch(edit rng)],
+  })
+
+  world.with_possible_days()
+}
+
+fn some_catch(edit rng: Rng) -> Count? {
+  if rng.chance(0.5) { rng.below(10) } else { none }
+}
+
+// Drops the fished days that a file can't have, and puts the rest in the order that fish meet them.
+fn World.with_possible_days(self) -> World {
+  var days = @fished
+    .filter(entry => entry.rank < @priorities.size and entry.day < (@today else 0))
+    .sorted_by(entry => (entry.day, @reach_of(entry.rank), entry.rank))
+  days.dedup_by(entry => (entry.day, entry.rank))
+  World { ..self, fished: days }
+}
+
+// Cuts each reported catch to the whole fish that pass.
+fn World.with_possible_catches(self) -> World {
+  var world = copy self
+  for at, entry in @fished {
+    for run in 0..@runs.size {
+      if entry.caught[run] is none { continue }
+      world.fished[at].caught[run] = world.swim(run, true, Calendar()).hauls[at] / million
+    }
+  }
+
+  world
 }
 
 // Several priorities want a few fish each, often on a day or two, from runs with little to spare.
@@ -134,7 +175,9 @@ fn some_rate(edit rng: Rng, most: Tenths) -> Rate {
 
 pub fn date(day: Int) -> Date { Date.of(2027, 6, 1 + day) else panic("June has that day") }
 
-pub fn opening_on(rank: Size, day: Int) -> Opening { Opening { rank, day: date(day).day_number() } }
+pub fn opening_on(rank: Size, day: Int) -> Opening {
+  Opening { rank, day: date(0).day_number() + day }
+}
 
 pub fn SmallPriority.to(self) -> Int { max(@from, 15 - @days_cut) }
 
@@ -151,9 +194,12 @@ pub fn World.reach_of(self, rank: Size) -> Int {
   @priorities[rank].reach % (@last_reach(@runs[@run_of(rank)]) + 1)
 }
 
-// Returns the season with just the first priorities.
+// Returns the season in which just the first priorities want any more. The others' fished days
+// stay.
 pub fn World.first(self, priority_count: Size) -> World {
-  World { ..self, priorities: copy @priorities[..priority_count] }
+  var world = copy self
+  for edit priority in world.priorities[priority_count..] { priority.wanted = 0 }
+  world
 }
 
 pub fn World.to_season(self) -> Season {
@@ -201,44 +247,81 @@ pub fn World.to_file(self) -> SeasonFile {
     })
   }
 
+  for entry in reverse @fished {
+    var caught = Map<Text, Fish>()
+    for run in 0..@runs.size {
+      if entry.caught[run] is some(fish) { caught["run {run}"] = fish }
+    }
+
+    file.fished.push(FishedEntry {
+      priority: "priority {entry.rank}",
+      date: date(entry.day),
+      caught,
+    })
+  }
+
   file
 }
 
 // In millionths of a fish.
-pub data Outcome { arriving: Int = 0, caught: List<Int>, lost: Int = 0, spawning: Int = 0 }
+pub data Outcome {
+  arriving: Int = 0,
+  caught: List<Int>,        // by rank
+  caught_ahead: List<Int>,  // the part of that which proposed openings take
+  hauls: List<Int>,         // what each fished day takes
+  lost: Int = 0,
+  spawning: Int = 0,
+}
 
-// Follows a run that comes in below its forecast by the shortfall on every day.
+// Follows a run that comes in below its forecast by the shortfall on every day, and up to three
+// days late or early.
 pub fn World.swim(
   self,
   run_index: Size,
   is_cautious: Bool,
   calendar: Calendar,
   shortfall: Rate = :tenths(0),
+  days_late: Int = 0,
 ) -> Outcome {
   run = @runs[run_index]
-  var outcome = Outcome { caught: List.filled(@priorities.size, 0) }
-  var due = [[0; 15]; 4]  // the fish that are due at each reach on each day
+  var outcome = Outcome {
+    caught: List.filled(@priorities.size, 0),
+    caught_ahead: List.filled(@priorities.size, 0),
+    hauls: List.filled(@fished.size, 0),
+  }
+
+  var due = [[0; 21]; 4]  // the fish that are due at each reach on each day, from day -3 on
   for i, day in run.days {
     var fish = (day.cautious + if is_cautious { 0 } else { day.extra }) * million
     fish -= shortfall.of(fish)
     outcome.arriving += fish
-    due[0][run.start + i + @reaches[0].travel_days] = fish
+    due[0][3 + run.start + i + days_late + @reaches[0].travel_days] = fish
   }
 
-  for day in 0..15 {
+  for day in -3..18 {
     for at, reach in @reaches {
-      var fish = due[at][day]
+      var fish = due[at][3 + day]
       if fish == 0 { continue }
       outcome.lost += reach.loss.of(fish)
       fish -= reach.loss.of(fish)
       for rank, priority in @priorities {
-        if @reach_of(rank) != at or not calendar.has(opening_on(rank, day)) { continue }
-        outcome.caught[rank] += run.rates[priority.gear].of(fish)
-        fish -= run.rates[priority.gear].of(fish)
+        if @reach_of(rank) != at { continue }
+        var taken = run.rates[priority.gear].of(fish)
+        if @fished.find_where(entry => entry.rank == rank and entry.day == day) is some(entry) {
+          if @fished[entry].caught[run_index] is some(whole) { taken = min(whole * million, fish) }
+          outcome.hauls[entry] = taken
+        } else if calendar.has(opening_on(rank, day)) {
+          outcome.caught_ahead[rank] += taken
+        } else {
+          continue
+        }
+
+        outcome.caught[rank] += taken
+        fish -= taken
       }
 
       if at < @last_reach(run) {
-        due[at + 1][day + @reaches[at + 1].travel_days] = fish
+        due[at + 1][3 + day + @reaches[at + 1].travel_days] = fish
       } else {
         outcome.lost += run.final_loss.of(fish)
         outcome.spawning += fish - run.final_loss.of(fish)
@@ -259,7 +342,9 @@ pub fn World.is_sound(self, calendar: Calendar) -> Bool {
   for is_cautious in [true, false] {
     for index, run in @runs {
       is_below_goal = @swim(index, true, calendar).spawning < run.goal * million
-      if is_below_goal and @swim(index, is_cautious, calendar).caught.sum() > 0 { return false }
+      if is_below_goal and @swim(index, is_cautious, calendar).caught_ahead.sum() > 0 {
+        return false
+      }
     }
 
     for rank, priority in @priorities {
@@ -301,7 +386,7 @@ pub fn World.weak_run(self) -> Size? {
 
 pub fn World.avoids_weak_run(self, rank: Size, calendar: Calendar) -> Bool {
   weak = @weak_run() else return true
-  [true, false].all(is_cautious => @swim(weak, is_cautious, calendar).caught[rank] == 0)
+  [true, false].all(is_cautious => @swim(weak, is_cautious, calendar).caught_ahead[rank] == 0)
 }
 
 // Returns a priority's cautious catch, as far as it's wanted.

@@ -3,6 +3,9 @@
 // Each of a priority's days meets a different school, so their effects simply add up. That makes
 // choosing among them a knapsack problem. Its budgets are the spawners that each run can spare and
 // the fish that each priority with days already can spare, wherever on the river that one fishes.
+//
+// The days already fished aren't in a calendar, so an empty one leaves the runs "unfished". Fish
+// meet those days before any that's proposed, so no opening changes what they caught.
 import ./amounts { amount_of, one_fish }
 import ./knapsack { Item }
 import ./ledger
@@ -171,13 +174,14 @@ fn open_days(season: Season, rank: Size, avoided: Size?, edit calendar: Calendar
 
   // Wanting more than the whole run has is the same as wanting all that can be spared.
   priority = season.priorities[rank]
-  wanted = priority.wanted.map(fish => amount_of(fish))
-    else (season.runs[priority.run].cautious.sum() + 1) * one_fish
+  own_run = season.runs[priority.run]
+  wanted = priority.wanted.map(fish => amount_of(fish)) else (own_run.cautious.sum() + 1) * one_fish
+  fished = river.follow_run(season, own_run, own_run.arrivals(:cautious), Calendar()).caught[rank]
   spare = budgets(season, guarded, calendar)
-  var choice = knapsack.choose(items, spare, wanted, one_fish)
+  var choice = knapsack.choose(items, spare, wanted, one_fish, gained: fished)
   if avoided is some(run) and priority.wanted is not none {
     catches = openings.map(opening => would_catch(season, season.runs[run], opening, edit calendar))
-    choice.avoid(catches, items, spare, wanted)
+    choice.avoid(catches, items, spare, wanted, gained: fished)
   }
 
   for index, opening in openings {

@@ -40,6 +40,28 @@ test "days are opened from today on" {
   expect calendar_for(under_way(30)).is_empty()
 }
 
+// The ceremony has fished June 3, whose school has 450 Sockeye left at the falls.
+fn after_ceremony_caught(caught: Str) -> Calendar {
+  calendar_for(
+    under_way(4, `{"priority": "Ceremony", "date": "2027-06-03", "caught": ` + caught + "}")
+  )
+}
+
+test "fished days count toward what's wanted, and a priority that they meet gets no more" {
+  expect after_ceremony_caught(`{"Sockeye": 150}`) == Set.of([opening(1, 4)])
+
+  // One more fish needs only a small day.
+  expect after_ceremony_caught(`{"Sockeye": 149}`) == Set.of([opening(0, 6), opening(1, 4)])
+}
+
+test "a run that the fished days leave below its goal isn't touched again" {
+  // Unfished, 135 Chinook spawn against a goal of 120. The market's June 3 would cost 4.5.
+  fished = `{"priority": "Market", "date": "2027-06-01", "caught": {"Chinook": 11}}`
+  expect calendar_for(under_way(3, fished)).has(opening(1, 3))
+  expect calendar_for(under_way(3, fished.replace("11", "17")))
+    == Set.of([opening(0, 4), opening(1, 4)])
+}
+
 test "every proposal is sound by the model" (draw: Draw) {
   world = draw.world()
   expect world.is_sound(propose(world.to_season()).calendar)
@@ -111,7 +133,7 @@ fn obstacles_to(world: World, added: Opening, calendar: Calendar) -> Set<Obstacl
     for index, run in world.runs {
       outcome = world.swim(index, is_cautious, opened)
       if world.swim(index, true, Calendar()).spawning < run.goal * million {
-        if outcome.caught.sum() > 0 { _ = found.add(:protects(:whole_run(index))) }
+        if outcome.caught_ahead.sum() > 0 { _ = found.add(:protects(:whole_run(index))) }
       } else if outcome.spawning < run.goal * million {
         _ = found.add(:protects(:goal(index)))
       }

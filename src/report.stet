@@ -126,9 +126,11 @@ fn timing_warnings(season: Season, calendar: Calendar) -> Text {
 }
 
 // Returns each opening's expected catch of the run that it's for. Part fish are carried on to the
-// priority's next day, so that its days add up to its total.
+// priority's next day, so that its fished and proposed days add up to its total.
 fn daily_catches(season: Season, calendar: Calendar) -> Map<Opening, Int> {
-  var catches = Map<Opening, Int>(), totals = List.filled(season.priorities.size, 0)
+  fished = river.follow_season(season, :expected, Calendar())
+  var catches = Map<Opening, Int>(), totals = List<Int>()
+  for rank, priority in season.priorities { totals.push(fished[priority.run].caught[rank]) }
   for opening in calendar.keys().sorted_by(each_opening => each_opening.day) {
     priority = season.priorities[opening.rank]
     fates = river.follow_day(season, :expected, season.arrival_day(opening), calendar)
@@ -173,12 +175,13 @@ fn priorities_section(season: Season, plan: Plan) -> Text {
   ]
   for rank, priority in season.priorities {
     caught = cautious[priority.run].caught[rank]
+    proposed = plan.calendar.count(opening => opening.rank == rank)
     rows.push([
       "{rank + 1}. {priority.name}",
       season.reaches[priority.reach],
       priority.gear,
       season.runs[priority.run].name,
-      plan.calendar.count(opening => opening.rank == rank).with_commas(),
+      (season.days_fished(rank) + proposed).with_commas(),
       priority.wanted.map(fish => fish.with_commas()) else "any",
       caught.with_commas(),
       expected[priority.run].caught[rank].with_commas(),

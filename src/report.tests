@@ -117,7 +117,10 @@ test "a priority's days add up to its expected catch" (draw: Draw) {
   world = draw.world()
   season = world.to_season()
   calendar = planner.propose(season).calendar
-  var totals = List.filled(world.priorities.size, 0)
+  var totals = List.filled_by(world.priorities.size, rank => {
+    world.catch_of(rank, false, Calendar()) / model.million
+  })
+
   for opening, fish in daily_catches(season, calendar) { totals[opening.rank] += fish }
   for rank, total in totals {
     expect total == world.catch_of(rank, false, calendar) / model.million

@@ -1,7 +1,7 @@
 // Follows fish upstream. Those of a run that arrive on the same day travel together as a school,
 // and each hazard on the way takes its share of the ones that are left.
-import ./amounts { Amount, amount_of, left_by, remainder }
-import ./season { Calendar, Forecast, Hazard, Opening, Run, Season }
+import ./amounts { Amount, amount_of, left_by, one_fish, remainder }
+import ./season { Calendar, Fished, Forecast, Haul, Hazard, Opening, Run, Season }
 
 // What became of some fish of one run, in millionths of a fish.
 pub type Fates {
@@ -16,7 +16,7 @@ pub fn Fates.new(priority_count: Size) -> Fates {
   Fates { caught: List<Amount>.filled(priority_count, 0) }
 }
 
-// Says whether a school that arrived on the given day meets the hazard.
+// Says whether a school that arrived on the given day meets the hazard, leaving fished days aside.
 pub spec fn meets(hazard: Hazard, arrival_day: Int, calendar: Calendar) -> Bool {
   match hazard.cause {
     :river => true
@@ -26,35 +26,69 @@ pub spec fn meets(hazard: Hazard, arrival_day: Int, calendar: Calendar) -> Bool 
   }
 }
 
+// What the hazard took of a school, if it's gear that has already been fished on that school's day.
+pub spec fn haul_of(hazard: Hazard, fished: Fished, arrival_day: Int) -> Haul? {
+  :fishery(rank, days_from_mouth) = hazard.cause else return none
+  day = arrival_day + days_from_mouth
+  if not Int.min_value() <= day <= Int.max_value() { return none }
+  fished.get(Opening { rank, day })
+}
+
+// The fish of a school that get past one hazard. A reported catch takes at most those that pass.
+pub spec fn left_past(
+  passing: Int,
+  hazard: Hazard,
+  fished: Fished,
+  arrival_day: Int,
+  calendar: Calendar,
+) -> Int {
+  match haul_of(hazard, fished, arrival_day) {
+    some(:reported(fish)) => max(passing - fish * one_fish, 0)
+    some(:at_rate) => left_by(passing, hazard.share)
+    none => if meets(hazard, arrival_day, calendar) {
+      left_by(passing, hazard.share)
+    } else {
+      passing
+    }
+  }
+}
+
 // The fish of a school that get past all of a route.
-pub spec fn survivors(school: Int, route: [Hazard], arrival_day: Int, calendar: Calendar) -> Int {
+pub spec fn survivors(
+  school: Int,
+  route: [Hazard],
+  fished: Fished,
+  arrival_day: Int,
+  calendar: Calendar,
+) -> Int {
   last = route.last() else return school
-  before = survivors(school, route[..route.size - 1], arrival_day, calendar)
-  if meets(last, arrival_day, calendar) { left_by(before, last.share) } else { before }
+  before = survivors(school, route[..route.size - 1], fished, arrival_day, calendar)
+  left_past(before, last, fished, arrival_day, calendar)
 }
 
 // The fish of a run that reach the spawning grounds, given those that arrive on each day.
 pub spec fn spawners(run: Run, arrivals: [Amount], calendar: Calendar) -> Int {
   last = arrivals.last() else return 0
   spawners(run, arrivals[..arrivals.size - 1], calendar)
-    + survivors(last, run.route, run.first_day + arrivals.size - 1, calendar)
+    + survivors(last, run.route, run.fished, run.first_day + arrivals.size - 1, calendar)
 }
 
 // The fish of a school that one priority catches: whatever its own gear on the route takes.
 pub spec fn school_catch(
   school: Int,
   route: [Hazard],
+  fished: Fished,
   arrival_day: Int,
   calendar: Calendar,
   rank: Int,
 ) -> Int {
   last = route.last() else return 0
   below = route[..route.size - 1]
-  earlier = school_catch(school, below, arrival_day, calendar, rank)
-  if not (is_gear_of(last, rank) and meets(last, arrival_day, calendar)) { return earlier }
+  earlier = school_catch(school, below, fished, arrival_day, calendar, rank)
+  if not is_gear_of(last, rank) { return earlier }
 
-  passing = survivors(school, below, arrival_day, calendar)
-  earlier + passing - left_by(passing, last.share)
+  passing = survivors(school, below, fished, arrival_day, calendar)
+  earlier + passing - left_past(passing, last, fished, arrival_day, calendar)
 }
 
 pub spec fn is_gear_of(hazard: Hazard, rank: Int) -> Bool {
@@ -65,7 +99,7 @@ pub spec fn is_gear_of(hazard: Hazard, rank: Int) -> Bool {
 pub spec fn run_catch(run: Run, arrivals: [Amount], calendar: Calendar, rank: Int) -> Int {
   last = arrivals.last() else return 0
   run_catch(run, arrivals[..arrivals.size - 1], calendar, rank)
-    + school_catch(last, run.route, run.first_day + arrivals.size - 1, calendar, rank)
+    + school_catch(last, run.route, run.fished, run.first_day + arrivals.size - 1, calendar, rank)
 }
 
 // A goal that's met stays met if more fish come on any days, or if any openings are withdrawn.
@@ -83,13 +117,22 @@ pub proof fn more_fish_or_less_fishing_never_harms(
   if arrivals.size > 0 {
     last = arrivals.size - 1
     more_fish_or_less_fishing_never_harms(run, arrivals[..last], calendar, more[..last], fewer)
-    more_survive(run.route, run.first_day + last, arrivals[last], calendar, more[last], fewer)
+    more_survive(
+      run.route,
+      run.fished,
+      run.first_day + last,
+      arrivals[last],
+      calendar,
+      more[last],
+      fewer,
+    )
   }
 }
 
 // The same, for one school.
 proof fn more_survive(
   route: [Hazard],
+  fished: Fished,
   day: Int,
   school: Int,
   calendar: Calendar,
@@ -97,10 +140,12 @@ proof fn more_survive(
   fewer: Calendar,
 ) {
   require more >= school >= 0, every opening in fewer { calendar.has(opening) }
-  claim survivors(more, route, day, fewer) >= survivors(school, route, day, calendar) >= 0
+  claim survivors(more, route, fished, day, fewer)
+    >= survivors(school, route, fished, day, calendar)
+    >= 0
 
   if route.size > 0 {
-    more_survive(route[..route.size - 1], day, school, calendar, more, fewer)
+    more_survive(route[..route.size - 1], fished, day, school, calendar, more, fewer)
   }
 }
 
@@ -124,6 +169,7 @@ pub proof fn more_fish_or_fewer_rivals_never_harm(
     more_fish_or_fewer_rivals_never_harm(run, arrivals[..last], calendar, more[..last], fewer, rank)
     more_are_caught(
       run.route,
+      run.fished,
       run.first_day + last,
       arrivals[last],
       calendar,
@@ -137,6 +183,7 @@ pub proof fn more_fish_or_fewer_rivals_never_harm(
 // The same, for one school.
 proof fn more_are_caught(
   route: [Hazard],
+  fished: Fished,
   day: Int,
   school: Int,
   calendar: Calendar,
@@ -146,12 +193,12 @@ proof fn more_are_caught(
 ) {
   require more >= school >= 0, every opening in fewer { calendar.has(opening) }
   require every opening in calendar { opening.rank != rank or fewer.has(opening) }
-  claim school_catch(more, route, day, fewer, rank)
-    >= school_catch(school, route, day, calendar, rank)
+  claim school_catch(more, route, fished, day, fewer, rank)
+    >= school_catch(school, route, fished, day, calendar, rank)
 
   if route.size > 0 {
-    more_are_caught(route[..route.size - 1], day, school, calendar, more, fewer, rank)
-    more_survive(route[..route.size - 1], day, school, calendar, more, fewer)
+    more_are_caught(route[..route.size - 1], fished, day, school, calendar, more, fewer, rank)
+    more_survive(route[..route.size - 1], fished, day, school, calendar, more, fewer)
   }
 }
 
@@ -170,14 +217,15 @@ pub proof fn only_one_school_differs(
 
   spec school = arrivals.get(day - run.first_day) else 0
   claim spawners(run, arrivals, other) - spawners(run, arrivals, one)
-    == survivors(school, run.route, day, other) - survivors(school, run.route, day, one)
+    == survivors(school, run.route, run.fished, day, other)
+      - survivors(school, run.route, run.fished, day, one)
 
-  none_survive_of_none(run.route, day, one)
+  none_survive_of_none(run.route, run.fished, day, one)
   if arrivals.size > 0 {
     last = arrivals.size - 1
     only_one_school_differs(run, arrivals[..last], day, one, other)
     if run.first_day + last != day {
-      as_many_survive(run.route, run.first_day + last, arrivals[last], one, other)
+      as_many_survive(run.route, run.fished, run.first_day + last, arrivals[last], one, other)
     }
   }
 }
@@ -191,21 +239,22 @@ pub spec fn take_the_same(route: [Hazard], day: Int, one: Calendar, other: Calen
 
 pub proof fn as_many_survive(
   route: [Hazard],
+  fished: Fished,
   day: Int,
   school: Int,
   one: Calendar,
   other: Calendar,
 ) {
   require take_the_same(route, day, one, other)
-  claim survivors(school, route, day, one) == survivors(school, route, day, other)
+  claim survivors(school, route, fished, day, one) == survivors(school, route, fished, day, other)
 
   if route.size > 0 {
-    as_many_survive(route[..route.size - 1], day, school, one, other)
+    as_many_survive(route[..route.size - 1], fished, day, school, one, other)
   }
 }
 
-pub proof fn none_survive_of_none(route: [Hazard], day: Int, calendar: Calendar) {
-  claim survivors(0, route, day, calendar) == 0
+pub proof fn none_survive_of_none(route: [Hazard], fished: Fished, day: Int, calendar: Calendar) {
+  claim survivors(0, route, fished, day, calendar) == 0
 }
 
 // If two calendars differ only in what one day's school meets, a priority's catch differs by what
@@ -224,21 +273,30 @@ pub proof fn only_one_catch_differs(
 
   spec school = arrivals.get(day - run.first_day) else 0
   claim run_catch(run, arrivals, other, rank) - run_catch(run, arrivals, one, rank)
-    == school_catch(school, run.route, day, other, rank)
-      - school_catch(school, run.route, day, one, rank)
+    == school_catch(school, run.route, run.fished, day, other, rank)
+      - school_catch(school, run.route, run.fished, day, one, rank)
 
-  none_are_caught_of_none(run.route, day, one, rank)
+  none_are_caught_of_none(run.route, run.fished, day, one, rank)
   if arrivals.size > 0 {
     last = arrivals.size - 1
     only_one_catch_differs(run, arrivals[..last], day, one, other, rank)
     if run.first_day + last != day {
-      as_many_are_caught(run.route, run.first_day + last, arrivals[last], one, other, rank)
+      as_many_are_caught(
+        run.route,
+        run.fished,
+        run.first_day + last,
+        arrivals[last],
+        one,
+        other,
+        rank,
+      )
     }
   }
 }
 
 proof fn as_many_are_caught(
   route: [Hazard],
+  fished: Fished,
   day: Int,
   school: Int,
   one: Calendar,
@@ -246,27 +304,41 @@ proof fn as_many_are_caught(
   rank: Int,
 ) {
   require take_the_same(route, day, one, other)
-  claim school_catch(school, route, day, one, rank) == school_catch(school, route, day, other, rank)
+  claim school_catch(school, route, fished, day, one, rank)
+    == school_catch(school, route, fished, day, other, rank)
 
   if route.size > 0 {
-    as_many_are_caught(route[..route.size - 1], day, school, one, other, rank)
+    as_many_are_caught(route[..route.size - 1], fished, day, school, one, other, rank)
   }
 }
 
-proof fn none_are_caught_of_none(route: [Hazard], day: Int, calendar: Calendar, rank: Int) {
-  claim school_catch(0, route, day, calendar, rank) == 0
+proof fn none_are_caught_of_none(
+  route: [Hazard],
+  fished: Fished,
+  day: Int,
+  calendar: Calendar,
+  rank: Int,
+) {
+  claim school_catch(0, route, fished, day, calendar, rank) == 0
 
   if route.size > 0 {
-    none_are_caught_of_none(route[..route.size - 1], day, calendar, rank)
-    none_survive_of_none(route[..route.size - 1], day, calendar)
+    none_are_caught_of_none(route[..route.size - 1], fished, day, calendar, rank)
+    none_survive_of_none(route[..route.size - 1], fished, day, calendar)
   }
 }
 
-fn Fates.follow(edit self, school: Amount, route: [Hazard], arrival_day: Int, calendar: Calendar) {
+fn Fates.follow(
+  edit self,
+  school: Amount,
+  route: [Hazard],
+  fished: Fished,
+  arrival_day: Int,
+  calendar: Calendar,
+) {
   claim @arriving == old @arriving + school
-  claim @spawning == old @spawning + survivors(school, route, arrival_day, calendar)
+  claim @spawning == old @spawning + survivors(school, route, fished, arrival_day, calendar)
   claim @caught.size == old @caught.size and every rank, amount in @caught {
-    amount == (old @caught)[rank] + school_catch(school, route, arrival_day, calendar, rank)
+    amount == (old @caught)[rank] + school_catch(school, route, fished, arrival_day, calendar, rank)
   }
 
   @arriving += school
@@ -274,15 +346,23 @@ fn Fates.follow(edit self, school: Amount, route: [Hazard], arrival_day: Int, ca
   for at, hazard in route {
     // Until the school spawns, its survivors make up the difference in the account.
     invariant @arriving == @caught.sum() + @lost + @spawning + swimming
-    invariant swimming == survivors(school, route[..at], arrival_day, calendar)
+    invariant swimming == survivors(school, route[..at], fished, arrival_day, calendar)
     invariant @caught.size == old @caught.size and every rank, amount in @caught {
-      amount == (old @caught)[rank] + school_catch(school, route[..at], arrival_day, calendar, rank)
+      amount
+        == (old @caught)[rank]
+          + school_catch(school, route[..at], fished, arrival_day, calendar, rank)
     }
 
     match hazard.cause {
       :river => @lost += take_share(edit swimming, hazard)
       :fishery(rank, days_from_mouth) => {
-        if calendar.has(Opening { rank, day: arrival_day + days_from_mouth }) {
+        opening = Opening { rank, day: arrival_day + days_from_mouth }
+        haul = fished.get(opening)
+        if haul is some(:reported(fish)) {
+          taken = min(amount_of(fish), swimming)
+          swimming -= taken
+          @caught[rank] += taken
+        } else if haul is not none or calendar.has(opening) {
           @caught[rank] += take_share(edit swimming, hazard)
         }
       }
@@ -307,7 +387,7 @@ pub fn follow_run(season: Season, run: Run, arrivals: [Amount], calendar: Calend
 
   var fates = Fates(season.priorities.size)
   for index, school in arrivals {
-    fates.follow(school, run.route, run.first_day + index, calendar)
+    fates.follow(school, run.route, run.fished, run.first_day + index, calendar)
   }
 
   fates
@@ -326,7 +406,7 @@ pub fn follow_school(
   calendar: Calendar,
 ) -> Fates {
   var fates = Fates(season.priorities.size)
-  fates.follow(school, run.route, arrival_day, calendar)
+  fates.follow(school, run.route, run.fished, arrival_day, calendar)
   fates
 }
 

@@ -39,7 +39,7 @@ pub spec fn share_gear(season: Season, one: Opening, other: Opening) -> Bool {
 }
 
 // The run keeps its goal under both forecasts. If it's below it under the cautious one, then nobody
-// catches any of it under either.
+// catches any more of it under either.
 pub spec fn is_protected(season: Season, run: Run, calendar: Calendar) -> Bool {
   is_safe(run, run.arrivals(:cautious), calendar)
     and is_safe(run, run.arrivals(:expected), calendar)
@@ -47,7 +47,7 @@ pub spec fn is_protected(season: Season, run: Run, calendar: Calendar) -> Bool {
       or is_untouched(season, run, calendar))
 }
 
-// The run meets its goal, or else has all the spawners that it would with no fishing.
+// The run meets its goal, or else has all the spawners that it would with no more fishing.
 pub spec fn is_safe(run: Run, arrivals: [Amount], calendar: Calendar) -> Bool {
   spawners(run, arrivals, calendar) >= run.goal * one_fish
     or spawners(run, arrivals, calendar) >= spawners(run, arrivals, Calendar())
@@ -55,9 +55,14 @@ pub spec fn is_safe(run: Run, arrivals: [Amount], calendar: Calendar) -> Bool {
 
 pub spec fn is_untouched(season: Season, run: Run, calendar: Calendar) -> Bool {
   every rank in 0..season.priorities.size {
-    run_catch(run, run.arrivals(:cautious), calendar, rank) == 0
-      and run_catch(run, run.arrivals(:expected), calendar, rank) == 0
+    adds_no_catch(run, run.arrivals(:cautious), calendar, rank)
+      and adds_no_catch(run, run.arrivals(:expected), calendar, rank)
   }
+}
+
+// The priority catches just what the days already fished give it.
+pub spec fn adds_no_catch(run: Run, arrivals: [Amount], calendar: Calendar, rank: Int) -> Bool {
+  run_catch(run, arrivals, calendar, rank) == run_catch(run, arrivals, Calendar(), rank)
 }
 
 // The priority catches what it wants, or else it would catch no more whatever days the lower ones
@@ -143,8 +148,16 @@ fn is_spared_if_below_goal(season: Season, run: Run, calendar: Calendar) -> Bool
   cautious = river.follow_run(season, run, run.arrivals(:cautious), calendar)
   if cautious.spawning >= amount_of(run.goal) { return true }
 
-  expected = river.follow_run(season, run, run.arrivals(:expected), calendar)
-  cautious.caught.all(amount => amount == 0) and expected.caught.all(amount => amount == 0)
+  is_spared(season, run, run.arrivals(:cautious), calendar)
+    and is_spared(season, run, run.arrivals(:expected), calendar)
+}
+
+fn is_spared(season: Season, run: Run, arrivals: [Amount], calendar: Calendar) -> Bool {
+  claim result
+    == every rank in 0..season.priorities.size { adds_no_catch(run, arrivals, calendar, rank) }
+
+  river.follow_run(season, run, arrivals, calendar).caught
+    == river.follow_run(season, run, arrivals, Calendar()).caught
 }
 
 pub fn gets_all_wanted(season: Season, rank: Size, forecast: Forecast, calendar: Calendar) -> Bool {

@@ -37,9 +37,10 @@ pub fn doomed_chinook() -> Text {
 // expected one. June 2 and 3 have Chinook only under the expected one.
 pub fn chinook_that_may_recover() -> Text { small_season.replace("[100, 40, 10]", "[100, 0, 0]") }
 
-// The small season, on a day in June.
-pub fn under_way(today: Int) -> Text {
-  small_season.replace(`"reaches"`, "\"today\": \"{june(today)}\", \"reaches\"")
+// The small season, on a day in June and with the given entries for its fished days.
+pub fn under_way(today: Int, fished: Str = "") -> Text {
+  fields = "\"today\": \"{june(today)}\", \"fished\": [{fished}], "
+  small_season.replace(`"reaches"`, fields + `"reaches"`)
 }
 
 pub fn june(day: Int) -> Date { Date.of(2027, 6, day) else panic("June has that day") }

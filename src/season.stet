@@ -30,7 +30,12 @@ pub data Run {
   cautious: List<Fish>,
   expected: List<Fish>,
   route: List<Hazard>,  // in the order in which the fish meet them
+  fished: Fished,
 }
+
+// Every day that's been fished already, with what it took of one run.
+pub type Fished = Map<Opening, Haul>
+pub type Haul = reported(Fish) | at_rate
 
 // Something that takes a share of the fish that pass it.
 pub data Hazard { cause: Cause, share: Share }
@@ -51,6 +56,7 @@ pub data Priority {
 // One priority's gear, in the water at its reach for one day.
 pub data Opening { rank: Size, day: Int }
 
+// The openings that are proposed. The days already fished apply whatever it holds.
 pub type Calendar = Set<Opening>
 
 // The run's forecasts cover the same days, and its route agrees with each priority about how far
@@ -85,4 +91,8 @@ pub fn Run.arriving_on(self, day: Int, forecast: Forecast) -> Fish {
 // Returns the day on which the fish that an opening meets arrived at the mouth.
 pub fn Season.arrival_day(self, opening: Opening) -> Int {
   opening.day - @priorities[opening.rank].days_from_mouth
+}
+
+pub fn Season.days_fished(self, rank: Size) -> Int {
+  @runs[@priorities[rank].run].fished.count((opening, _) => opening.rank == rank)
 }

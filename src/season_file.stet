@@ -4,7 +4,7 @@ import time { Date }
 import unicode
 import ./amounts { Fish, Share }
 import ./river { is_gear_of }
-import ./season { Hazard, Priority, Run, Season }
+import ./season { Fished, Haul, Hazard, Opening, Priority, Run, Season }
 
 pub data SeasonFile is Json {
   reaches: List<ReachEntry>,
@@ -12,6 +12,7 @@ pub data SeasonFile is Json {
   gear: List<GearEntry>,
   priorities: List<PriorityEntry>,
   today: Date? = none,
+  fished: List<FishedEntry> = [],
 }
 
 pub data ReachEntry { name: Text, travel_days: u32, loss: Share = 0 }
@@ -37,6 +38,8 @@ pub data PriorityEntry {
   from: Date,
   to: Date,
 }
+
+pub data FishedEntry { priority: Text, date: Date, caught: Map<Text, Fish> = Map() }
 
 pub data Invalid { message: Text }
 
@@ -79,6 +82,22 @@ pub spec fn SeasonFile.describes_run(
     and run.route
       == @route_through(@reaches_swum(entry), entry.name, priorities)
         + [Hazard { cause: :river, share: entry.final_loss }]
+    and @describes_fished(entry.name, run.fished)
+}
+
+// The run has the file's fished days and no others, each with the catch that's reported of it.
+pub spec fn SeasonFile.describes_fished(self, run: Str, fished: Fished) -> Bool {
+  (every entry in @fished {
+    @opening_of(entry) is some(opening) and fished.get(opening) == entry.haul(run)
+  })
+    and (every opening, _ in fished {
+      any entry in @fished { @opening_of(entry) == opening }
+    })
+}
+
+pub spec fn SeasonFile.opening_of(self, entry: FishedEntry) -> Opening? {
+  rank = try @priorities.find_where(priority => priority.name == entry.priority)
+  Opening { rank, day: entry.date.day_number() }
 }
 
 // How many reaches the run swims through.
@@ -148,6 +167,7 @@ pub fn SeasonFile.to_season(self) -> Season {
   check_names("priority", @priorities.map(priority => priority.name))
   for gear in @gear { @check_rates(gear) }
   for run in @runs { check_forecast(run) }
+  for entry in @fished { @check_fished(entry) }
 
   var priorities = List<Priority>(), runs = List<Run>()
   for rank, entry in @priorities {
@@ -223,6 +243,48 @@ fn check_forecast(run: RunEntry) {
 
     total = Fish.of(total + expected) else fail invalid("{owner}: more than a trillion fish")
   }
+}
+
+fn FishedEntry.label(self) -> Text { "the day fished by '{@priority}' on {@date}" }
+
+// A fished day is a fact, so it needn't keep to its priority's dates or to any rule.
+fn SeasonFile.check_fished(self, entry: FishedEntry) {
+  today = @today else fail invalid("{entry.label()}: the season has no today")
+  if entry.date >= today {
+    fail invalid("{entry.label()}: it isn't before today, {today}")
+  }
+
+  for name, _ in entry.caught { _ = find_name(entry.label(), "run", name, @run_names()) }
+}
+
+fn SeasonFile.to_opening(self, entry: FishedEntry) -> Opening {
+  claim if succeeds { @opening_of(entry) == result }
+
+  rank = @priorities.find_where(priority => priority.name == entry.priority)
+    else fail invalid("{entry.label()}: there is no priority named '{entry.priority}'")
+  Opening { rank, day: entry.date.day_number() }
+}
+
+pub fn FishedEntry.haul(self, run: Str) -> Haul {
+  claim match result {
+    :reported(fish) => @caught.get(run) == fish
+    :at_rate => not @caught.has(run)
+  }
+
+  if @caught.get(run) is some(fish) { :reported(fish) } else { :at_rate }
+}
+
+fn SeasonFile.to_fished(self, run: Str) -> Fished {
+  claim if succeeds { @describes_fished(run, result) }
+
+  var fished = Fished()
+  for entry in @fished {
+    opening = @to_opening(entry)
+    if fished.has(opening) { fail invalid("{entry.label()} is listed twice") }
+    fished[opening] = entry.haul(run)
+  }
+
+  fished
 }
 
 // Returns the place of the highest reach that the run swims through.
@@ -310,5 +372,6 @@ fn SeasonFile.to_run(self, entry: RunEntry, priorities: [Priority]) -> Run {
     cautious: entry.cautious,
     expected: entry.expected,
     route,
+    fished: @to_fished(entry.name),
   }
 }

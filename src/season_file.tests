@@ -1,9 +1,13 @@
-import ./samples { small_season }
+import ./samples { small_season, under_way }
 
 // Returns what's said of the small season after one piece of its text is changed.
 fn complaint(before: Str, after: Str) -> Text {
   expect small_season.contains(before)
-  _ = parse(small_season.replace(before, after)) catch e { return e.message }
+  verdict(small_season.replace(before, after))
+}
+
+fn verdict(source: Str) -> Text {
+  _ = parse(source) catch e { return e.message }
   "accepted"
 }
 
@@ -78,4 +82,31 @@ test "an empty river is refused" {
   expect parse(`{"reaches": [], "runs": [], "gear": [], "priorities": []}`) fails Invalid {
     message: "there are no reaches",
   }
+}
+
+const market_day = `{"priority": "Market", "date": "2027-06-02", "caught": {"Sockeye": 100}}`
+
+test "a fished day has to be before today" {
+  expect verdict(under_way(3, market_day)) == "accepted"
+  expect verdict(under_way(2, market_day))
+    == "the day fished by 'Market' on 2027-06-02: it isn't before today, 2027-06-02"
+  expect complaint(`"reaches"`, `"fished": [` + market_day + `], "reaches"`)
+    == "the day fished by 'Market' on 2027-06-02: the season has no today"
+  expect complaint(`"reaches"`, `"fished": [], "reaches"`) == "accepted"
+}
+
+test "a fished day has known names, and is listed once" {
+  expect verdict(under_way(3, market_day.replace("Market", "market")))
+    == "the day fished by 'market' on 2027-06-02: there is no priority named 'market'"
+  expect verdict(under_way(3, market_day.replace("Sockeye", "Coho")))
+    == "the day fished by 'Market' on 2027-06-02: there is no run named 'Coho'"
+  expect verdict(under_way(3, market_day + `, {"priority": "Market", "date": "2027-06-02"}`))
+    == "the day fished by 'Market' on 2027-06-02 is listed twice"
+}
+
+test "a fished day may be outside its priority's dates, or share its gear" {
+  source = under_way(3, market_day + ", " + market_day.replace("Market", "Ceremony"))
+    .replace(`"Falls", "gear": "dip net"`, `"Mouth", "gear": "gillnet"`)
+    .replace(`"from": "2027-06-01"`, `"from": "2027-06-05"`)
+  expect verdict(source) == "accepted"
 }

@@ -1,7 +1,6 @@
 import ./model { Draw, World, million }
 import ./planner
 import ./samples { opening, small_season }
-import ./season { Opening }
 import ./season_file
 
 fn chinook_miss_all_dates(source: Str) -> Bool {
@@ -70,10 +69,8 @@ test "shifts are compared by their whole spawners" {
   expect worst_chinook_shift("[0, 12, 11]", 18) == Shift { days: 1, spawning: 15 }
 }
 
-// A run that's late meets the openings as if they were that much earlier.
 fn spawners_if_late(world: World, run: Size, calendar: Calendar, days: Int) -> Int {
-  earlier = Set.of(calendar.keys().map(open => Opening { ..open, day: open.day - days }))
-  world.swim(run, true, earlier).spawning / million
+  world.swim(run, true, calendar, days_late: days).spawning / million
 }
 
 // Checks each run's worst shift by the model, and returns how many goals depend on timing.

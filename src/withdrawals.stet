@@ -356,9 +356,9 @@ pub proof fn openings_that_miss_a_run_can_stay(
     day = run.first_day + last
     openings_that_miss_a_run_can_stay(season, run, arrivals[..last], calendar, kept)
     if arrivals[last] == 0 {
-      river.none_survive_of_none(run.route, day, calendar)
+      river.none_survive_of_none(run.route, run.fished, day, calendar)
     } else {
-      river.as_many_survive(run.route, day, arrivals[last], calendar, kept)
+      river.as_many_survive(run.route, run.fished, day, arrivals[last], calendar, kept)
     }
   }
 }

@@ -105,6 +105,12 @@ fn enlarged(world: World, zeros: [Zeros]) -> Season {
     priority.wanted = priority.wanted.map(fish => fish * factors[world.run_of(rank)])
   }
 
+  for edit entry in file.fished {
+    for at in 0..file.runs.size {
+      if edit entry.caught.get("run {at}") is some(fish) { fish *= factors[at] }
+    }
+  }
+
   file.to_season()
 }
 
