@@ -67,6 +67,21 @@ test "every proposal is sound by the model" (draw: Draw) {
   expect world.is_sound(propose(world.to_season()).calendar)
 }
 
+test "a proposal changes nothing in the past" (seed: u64) {
+  world = Draw.under_way(seed).world()
+  calendar = propose(world.to_season()).calendar
+  expect calendar.all(opening => opening.day >= opening_on(0, world.today else 0).day)
+  for run in 0..world.runs.size {
+    for is_cautious in [true, false] {
+      hauls = world.swim(run, is_cautious, calendar).hauls
+      expect hauls == world.swim(run, is_cautious, Calendar()).hauls
+      for at, entry in world.fished {
+        if entry.caught[run] is some(reported) { expect hauls[at] == reported * million }
+      }
+    }
+  }
+}
+
 // Adds the priorities one at a time, and returns how many of them changed a higher one's days.
 fn count_fair_moves(world: World) -> Int {
   var moves = 0

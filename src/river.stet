@@ -416,3 +416,32 @@ pub fn follow_day(season: Season, forecast: Forecast, day: Int, calendar: Calend
     follow_school(season, run, amount_of(run.arriving_on(day, forecast)), day, calendar)
   })
 }
+
+// The fish of a run that a priority's gear takes on one day.
+pub spec fn day_catch(
+  season: Season,
+  run: Run,
+  forecast: Forecast,
+  opening: Opening,
+  calendar: Calendar,
+) -> Int {
+  priority = season.priorities.get(opening.rank) else return 0
+  day = opening.day - priority.days_from_mouth
+  school = run.arrivals(forecast).get(day - run.first_day) else 0
+  school_catch(school, run.route, run.fished, day, calendar, opening.rank)
+}
+
+pub fn follow_day_catch(
+  season: Season,
+  run: Run,
+  forecast: Forecast,
+  opening: Opening,
+  calendar: Calendar,
+) -> Amount {
+  proved require run.fits(season.priorities)
+  claim result == day_catch(season, run, forecast, opening, calendar)
+
+  day = season.arrival_day(opening)
+  school = amount_of(run.arriving_on(day, forecast))
+  follow_school(season, run, school, day, calendar).caught[opening.rank]
+}

@@ -1,7 +1,7 @@
 // The rules that a calendar has to keep. They're judged by following the whole season again, and
 // use none of the planner's sums, so that a slip in the planner can't reach the staff.
 import ./amounts { Amount, amount_of, one_fish }
-import ./river { run_catch, spawners }
+import ./river { day_catch, run_catch, spawners }
 import ./season { Calendar, Forecast, Opening, Priority, Run, Season }
 
 // Rules 2 to 4 and 9 of NOTES.md.
@@ -9,6 +9,7 @@ pub spec fn is_sound(season: Season, calendar: Calendar) -> Bool {
   keeps_to_dates(season, calendar)
     and counts_no_gear_twice(season, calendar)
     and (every run in season.runs { is_protected(season, run, calendar) })
+    and (every run in season.runs { has_reported_catches(season, run, calendar) })
     and (every rank in 0..season.priorities.size {
       has_its_share(season, rank, :cautious, calendar)
         and has_its_share(season, rank, :expected, calendar)
@@ -36,6 +37,16 @@ pub spec fn share_gear(season: Season, one: Opening, other: Opening) -> Bool {
     and first.gear == second.gear
     and first.reach == second.reach
     and one.day == other.day
+}
+
+// Each reported catch of the run is exactly what that gear takes that day, under both forecasts.
+pub spec fn has_reported_catches(season: Season, run: Run, calendar: Calendar) -> Bool {
+  every opening, haul in run.fished {
+    if haul is :reported(fish) {
+      day_catch(season, run, :cautious, opening, calendar) == fish * one_fish
+        and day_catch(season, run, :expected, opening, calendar) == fish * one_fish
+    }
+  }
 }
 
 // The run keeps its goal under both forecasts. If it's below it under the cautious one, then nobody
@@ -103,6 +114,7 @@ pub fn allow(season: Season, calendar: Calendar) -> Bool {
   if not can_be_fished(season, calendar) { return false }
   for run in season.runs {
     if not protects(season, run, calendar) { return false }
+    if not keeps_reported_catches(season, run, calendar) { return false }
   }
 
   for rank in 0..season.priorities.size {
@@ -122,6 +134,20 @@ fn can_be_fished(season: Season, calendar: Calendar) -> Bool {
     if not priority.first_day <= opening.day <= priority.last_day { return false }
     if season.today is some(today) and opening.day < today { return false }
     if not in_use.add((priority.reach, priority.gear, opening.day)) { return false }
+  }
+
+  true
+}
+
+fn keeps_reported_catches(season: Season, run: Run, calendar: Calendar) -> Bool {
+  proved require run.fits(season.priorities)
+  claim result == has_reported_catches(season, run, calendar)
+
+  for opening, haul in run.fished {
+    :reported(fish) = haul else continue
+    cautious = river.follow_day_catch(season, run, :cautious, opening, calendar)
+    expected = river.follow_day_catch(season, run, :expected, opening, calendar)
+    if cautious != amount_of(fish) or expected != amount_of(fish) { return false }
   }
 
   true

@@ -2,9 +2,9 @@
 import json { Json }
 import time { Date }
 import unicode
-import ./amounts { Fish, Share }
+import ./amounts { Fish, Share, whole_fish }
 import ./river { is_gear_of }
-import ./season { Fished, Haul, Hazard, Opening, Priority, Run, Season }
+import ./season { Calendar, Fished, Haul, Hazard, Opening, Priority, Run, Season }
 
 pub data SeasonFile is Json {
   reaches: List<ReachEntry>,
@@ -187,7 +187,9 @@ pub fn SeasonFile.to_season(self) -> Season {
     runs.push(@to_run(entry, priorities))
   }
 
-  Season(@reach_names(), runs, priorities, @today.map(date => date.day_number()))
+  season = Season(@reach_names(), runs, priorities, @today.map(date => date.day_number()))
+  @check_catches(season)
+  season
 }
 
 fn SeasonFile.reach_names(self) -> List<Text> { @reaches.map(reach => reach.name) }
@@ -285,6 +287,30 @@ fn SeasonFile.to_fished(self, run: Str) -> Fished {
   }
 
   fished
+}
+
+// A catch that's too large leaves too few for those further up, so they're checked in the order in
+// which the fish meet them.
+fn SeasonFile.check_catches(self, season: Season) {
+  days = @fished
+    .map(entry => (@to_opening(entry), entry))
+    .sorted_by(((opening, _)) => (opening.day, season.priorities[opening.rank].reach, opening.rank))
+  for (opening, entry) in days {
+    for run in season.runs {
+      reported = entry.caught.get(run.name) else continue
+      taken = whole_fish(river.follow_day_catch(season, run, :cautious, opening, Calendar()))
+      if taken == reported { continue }
+
+      travel_days = season.priorities[opening.rank].days_from_mouth
+      arrival = entry.date.plus_days(-travel_days).map(date => "on {date}")
+        else "{travel_days.with_commas()} days before"
+      fail invalid(
+        "{entry.label()}: it caught {reported.with_commas()} of '{run.name}', but only "
+          + "{taken.with_commas()} passed that gear under the cautious forecast. "
+          + "Check the catch, and the fish that reached the mouth {arrival}"
+      )
+    }
+  }
 }
 
 // Returns the place of the highest reach that the run swims through.

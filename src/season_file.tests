@@ -1,3 +1,4 @@
+import ./model { Draw, date, million }
 import ./samples { small_season, under_way }
 
 // Returns what's said of the small season after one piece of its text is changed.
@@ -109,4 +110,54 @@ test "a fished day may be outside its priority's dates, or share its gear" {
     .replace(`"Falls", "gear": "dip net"`, `"Mouth", "gear": "gillnet"`)
     .replace(`"from": "2027-06-01"`, `"from": "2027-06-05"`)
   expect verdict(source) == "accepted"
+}
+
+// The ceremony's June 4 meets the same 1,000 Sockeye as the market's June 2, less the river's
+// tenth.
+fn verdict_on_catches(ceremony: Int, market: Int) -> Text {
+  upstream = `{"priority": "Ceremony", "date": "2027-06-04", "caught": {"Sockeye": N}}, `
+  verdict(under_way(5, upstream.replace("N", "{ceremony}") + market_day.replace("100", "{market}")))
+}
+
+test "a reported catch can't be above the cautious fish that pass" {
+  expect verdict_on_catches(810, 100) == "accepted" and verdict_on_catches(0, 1000) == "accepted"
+  expect verdict_on_catches(811, 100)
+    == "the day fished by 'Ceremony' on 2027-06-04: it caught 811 of 'Sockeye', but only 810 passed "
+      + "that gear under the cautious forecast. Check the catch, and the fish that reached the "
+      + "mouth on 2027-06-02"
+
+  // 809.1 pass, and part of a fish can't be caught.
+  expect verdict_on_catches(810, 101).contains("only 809 passed")
+}
+
+test "a catch that's too large isn't blamed on one further up" {
+  expect verdict_on_catches(1, 1001).starts_with("the day fished by 'Market' on 2027-06-02")
+}
+
+test "nothing can be caught where or when a run doesn't pass" {
+  source = under_way(9, `{"priority": "Ceremony", "date": "2027-06-04", "caught": {"Chinook": 1}}`)
+  expect verdict(source) == "accepted"
+  expect verdict(source.replace("2027-06-04", "2027-06-06")).ends_with("mouth on 2027-06-04")
+  expect verdict(source.replace(`"goal": 120`, `"goal": 120, "last_reach": "Mouth"`))
+    .contains("only 0 passed")
+  expect verdict(source.replace(`"travel_days": 2`, `"travel_days": 4294967295`))
+    .ends_with("mouth 4,294,967,295 days before")
+}
+
+test "a season is refused just if the model can't make a reported catch" (draw: Draw) {
+  world = draw.as_reported()
+  for at, entry in world.fished {
+    for run in 0..world.runs.size {
+      reported = entry.caught[run] else continue
+      if world.swim(run, true, Calendar()).hauls[at] == reported * million { continue }
+      _ = world.to_file().to_season() catch e {
+        expect e.message.contains("'priority {entry.rank}' on {date(entry.day)}: it caught")
+        return
+      }
+
+      panic("an impossible catch was accepted")
+    }
+  }
+
+  _ = world.to_season()
 }
