@@ -676,3 +676,423 @@ test "a priority that can't avoid the weak run keeps its best day" with scenario
     """
   check_plan(source, plan)
 }
+
+test "a priority's fished day counts toward what it wants" with scenarios {
+  source = """
+    \{
+      "today": "2027-06-12",
+      "reaches": [
+        \{"name": "Mouth", "travel_days": 0}
+      ],
+      "runs": [
+        \{"name": "Sockeye", "goal": 2800, "first_day": "2027-06-10",
+          "expected": [1200, 1500, 1200, 600], "cautious": [1000, 1200, 1000, 500]}
+      ],
+      "gear": [
+        \{"name": "net", "catch_rates": \{"Sockeye": 0.1}}
+      ],
+      "priorities": [
+        \{"name": "Elders", "reach": "Mouth", "gear": "net", "run": "Sockeye", "wanted": 200,
+          "from": "2027-06-10", "to": "2027-06-13"}
+      ],
+      "fished": [
+        \{"priority": "Elders", "date": "2027-06-10", "caught": \{"Sockeye": 60}}
+      ]
+    }
+    """
+  plan = """
+    FISHED BEFORE 2027-06-12
+    Catches that weren't reported are estimated under the cautious forecast.
+
+    Priority  Days  Sockeye
+    Elders       1       60
+
+    PROPOSED CALENDAR
+    Each opening shows its expected catch of the run that it's for. All other days are closed.
+
+    Date            Mouth
+    Sat 2027-06-12  Elders (120)
+    Sun 2027-06-13  Elders (60)
+
+    PRIORITIES
+    Priority   Reach  Gear  Run      Days  Wanted  Cautious  Expected
+    1. Elders  Mouth  net   Sockeye     3     200       210       240
+
+    EXPECTED CATCHES
+    Priority  Sockeye
+    Elders        240
+
+    RUNS
+    Run      Forecast  Arriving  Caught  Lost  Spawning   Goal
+    Sockeye  cautious     3,700     210     0     3,490  2,800
+    Sockeye  expected     4,500     240     0     4,260  2,800
+
+    OPENINGS TO WITHDRAW FIRST
+    Each row shows the cautious forecast's spawners once it and those above it are withdrawn.
+    A dash means that it takes none of that run in that forecast, and needn't close for its sake.
+
+    Order  Date            Reach  Priority  Sockeye
+    1      Sun 2027-06-13  Mouth  Elders      3,540
+    2      Sat 2027-06-12  Mouth  Elders      3,640
+
+    IF A RUN COMES IN BELOW THE CAUTIOUS FORECAST
+    Withdraw these openings to keep its goal. "all!" means that it misses the goal even then.
+
+    Run      5% low  10% low  20% low  30% low  50% low
+    Sockeye    none     none        1     all!     all!
+
+    TO PROTECT THE PRIORITIES IN A LOW RUN
+    Withdraw these lower openings to leave each the catch shown. A goal may need more.
+
+    Priority      5% low     10% low     20% low     30% low     50% low
+    Elders    none (202)  none (195)  none (180)  none (165)  none (135)
+
+    """
+  check_plan(source, plan)
+}
+
+test "a higher priority makes up for what a lower one has already caught" with scenarios {
+  source = """
+    \{
+      "today": "2027-06-11",
+      "reaches": [
+        \{"name": "Mouth", "travel_days": 0},
+        \{"name": "Falls", "travel_days": 2}
+      ],
+      "runs": [
+        \{"name": "Sockeye", "goal": 1000, "first_day": "2027-06-10",
+          "expected": [1200, 1200, 1200], "cautious": [1000, 1000, 500]}
+      ],
+      "gear": [
+        \{"name": "dip net", "catch_rates": \{"Sockeye": 0.1}},
+        \{"name": "drift net", "catch_rates": \{"Sockeye": 0.2}}
+      ],
+      "priorities": [
+        \{"name": "Ceremony", "reach": "Falls", "gear": "dip net", "run": "Sockeye",
+          "wanted": 175, "from": "2027-06-12", "to": "2027-06-14"},
+        \{"name": "Market", "reach": "Mouth", "gear": "drift net", "run": "Sockeye",
+          "from": "2027-06-10", "to": "2027-06-12"}
+      ],
+      "fished": [
+        \{"priority": "Market", "date": "2027-06-10", "caught": \{"Sockeye": 600}}
+      ]
+    }
+    """
+  plan = """
+    FISHED BEFORE 2027-06-11
+    Catches that weren't reported are estimated under the cautious forecast.
+
+    Priority  Days  Sockeye
+    Ceremony     0        0
+    Market       1      600
+
+    PROPOSED CALENDAR
+    Each opening shows its expected catch of the run that it's for. All other days are closed.
+
+    Date            Mouth         Falls
+    Sat 2027-06-12  Market (240)  Ceremony (60)
+    Sun 2027-06-13  -             Ceremony (120)
+    Mon 2027-06-14  -             Ceremony (96)
+
+    PRIORITIES
+    Priority     Reach  Gear       Run      Days  Wanted  Cautious  Expected
+    1. Ceremony  Falls  dip net    Sockeye     3     175       180       276
+    2. Market    Mouth  drift net  Sockeye     2     any       700       840
+
+    Market takes what can be spared under the cautious forecast:
+      1 day closed to leave fish for Ceremony
+
+    EXPECTED CATCHES
+    Priority  Sockeye
+    Ceremony      276
+    Market        840
+
+    RUNS
+    Run      Forecast  Arriving  Caught  Lost  Spawning   Goal
+    Sockeye  cautious     2,500     880     0     1,620  1,000
+    Sockeye  expected     3,600   1,116     0     2,484  1,000
+
+    OPENINGS TO WITHDRAW FIRST
+    Each row shows the cautious forecast's spawners once it and those above it are withdrawn.
+    A dash means that it takes none of that run in that forecast, and needn't close for its sake.
+
+    Order  Date            Reach  Priority  Sockeye
+    1      Sat 2027-06-12  Mouth  Market      1,710
+    2      Mon 2027-06-14  Falls  Ceremony    1,760
+    3      Sun 2027-06-13  Falls  Ceremony    1,860
+    4      Sat 2027-06-12  Falls  Ceremony    1,900
+
+    IF A RUN COMES IN BELOW THE CAUTIOUS FORECAST
+    Withdraw these openings to keep its goal. "all!" means that it misses the goal even then.
+
+    Run      5% low  10% low  20% low  30% low  50% low
+    Sockeye    none     none     none        1     all!
+
+    TO PROTECT THE PRIORITIES IN A LOW RUN
+    Withdraw these lower openings to leave each the catch shown. A goal may need more.
+
+    Priority      5% low     10% low     20% low     30% low     50% low
+    Ceremony     1 (177)     1 (165)     1 (140)     1 (115)      1 (75)
+    Market    none (695)  none (690)  none (680)  none (670)  none (550)
+
+    """
+  check_plan(source, plan)
+}
+
+test "a run that's been fished below its goal is left alone" with scenarios {
+  source = """
+    \{
+      "today": "2027-06-11",
+      "reaches": [
+        \{"name": "Mouth", "travel_days": 0}
+      ],
+      "runs": [
+        \{"name": "Sockeye", "goal": 1000, "first_day": "2027-06-10",
+          "expected": [1000, 1000, 1000], "cautious": [1000, 1000, 1000]},
+        \{"name": "Chinook", "goal": 95, "first_day": "2027-06-10", "expected": [50, 50],
+          "cautious": [50, 50]},
+        \{"name": "Pink", "goal": 10, "first_day": "2027-06-09", "expected": [100],
+          "cautious": [100]}
+      ],
+      "gear": [
+        \{"name": "net", "catch_rates": \{"Sockeye": 0.2, "Chinook": 0.2, "Pink": 0.2}}
+      ],
+      "priorities": [
+        \{"name": "Ceremony", "reach": "Mouth", "gear": "net", "run": "Pink", "wanted": 10,
+          "from": "2027-06-08", "to": "2027-06-09"},
+        \{"name": "Elders", "reach": "Mouth", "gear": "net", "run": "Sockeye", "wanted": 500,
+          "from": "2027-06-11", "to": "2027-06-12"}
+      ],
+      "fished": [
+        \{"priority": "Elders", "date": "2027-06-10", "caught": \{"Sockeye": 150, "Chinook": 8}}
+      ]
+    }
+    """
+  plan = """
+    WARNING: Chinook misses its goal of 95 even with no more fishing.
+    The cautious forecast leaves 92 to spawn. No opening takes any.
+
+    FISHED BEFORE 2027-06-11
+    Catches that weren't reported are estimated under the cautious forecast.
+
+    Priority  Days  Sockeye  Chinook  Pink
+    Ceremony     0        0        0     0
+    Elders       1      150        8     0
+
+    PROPOSED CALENDAR
+    Each opening shows its expected catch of the run that it's for. All other days are closed.
+
+    Date            Mouth
+    Sat 2027-06-12  Elders (200)
+
+    PRIORITIES
+    Priority     Reach  Gear  Run      Days  Wanted  Cautious  Expected
+    1. Ceremony  Mouth  net   Pink        0      10         0         0
+    2. Elders    Mouth  net   Sockeye     2     500       350       350
+
+    Ceremony is 10 short under the cautious forecast:
+      no other day left within its dates has any to catch
+
+    Elders is 150 short under the cautious forecast:
+      1 day closed for the Chinook spawning goal
+
+    EXPECTED CATCHES
+    Priority  Sockeye  Chinook  Pink
+    Ceremony        0        0     0
+    Elders        350        8     0
+
+    RUNS
+    Run      Forecast  Arriving  Caught  Lost  Spawning   Goal
+    Sockeye  cautious     3,000     350     0     2,650  1,000
+    Sockeye  expected     3,000     350     0     2,650  1,000
+    Chinook  cautious       100       8     0        92     95
+    Chinook  expected       100       8     0        92     95
+    Pink     cautious       100       0     0       100     10
+    Pink     expected       100       0     0       100     10
+
+    OPENINGS TO WITHDRAW FIRST
+    Each row shows the cautious forecast's spawners once it and those above it are withdrawn.
+    A dash means that it takes none of that run in that forecast, and needn't close for its sake.
+
+    Order  Date            Reach  Priority  Sockeye  Chinook  Pink
+    1      Sat 2027-06-12  Mouth  Elders      2,850        -     -
+
+    IF A RUN COMES IN BELOW THE CAUTIOUS FORECAST
+    Withdraw these openings to keep its goal. "all!" means that it misses the goal even then.
+
+    Run      5% low  10% low  20% low  30% low  50% low
+    Sockeye    none     none     none     none     none
+    Chinook    all!     all!     all!     all!     all!
+    Pink       none     none     none     none     none
+
+    TO PROTECT THE PRIORITIES IN A LOW RUN
+    Withdraw these lower openings to leave each the catch shown. A goal may need more.
+
+    Priority      5% low     10% low     20% low     30% low     50% low
+    Ceremony    none (0)    none (0)    none (0)    none (0)    none (0)
+    Elders    none (340)  none (330)  none (310)  none (290)  none (250)
+
+    """
+  check_plan(source, plan)
+}
+
+test "the weak run is the one that's weakest after the fished days" with scenarios {
+  source = """
+    \{
+      "today": "2027-06-11",
+      "reaches": [
+        \{"name": "Mouth", "travel_days": 0}
+      ],
+      "runs": [
+        \{"name": "Sockeye", "goal": 1000, "first_day": "2027-06-10",
+          "expected": [1000, 1000, 1000], "cautious": [1000, 1000, 1000]},
+        \{"name": "Chinook", "goal": 160, "first_day": "2027-06-09", "expected": [100, 0, 0, 100],
+          "cautious": [100, 0, 0, 100]},
+        \{"name": "Coho", "goal": 150, "first_day": "2027-06-10", "expected": [190, 10],
+          "cautious": [190, 10]}
+      ],
+      "gear": [
+        \{"name": "net", "catch_rates": \{"Sockeye": 0.1, "Chinook": 0.1, "Coho": 0.1}}
+      ],
+      "priorities": [
+        \{"name": "Ceremony", "reach": "Mouth", "gear": "net", "run": "Sockeye", "wanted": 50,
+          "from": "2027-06-10", "to": "2027-06-12"},
+        \{"name": "Elders", "reach": "Mouth", "gear": "net", "run": "Sockeye", "wanted": 100,
+          "from": "2027-06-10", "to": "2027-06-12"}
+      ],
+      "fished": [
+        \{"priority": "Ceremony", "date": "2027-06-10", "caught": \{"Sockeye": 70, "Coho": 30}}
+      ]
+    }
+    """
+  plan = """
+    FISHED BEFORE 2027-06-11
+    Catches that weren't reported are estimated under the cautious forecast.
+
+    Priority  Days  Sockeye  Chinook  Coho
+    Ceremony     1       70        0    30
+    Elders       0        0        0     0
+
+    PROPOSED CALENDAR
+    Each opening shows its expected catch of the run that it's for. All other days are closed.
+
+    Date            Mouth
+    Sat 2027-06-12  Elders (100)
+
+    PRIORITIES
+    Priority     Reach  Gear  Run      Days  Wanted  Cautious  Expected
+    1. Ceremony  Mouth  net   Sockeye     1      50        70        70
+    2. Elders    Mouth  net   Sockeye     1     100       100       100
+
+    EXPECTED CATCHES
+    Priority  Sockeye  Chinook  Coho
+    Ceremony       70        0    30
+    Elders        100       10     0
+
+    RUNS
+    Run      Forecast  Arriving  Caught  Lost  Spawning   Goal
+    Sockeye  cautious     3,000     170     0     2,830  1,000
+    Sockeye  expected     3,000     170     0     2,830  1,000
+    Chinook  cautious       200      10     0       190    160
+    Chinook  expected       200      10     0       190    160
+    Coho     cautious       200      30     0       170    150
+    Coho     expected       200      30     0       170    150
+
+    OPENINGS TO WITHDRAW FIRST
+    Each row shows the cautious forecast's spawners once it and those above it are withdrawn.
+    A dash means that it takes none of that run in that forecast, and needn't close for its sake.
+
+    Order  Date            Reach  Priority  Sockeye  Chinook  Coho
+    1      Sat 2027-06-12  Mouth  Elders      2,930      200     -
+
+    IF A RUN COMES IN BELOW THE CAUTIOUS FORECAST
+    Withdraw these openings to keep its goal. "all!" means that it misses the goal even then.
+
+    Run      5% low  10% low  20% low  30% low  50% low
+    Sockeye    none     none     none     none     none
+    Chinook    none     none        1     all!     all!
+    Coho       none     none     all!     all!     all!
+
+    TO PROTECT THE PRIORITIES IN A LOW RUN
+    Withdraw these lower openings to leave each the catch shown. A goal may need more.
+
+    Priority     5% low    10% low    20% low    30% low    50% low
+    Ceremony  none (70)  none (70)  none (70)  none (70)  none (70)
+    Elders    none (95)  none (90)  none (80)  none (70)  none (50)
+
+    """
+  check_plan(source, plan)
+}
+
+fn check_refusal(source: Str, message: Str) {
+  scenarios.run(main, autostart: false, files: [("season.json", source)], () => {
+    expect run_command("season.json")
+      == CommandResult { exit_code: 1, stderr: "openings: {message}\n" }
+  })
+}
+
+test "a catch of more fish than passed names the day that they reached the mouth" with scenarios {
+  source = """
+    \{
+      "today": "2027-06-13",
+      "reaches": [
+        \{"name": "Mouth", "travel_days": 0},
+        \{"name": "Falls", "travel_days": 2}
+      ],
+      "runs": [
+        \{"name": "Sockeye", "goal": 1000, "first_day": "2027-06-10",
+          "expected": [1200, 1200, 1200], "cautious": [1000, 1000, 500]}
+      ],
+      "gear": [
+        \{"name": "dip net", "catch_rates": \{"Sockeye": 0.1}},
+        \{"name": "drift net", "catch_rates": \{"Sockeye": 0.2}}
+      ],
+      "priorities": [
+        \{"name": "Ceremony", "reach": "Falls", "gear": "dip net", "run": "Sockeye",
+          "wanted": 175, "from": "2027-06-12", "to": "2027-06-14"},
+        \{"name": "Market", "reach": "Mouth", "gear": "drift net", "run": "Sockeye",
+          "from": "2027-06-10", "to": "2027-06-12"}
+      ],
+      "fished": [
+        \{"priority": "Market", "date": "2027-06-10", "caught": \{"Sockeye": 600}},
+        \{"priority": "Ceremony", "date": "2027-06-12", "caught": \{"Sockeye": 401}}
+      ]
+    }
+    """
+  check_refusal(
+    source,
+    "the day fished by 'Ceremony' on 2027-06-12: it caught 401 of 'Sockeye', but only 400 passed "
+      + "that gear under the cautious forecast. Check the catch, and the fish that reached the "
+      + "mouth on 2027-06-10",
+  )
+}
+
+test "today can't have been fished already" with scenarios {
+  source = """
+    \{
+      "today": "2027-06-12",
+      "reaches": [
+        \{"name": "Mouth", "travel_days": 0}
+      ],
+      "runs": [
+        \{"name": "Sockeye", "goal": 2800, "first_day": "2027-06-10",
+          "expected": [1200, 1500, 1200, 600], "cautious": [1000, 1200, 1000, 500]}
+      ],
+      "gear": [
+        \{"name": "net", "catch_rates": \{"Sockeye": 0.1}}
+      ],
+      "priorities": [
+        \{"name": "Elders", "reach": "Mouth", "gear": "net", "run": "Sockeye", "wanted": 200,
+          "from": "2027-06-10", "to": "2027-06-13"}
+      ],
+      "fished": [
+        \{"priority": "Elders", "date": "2027-06-10", "caught": \{"Sockeye": 60}},
+        \{"priority": "Elders", "date": "2027-06-12"}
+      ]
+    }
+    """
+  check_refusal(
+    source,
+    "the day fished by 'Elders' on 2027-06-12: it isn't before today, 2027-06-12",
+  )
+}

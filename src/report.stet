@@ -20,6 +20,7 @@ pub fn write(season: Season, plan: Plan) -> Text {
     goal_warnings(season, plan.calendar)
       + date_warnings(season)
       + timing_warnings(season, plan.calendar),
+    fished_section(season),
     calendar_section(season, plan.calendar),
     priorities_section(season, plan),
     catches_section(season, plan.calendar),
@@ -123,6 +124,20 @@ fn timing_warnings(season: Season, calendar: Calendar) -> Text {
   }
 
   text
+}
+
+fn fished_section(season: Season) -> Text {
+  today = season.today else return ""
+  cautious = ledgers(season, :cautious, Calendar())
+  var rows: List<List<Text>> = [["Priority", "Days"] + season.runs.map(run => run.name)]
+  for rank, priority in season.priorities {
+    counts = [season.days_fished(rank)] + cautious.map(account => account.caught[rank])
+    rows.push([priority.name] + counts.map(count => count.with_commas()))
+  }
+
+  "FISHED BEFORE {Date.from_day_number(today)}\n"
+    + "Catches that weren't reported are estimated under the cautious forecast.\n\n"
+    + columns(rows, 1)
 }
 
 // Returns each opening's expected catch of the run that it's for. Part fish are carried on to the

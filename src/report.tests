@@ -84,6 +84,16 @@ test "a season under way speaks only of what's still ahead" {
   )
 }
 
+test "parts of a fish are carried from the fished days into the calendar" {
+  // The ceremony's June 3 took 1.8 Sockeye of June 1's 10. June 4 would take 360.36.
+  source = under_way(4, `{"priority": "Ceremony", "date": "2027-06-03"}`)
+    .replace("[1000, 2000, 2000, 1000]", "[10, 2002, 0, 0]")
+    .replace("[500, 1000, 1000, 500]", "[10, 2002, 0, 0]")
+  report = report_for(source)
+  expect report.contains("Ceremony     1        1        0\n") and report.contains("Ceremony (361)")
+  expect report.contains("Sockeye     2     150       362       362\n")
+}
+
 test "dates that are over don't bring the warning on dates" {
   expect not report_for(under_way(30)).contains("WARNING")
 }
