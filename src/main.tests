@@ -1096,3 +1096,51 @@ test "today can't have been fished already" with scenarios {
     "the day fished by 'Elders' on 2027-06-12: it isn't before today, 2027-06-12",
   )
 }
+
+test "a season that's over has its accounts, and no advice" with scenarios {
+  source = """
+    \{
+      "today": "2027-06-20",
+      "reaches": [
+        \{"name": "Mouth", "travel_days": 0},
+        \{"name": "Falls", "travel_days": 2, "loss": 0.1}
+      ],
+      "runs": [
+        \{"name": "Sockeye", "goal": 1500, "first_day": "2027-06-10", "expected": [1200, 1200],
+          "cautious": [1000, 1000], "counted": [1100]}
+      ],
+      "gear": [
+        \{"name": "net", "catch_rates": \{"Sockeye": 0.1}}
+      ],
+      "priorities": [
+        \{"name": "Elders", "reach": "Falls", "gear": "net", "run": "Sockeye", "wanted": 180,
+          "from": "2027-06-12", "to": "2027-06-13"}
+      ],
+      "fished": [
+        \{"priority": "Elders", "date": "2027-06-13"},
+        \{"priority": "Elders", "date": "2027-06-12"}
+      ]
+    }
+    """
+  plan = """
+    FISHED BEFORE 2027-06-20
+    Catches that weren't reported are estimated under the cautious forecast.
+
+    Priority  Days  Sockeye
+    Elders       2      189
+
+    PROPOSED CALENDAR
+    Every reach stays closed.
+
+    PRIORITIES
+    Priority   Reach  Gear  Run      Days  Wanted  Cautious  Expected
+    1. Elders  Falls  net   Sockeye     2     180       189       207
+
+    RUNS
+    Run      Forecast  Arriving  Caught  Lost  Spawning   Goal
+    Sockeye  cautious     2,100     189   210     1,701  1,500
+    Sockeye  expected     2,300     207   230     1,863  1,500
+
+    """
+  check_plan(source, plan)
+}

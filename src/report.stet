@@ -19,7 +19,8 @@ pub fn write(season: Season, plan: Plan) -> Text {
   sections = [
     goal_warnings(season, plan.calendar)
       + date_warnings(season)
-      + timing_warnings(season, plan.calendar),
+      + timing_warnings(season, plan.calendar)
+      + count_warnings(season),
     fished_section(season),
     calendar_section(season, plan.calendar),
     priorities_section(season, plan),
@@ -120,6 +121,20 @@ fn timing_warnings(season: Season, calendar: Calendar) -> Text {
     text.add(
       "WARNING: if {run.name} comes {days} {direction}, {shift.spawning.with_commas()} would spawn "
         + "against its goal of {run.goal.with_commas()}.\n"
+    )
+  }
+
+  text
+}
+
+fn count_warnings(season: Season) -> Text {
+  var text = ""
+  for run in season.runs {
+    count = run.cautious[..run.counted_days].sum()
+    if count >= run.forecast_so_far { continue }
+    text.add(
+      "WARNING: the count of {run.name} so far is {count.with_commas()}, "
+        + "against a cautious forecast of {run.forecast_so_far.with_commas()}.\n"
     )
   }
 

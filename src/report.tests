@@ -1,5 +1,5 @@
 import ./model { Draw, opening_on }
-import ./samples { chinook_that_may_recover, doomed_chinook, small_season, under_way }
+import ./samples { chinook_that_may_recover, doomed_chinook, small_season, under_way, with_counts }
 import ./season_file
 
 fn report_for(source: Str) -> Text {
@@ -92,6 +92,23 @@ test "parts of a fish are carried from the fished days into the calendar" {
   report = report_for(source)
   expect report.contains("Ceremony     1        1        0\n") and report.contains("Ceremony (361)")
   expect report.contains("Sockeye     2     150       362       362\n")
+}
+
+test "counts are warned of if their total is below the cautious forecast's" {
+  expect not report_for(with_counts(under_way(5), [0, 1500])).contains("the count of")
+  expect report_for(with_counts(under_way(5), [600, 899])).starts_with(
+    "WARNING: the count of Sockeye so far is 1,499, against a cautious forecast of 1,500.\n\nFISHED"
+  )
+}
+
+test "warnings on counts come last, in the runs' order" {
+  source = with_counts(under_way(5), [499]).replace(`"goal": 120`, `"goal": 120, "counted": [0]`)
+  expect report_for(source).starts_with(
+    "WARNING: Chinook misses its goal of 120 even with no more fishing.\n"
+      + "The cautious forecast leaves 45 to spawn. No opening takes any.\n"
+      + "WARNING: the count of Sockeye so far is 499, against a cautious forecast of 500.\n"
+      + "WARNING: the count of Chinook so far is 0, against a cautious forecast of 100.\n\n"
+  )
 }
 
 test "dates that are over don't bring the warning on dates" {

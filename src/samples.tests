@@ -43,6 +43,11 @@ pub fn under_way(today: Int, fished: Str = "") -> Text {
   small_season.replace(`"reaches"`, fields + `"reaches"`)
 }
 
+// Gives the small season's Sockeye their counts.
+pub fn with_counts(source: Str, counts: [Int]) -> Text {
+  source.replace(`"goal": 1000`, "\"goal\": 1000, \"counted\": {counts}")
+}
+
 pub fn june(day: Int) -> Date { Date.of(2027, 6, day) else panic("June has that day") }
 
 pub fn opening(rank: Size, day_in_june: Int) -> Opening {

@@ -29,7 +29,9 @@ pub data Run {
   first_day: Int,  // the day on which the first of the daily counts arrives at the mouth
   cautious: List<Fish>,
   expected: List<Fish>,
-  route: List<Hazard>,  // in the order in which the fish meet them
+  counted_days: Size,    // on this many of its first days, both forecasts hold what was counted
+  forecast_so_far: Int,  // the cautious forecast that those counts replaced, in all
+  route: List<Hazard>,   // in the order in which the fish meet them
   fished: Fished,
 }
 

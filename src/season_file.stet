@@ -25,6 +25,7 @@ pub data RunEntry {
   first_day: Date,
   expected: List<Fish>,
   cautious: List<Fish>,
+  counted: List<Fish> = [],
 }
 
 pub data GearEntry { name: Text, catch_rates: Map<Text, Share> }
@@ -77,8 +78,11 @@ pub spec fn SeasonFile.describes_run(
   run.name == entry.name
     and run.goal == entry.goal
     and run.first_day == entry.first_day.day_number()
-    and run.cautious == entry.cautious
-    and run.expected == entry.expected
+    and run.counted_days == entry.counted.size
+    and run.counted_days <= min(entry.cautious.size, entry.expected.size)
+    and run.cautious == entry.counted + entry.cautious[run.counted_days..]
+    and run.expected == entry.counted + entry.expected[run.counted_days..]
+    and run.forecast_so_far == entry.cautious[..run.counted_days].sum()
     and run.route
       == @route_through(@reaches_swum(entry), entry.name, priorities)
         + [Hazard { cause: :river, share: entry.final_loss }]
@@ -167,6 +171,7 @@ pub fn SeasonFile.to_season(self) -> Season {
   check_names("priority", @priorities.map(priority => priority.name))
   for gear in @gear { @check_rates(gear) }
   for run in @runs { check_forecast(run) }
+  for run in @runs { @check_counts(run) }
   for entry in @fished { @check_fished(entry) }
 
   var priorities = List<Priority>(), runs = List<Run>()
@@ -245,6 +250,33 @@ fn check_forecast(run: RunEntry) {
 
     total = Fish.of(total + expected) else fail invalid("{owner}: more than a trillion fish")
   }
+}
+
+fn SeasonFile.check_counts(self, run: RunEntry) {
+  if run.counted.is_empty() { return }
+
+  owner = "run '{run.name}'"
+  if run.counted.size > run.expected.size {
+    counts = run.counted.size.with_noun("count", "counts")
+    days = run.expected.size.with_noun("day", "days")
+    fail invalid("{owner}: it has {counts} from {run.first_day}, but its forecast has {days}")
+  }
+
+  last = run.first_day.plus_days(run.counted.size - 1) else panic("the forecast has that day")
+  counts = "{owner}: it has counts from {run.first_day} to {last}"
+  today = @today else fail invalid("{counts}, but the season has no today")
+  if last >= today {
+    fail invalid("{counts}, but they must end before today, {today}")
+  }
+
+  var total: Fish = 0
+  for fish in run.with_counts(run.expected) {
+    total = Fish.of(total + fish) else fail invalid("{owner}: more than a trillion fish")
+  }
+}
+
+fn RunEntry.with_counts(self, forecast: [Fish]) -> List<Fish> {
+  @counted + forecast[@counted.size..]
 }
 
 fn FishedEntry.label(self) -> Text { "the day fished by '{@priority}' on {@date}" }
@@ -395,8 +427,10 @@ fn SeasonFile.to_run(self, entry: RunEntry, priorities: [Priority]) -> Run {
     name: entry.name,
     goal: entry.goal,
     first_day: entry.first_day.day_number(),
-    cautious: entry.cautious,
-    expected: entry.expected,
+    cautious: entry.with_counts(entry.cautious),
+    expected: entry.with_counts(entry.expected),
+    counted_days: entry.counted.size,
+    forecast_so_far: entry.cautious[..entry.counted.size].sum(),
     route,
     fished: @to_fished(entry.name),
   }

@@ -1,5 +1,5 @@
 import ./model { Draw, date, million }
-import ./samples { small_season, under_way }
+import ./samples { small_season, under_way, with_counts }
 
 // Returns what's said of the small season after one piece of its text is changed.
 fn complaint(before: Str, after: Str) -> Text {
@@ -160,4 +160,29 @@ test "a season is refused just if the model can't make a reported catch" (draw: 
   }
 
   _ = world.to_season()
+}
+
+test "counts replace both forecasts, whether higher or lower" {
+  run = parse(with_counts(under_way(4), [1500, 7])).runs[0]
+  expect run.cautious == [1500, 7, 1000, 500] and run.expected == [1500, 7, 2000, 1000]
+}
+
+test "counts have to be before today, and within the forecast" {
+  expect verdict(with_counts(under_way(5), [1, 2, 3, 4])) == "accepted"
+  expect verdict(with_counts(under_way(4), [1, 2, 3, 4]))
+    == "run 'Sockeye': it has counts from 2027-06-01 to 2027-06-04, "
+      + "but they must end before today, 2027-06-04"
+  expect verdict(with_counts(under_way(9), [1, 2, 3, 4, 5]))
+    == "run 'Sockeye': it has 5 counts from 2027-06-01, but its forecast has 4 days"
+  expect verdict(with_counts(small_season, [1, 2]))
+    == "run 'Sockeye': it has counts from 2027-06-01 to 2027-06-02, but the season has no today"
+  expect verdict(with_counts(small_season, [])) == "accepted"
+  expect verdict(with_counts(under_way(5), [1_000_000_000_000]))
+    == "run 'Sockeye': more than a trillion fish"
+}
+
+test "a reported catch is judged by the count" {
+  expect verdict(with_counts(under_way(3, market_day), [0, 99])).contains("only 99 passed")
+  expect verdict(with_counts(under_way(3, market_day.replace("100", "3000")), [0, 3000]))
+    == "accepted"
 }
