@@ -44,6 +44,7 @@ pub data SmallRun {
   rates: [Rate; 2],  // by gear
   final_loss: Rate,
   turns_off_after: ZeroToFour?,
+  counted: SmallCounts = [],
 }
 
 // A reach or a run that's past the end of its list wraps around.
@@ -59,6 +60,7 @@ pub data SmallPriority {
 pub data SmallFished { rank: ZeroToFour, day: Day, caught: [Count?; 3] }  // `caught` is by run
 
 pub type SmallDays = List<SmallDay> where it.size <= 5
+pub type SmallCounts = List<Count> where it.size <= 5
 pub type SmallReaches = List<SmallReach> where 1 <= it.size <= 4
 pub type SmallRuns = List<SmallRun> where 1 <= it.size <= 3
 pub type SmallPriorities = List<SmallPriority> where it.size <= 5
@@ -98,6 +100,11 @@ fn world_under_way(seed: u64) -> World {
     caught: [some_catch(edit rng), some_catch(edit rng), some_catch(edit rng)],
   })
 
+  for edit run in world.runs {
+    run.counted =
+      run.days.first_items(rng.below(6)).map(day => max(day.cautious + rng.below(21) - 10, 0))
+  }
+
   world.with_possible_days()
 }
 
@@ -105,13 +112,19 @@ fn some_catch(edit rng: Rng) -> Count? {
   if rng.chance(0.5) { rng.below(10) } else { none }
 }
 
-// Drops the fished days that a file can't have, and puts the rest in the order that fish meet them.
+// Drops the counts and the fished days that a file can't have, and puts the other fished days in
+// the order in which fish meet them.
 fn World.with_possible_days(self) -> World {
   var days = @fished
     .filter(entry => entry.rank < @priorities.size and entry.day < (@today else 0))
     .sorted_by(entry => (entry.day, @reach_of(entry.rank), entry.rank))
   days.dedup_by(entry => (entry.day, entry.rank))
-  World { ..self, fished: days }
+  var world = World { ..self, fished: days }
+  for edit run in world.runs {
+    run.counted.truncate(((@today else 0) - run.start).clamp(0, run.days.size))
+  }
+
+  world
 }
 
 // Cuts each reported catch to the whole fish that pass.
@@ -232,6 +245,7 @@ pub fn World.to_file(self) -> SeasonFile {
       first_day: date(run.start),
       expected: run.days.map(day => day.cautious + day.extra),
       cautious: run.days.map(day => day.cautious),
+      counted: run.counted.map(fish => fish),
     })
   }
 
@@ -273,8 +287,8 @@ pub data Outcome {
   spawning: Int = 0,
 }
 
-// Follows a run that comes in below its forecast by the shortfall on every day, and up to three
-// days late or early.
+// Follows a run that comes in below its forecast by the shortfall on every uncounted day, and
+// whose uncounted days are up to three days late or early.
 pub fn World.swim(
   self,
   run_index: Size,
@@ -294,8 +308,14 @@ pub fn World.swim(
   for i, day in run.days {
     var fish = (day.cautious + if is_cautious { 0 } else { day.extra }) * million
     fish -= shortfall.of(fish)
+    var arrival = run.start + i + days_late
+    if run.counted.get(i) is some(count) {
+      fish = count * million
+      arrival = run.start + i
+    }
+
     outcome.arriving += fish
-    due[0][3 + run.start + i + days_late + @reaches[0].travel_days] = fish
+    due[0][3 + arrival + @reaches[0].travel_days] += fish
   }
 
   for day in -3..18 {

@@ -98,7 +98,7 @@ fn date_warnings(season: Season) -> Text {
 }
 
 fn shift_to_warn_of(season: Season, run: Run, calendar: Calendar) -> timing.Shift? {
-  proved require rules.is_protected(season, run, calendar)
+  proved require run.fits(season.priorities), rules.is_protected(season, run, calendar)
 
   // Rule 7 of NOTES.md. A run that misses its goal unfished has a warning of its own.
   spec unfished = river.spawners(run, run.arrivals(:cautious), Calendar()) / one_fish

@@ -1,6 +1,5 @@
 // Finds the runs whose dates the staff should look at again.
-import ./amounts { one_fish }
-import ./ledger
+import ./amounts { Fish, amount_of, one_fish, whole_fish }
 import ./river
 import ./season { Calendar, Priority, Run, Season }
 
@@ -39,12 +38,43 @@ fn meets_dates(run: Run, priority: Priority) -> Bool {
   max(first, priority.first_day) <= min(last, priority.last_day)
 }
 
-// A run's whole cautious spawners if it comes some days late, or early if they're negative.
+// A run's whole cautious spawners if its uncounted days come late, or early if `days` is negative.
 pub data Shift { days: Int, spawning: Int }
 
+// The fish that would then arrive on a day, which is numbered from the run's first: those that were
+// counted on it, and the uncounted ones that land on it.
+pub spec fn fish_if_late(run: Run, days: Int, day: Int) -> Int {
+  counted = if day < run.counted_days { run.cautious.get(day) else 0 } else { 0 }
+  moved = if day - days >= run.counted_days { run.cautious.get(day - days) else 0 } else { 0 }
+  counted + moved
+}
+
+pub spec fn survivors_if_late(run: Run, days: Int, day: Int, calendar: Calendar) -> Int {
+  school = fish_if_late(run, days, day) * one_fish
+  river.survivors(school, run.route, run.fished, run.first_day + day, calendar)
+}
+
 pub spec fn spawners_if_late(run: Run, days: Int, calendar: Calendar) -> Int {
-  river.spawners(Run { ..run, first_day: run.first_day + days }, run.arrivals(:cautious), calendar)
+  range_list(min(days, 0), run.cautious.size + max(days, 0))
+      .sum(day => survivors_if_late(run, days, day, calendar))
     / one_fish
+}
+
+fn follow_late(season: Season, run: Run, days: Int, calendar: Calendar) -> Int {
+  proved require run.fits(season.priorities)
+  claim result == spawners_if_late(run, days, calendar)
+
+  first_uncounted = run.first_day + run.counted_days
+  var spawning = 0
+  for index in min(days, 0)..run.cautious.size + max(days, 0) {
+    day = run.first_day + index
+    var fish: Fish = 0
+    if day < first_uncounted { fish += run.arriving_on(day, :cautious) }
+    if day - days >= first_uncounted { fish += run.arriving_on(day - days, :cautious) }
+    spawning += river.follow_school(season, run, amount_of(fish), day, calendar).spawning
+  }
+
+  whole_fish(spawning)
 }
 
 // In the order in which they're named among equals.
@@ -52,6 +82,7 @@ const shifts_in_days = [-1, 1, -2, 2, -3, 3]
 
 // Returns the shift that leaves the fewest spawners, if that misses the run's goal.
 pub fn worst_shift(season: Season, run: Run, calendar: Calendar) -> Shift? {
+  proved require run.fits(season.priorities)
   claim if result is some(shift) {
     1 <= shift.days.abs() <= 3
       and shift.spawning == spawners_if_late(run, shift.days, calendar) < run.goal
@@ -61,13 +92,9 @@ pub fn worst_shift(season: Season, run: Run, calendar: Calendar) -> Shift? {
     days == 0 or spawners_if_late(run, days, calendar) >= (result?.spawning else run.goal)
   }
 
-  // Callers' claims can speak of the shifted run, since its first day fits in an Int.
-  claim Int.min_value() + 3 <= run.first_day <= Int.max_value() - 3
-
-  var shifted = copy run, worst: Shift? = none
+  var worst: Shift? = none
   for days in shifts_in_days {
-    shifted.first_day = run.first_day + days
-    spawning = ledger.ledger(season, shifted, :cautious, calendar).spawning
+    spawning = follow_late(season, run, days, calendar)
     if spawning < (worst?.spawning else run.goal) { worst = Shift { days, spawning } }
   }
 

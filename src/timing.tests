@@ -1,6 +1,6 @@
 import ./model { Draw, World, million }
 import ./planner
-import ./samples { opening, small_season }
+import ./samples { june, opening, small_season, under_way }
 import ./season_file
 
 fn chinook_miss_all_dates(source: Str) -> Bool {
@@ -67,6 +67,23 @@ test "shifts are compared by their whole spawners" {
   // One day late leaves 14.4, and two leave 13.95. With one fish more on each, it's 15.75 and 15.3.
   expect worst_chinook_shift("[0, 11, 10]", 18) == Shift { days: 2, spawning: 13 }
   expect worst_chinook_shift("[0, 12, 11]", 18) == Shift { days: 1, spawning: 15 }
+}
+
+// Of the Chinook, 100 were counted on June 1, and the market's reported catch is of June 1 or 2.
+fn chinook_if_late(days: Int, fished_on: Int, caught: Int) -> Int {
+  fished = "\{\"priority\": \"Market\", \"date\": \"{june(fished_on)}\", "
+    + "\"caught\": \{\"Chinook\": {caught}}}"
+  source = under_way(3, fished).replace(`"goal": 120`, `"goal": 120, "counted": [100]`)
+  season = season_file.parse(source)
+  follow_late(season, season.runs[1], days, Set.of([opening(1, 3)]))
+}
+
+test "only uncounted days move, and a reported catch takes at most the fish that pass its date" {
+  // The uncounted days have 40 and 10, and June 3 is open. The river takes a tenth.
+  expect chinook_if_late(0, 2, 30) == 103   // of 100, 10 and 5
+  expect chinook_if_late(1, 2, 30) == 117   // of 100, 0, 20 and 10
+  expect chinook_if_late(-1, 2, 30) == 126  // of 140 and 0
+  expect chinook_if_late(-3, 1, 100) == 45  // of 40, 10 and 0
 }
 
 fn spawners_if_late(world: World, run: Size, calendar: Calendar, days: Int) -> Int {

@@ -84,16 +84,22 @@ pub spec fn is_left(left: Calendar, order: [Opening], count: Int) -> Bool {
   }
 }
 
-// Returns the fish that arrive if the run is below its cautious forecast by a share on every day.
+// Returns the fish that arrive if the run is below its cautious forecast by a share on every day
+// that hasn't been counted.
 pub fn low_arrivals(run: Run, shortfall: Share) -> List<Amount> {
-  claim result.size == run.cautious.size
-    and every day, fish in run.cautious { result[day] == left_by(fish * one_fish, shortfall) }
+  claim result.size == run.cautious.size and every day, fish in run.cautious {
+    result[day]
+      == if day < run.counted_days { fish * one_fish } else { left_by(fish * one_fish, shortfall) }
+  }
 
-  run.cautious.map(fish => remainder(amount_of(fish), shortfall))
+  List.filled_by(run.cautious.size, day => {
+    school = amount_of(run.cautious[day])
+    if day < run.counted_days { school } else { remainder(school, shortfall) }
+  })
 }
 
 // Returns the run's spawners with no opening withdrawn, then with the first, the first two and so
-// on, if it arrives below its cautious forecast by the given share on every day.
+// on, if it arrives below its cautious forecast by the given share on every uncounted day.
 pub fn spawners_after(season: Season, run: Run, order: [Opening], shortfall: Share) -> List<Int> {
   proved require run.fits(season.priorities)
   claim result.size == order.size + 1 and result.is_sorted()
@@ -124,7 +130,7 @@ pub fn spawners_after(season: Season, run: Run, order: [Opening], shortfall: Sha
 
     // Only one school passes during an opening, so only that one is followed again.
     day = season.arrival_day(opening)
-    school = remainder(amount_of(run.arriving_on(day, :cautious)), shortfall)
+    school = arrivals.get(day - run.first_day) else 0
     spec before = calendar
     spawning -= river.follow_school(season, run, school, day, calendar).spawning
     _ = calendar.swap_remove(opening)
@@ -250,7 +256,7 @@ pub fn relief(season: Season, rank: Size, order: [Opening], shortfall: Share) ->
     // Only one school passes during an opening, so only that one is followed again.
     opening = order[count]
     day = season.arrival_day(opening)
-    school = remainder(amount_of(run.arriving_on(day, :cautious)), shortfall)
+    school = arrivals.get(day - run.first_day) else 0
     spec before = calendar
     caught -= river.follow_school(season, run, school, day, calendar).caught[rank]
     _ = calendar.swap_remove(opening)

@@ -97,6 +97,7 @@ fn enlarged(world: World, zeros: [Zeros]) -> Season {
   factors = zeros.map(count => Int(10).pow(count))
   for at, edit run in file.runs {
     run.goal *= factors[at]
+    run.counted = run.counted.map(fish => fish * factors[at])
     run.cautious = run.cautious.map(fish => fish * factors[at])
     run.expected = run.expected.map(fish => fish * factors[at])
   }
