@@ -1,10 +1,12 @@
 #!/usr/bin/env python3
-# Plans two year-long seasons on a long river with the built program. For each, it reads the calendar
-# that's printed, follows the fish itself from the season file, and checks the rules of NOTES.md and
-# the figures in each table.
+# Plans three year-long seasons on a long river with the built program, one of them half over. For
+# each, it reads the calendar that's printed, follows the fish itself from the season file, and checks
+# the rules of NOTES.md and the figures in each table.
 import datetime
+import functools
 import json
 import math
+import multiprocessing
 import os
 import random
 import re
@@ -64,10 +66,31 @@ def hard_season():
     return season
 
 
+# The counts stop a few days short of today, and the days fished take no notice of any plan.
+def season_under_way():
+    season = {**ordinary_season(), "today": "2027-07-01", "fished": []}
+    for run in season["runs"]:
+        run["counted"] = [fish * rng.randint(70, 130) // 100 for fish in run["cautious"][:178]]
+    for priority in season["priorities"]:
+        for day in rng.sample(range(181), rng.randrange(12)):
+            season["fished"].append(
+                {"priority": priority["name"], "date": str(date_of("2027-01-01", day))})
+
+    # Each report is below the gear's rate, so it leaves enough for those further up.
+    river = River(season)
+    for opening, entry in zip(river.fished, season["fished"]):
+        entry["caught"] = {}
+        for run in rng.sample(season["runs"], rng.randrange(RUNS)):
+            at_rate = river.school(run, "cautious", river.arrival(opening), set())[1][opening[0]]
+            entry["caught"][run["name"]] = rng.randint(0, at_rate // MILLION)
+    return season
+
+
 def date_of(text, days_later=0):
     return datetime.date.fromisoformat(text) + datetime.timedelta(days_later)
 
 
+@functools.cache
 def day_of(text):
     return date_of(text[-10:]).toordinal()
 
@@ -77,13 +100,16 @@ def left_by(amount, share):
 
 
 class River:
-    """Follows fish in millionths. A calendar is a set of (rank, day)."""
+    """Follows fish in millionths. A calendar is a set of (rank, day), without the fished days."""
 
     def __init__(self, season):
         self.runs = {run["name"]: run for run in season["runs"]}
         self.priorities = season["priorities"]
         self.rates = {gear["name"]: gear["catch_rates"] for gear in season["gear"]}
         self.reaches = season["reaches"]
+        self.today = day_of(season.get("today", "0001-01-01"))
+        self.fished = {(int(entry["priority"].removeprefix("priority")), day_of(entry["date"])):
+                       entry.get("caught", {}) for entry in season.get("fished", [])}
         self.ranks_in, self.days_to, days = {}, {}, 0
         for reach in self.reaches:
             days += reach["travel_days"]
@@ -95,32 +121,39 @@ class River:
         rank, day = opening
         return day - self.days_to[self.priorities[rank]["reach"]]
 
-    def school(self, run, forecast, arrival, calendar, shortfall=0):
+    def school(self, run, forecast, arrival, calendar, shortfall=0, days_late=0):
         """Returns the spawners of the fish that arrive on one day, and the catches by rank."""
         index = arrival - day_of(run["first_day"])
-        fish = left_by(run[forecast][index] * MILLION, shortfall) if 0 <= index < DAYS else 0
+        counted = run.get("counted", [])
+        fish = counted[index] * MILLION if 0 <= index < len(counted) else 0
+        if len(counted) <= index - days_late < DAYS:
+            fish += left_by(run[forecast][index - days_late] * MILLION, shortfall)
         caught = [0] * len(self.priorities)
         for reach in self.reaches:
             fish = left_by(fish, reach["loss"])
             for rank in self.ranks_in[reach["name"]]:
-                if (rank, arrival + self.days_to[reach["name"]]) in calendar:
+                opening = rank, arrival + self.days_to[reach["name"]]
+                if opening in calendar or opening in self.fished:
                     left = left_by(fish, self.rates[self.priorities[rank]["gear"]][run["name"]])
+                    if run["name"] in self.fished.get(opening, {}):
+                        left = max(fish - self.fished[opening][run["name"]] * MILLION, 0)
                     caught[rank], fish = fish - left, left
             if reach["name"] == run.get("last_reach"):
                 break
         return left_by(fish, run.get("final_loss", 0)), caught
 
-    def follow(self, run, forecast, calendar, shortfall=0):
+    def follow(self, run, forecast, calendar, shortfall=0, days_late=0):
         """Returns the same for the whole run."""
         first = day_of(run["first_day"])
-        schools = [self.school(run, forecast, first + i, calendar, shortfall) for i in range(DAYS)]
+        schools = [self.school(run, forecast, first + i, calendar, shortfall, days_late)
+                   for i in range(-3, DAYS + 3)]
         spawners, catches = zip(*schools)
         return sum(spawners), [sum(by_school) for by_school in zip(*catches)]
 
     def own_catch(self, rank, forecast, calendar, shortfall=0):
         run = self.runs[self.priorities[rank]["run"]]
         return sum(self.school(run, forecast, self.arrival(opening), calendar, shortfall)[1][rank]
-                   for opening in calendar if opening[0] == rank)
+                   for opening in [*self.fished, *calendar] if opening[0] == rank)
 
 
 def table(plan, heading):
@@ -139,10 +172,19 @@ def read_calendar(river, plan):
                 priority = river.priorities[int(rank)]
                 assert priority["reach"] == reach["name"], (date, cell)
                 assert day_of(priority["from"]) <= day_of(date) <= day_of(priority["to"]), date
+                assert day_of(date) >= river.today, date
                 assert (reach["name"], priority["gear"], date) not in gear_in_use, (date, cell)
                 gear_in_use.add((reach["name"], priority["gear"], date))
                 shown[int(rank), day_of(date)] = int(fish)
     return shown
+
+
+def check_fished(river, plan):
+    caught = [river.follow(run, "cautious", set())[1] for run in river.runs.values()]
+    assert table(plan, "Priority +Days +run0") == [
+        [priority["name"], str(sum(owner == rank for owner, _ in river.fished)),
+         *(str(by_rank[rank] // MILLION) for by_rank in caught)]
+        for rank, priority in enumerate(river.priorities)]
 
 
 def check_runs(river, plan, calendar):
@@ -157,19 +199,22 @@ def check_runs(river, plan, calendar):
             spawners, by_rank = river.follow(run, forecast, calendar)
             whole = [amount // MILLION for amount in by_rank]
             arriving, caught, lost, spawning, goal = accounts[name, forecast]
-            assert arriving == sum(run[forecast]) == caught + lost + spawning, name
+            counted = run.get("counted", [])
+            assert arriving == sum(counted + run[forecast][len(counted):]) == caught + lost + spawning, name
             assert (caught, spawning, goal) == (sum(whole), spawners // MILLION, run["goal"]), name
-            assert not any(by_rank) if is_short else spawning >= goal and caught > 0, name
+            if is_short:
+                assert by_rank == river.follow(run, forecast, set())[1], name
+            else:
+                assert spawning >= goal and caught > 0, name
             if forecast == "expected":
                 assert [int(row[1 + index]) for row in catches] == whole, name
 
 
-def check_timing(river, plan, calendar):
+def check_warnings(river, plan, calendar):
     expected = []
     for name, run in river.runs.items():
         def spawners_if_late(days):
-            moved = {**run, "first_day": str(date_of(run["first_day"], days))}
-            return river.follow(moved, "cautious", calendar)[0] // MILLION
+            return river.follow(run, "cautious", calendar, days_late=days)[0] // MILLION
 
         fish, size, days = min((spawners_if_late(days), abs(days), days)
                                for days in range(-3, 4) if days)
@@ -177,6 +222,12 @@ def check_timing(river, plan, calendar):
             move = ("1 day" if size == 1 else f"{size} days") + (" early" if days < 0 else " late")
             expected.append(f"WARNING: if {name} comes {move}, {fish:,} would spawn "
                             f"against its goal of {run['goal']:,}.")
+    for name, run in river.runs.items():
+        counted = run.get("counted", [])
+        count, forecast = sum(counted), sum(run["cautious"][:len(counted)])
+        if count < forecast:
+            expected.append(f"WARNING: the count of {name} so far is {count:,}, "
+                            f"against a cautious forecast of {forecast:,}.")
     assert re.findall(r"^WARNING: (?!\S+ misses).*", plan, re.MULTILINE) == expected
 
 
@@ -188,12 +239,13 @@ def check_priorities(river, plan, shown):
     for rank, (priority, row) in enumerate(zip(river.priorities, rows)):
         days = sorted(day for owner, day in shown if owner == rank)
         caught = {forecast: river.own_catch(rank, forecast, shown) for forecast in FORECASTS}
+        day_count = len(days) + sum(owner == rank for owner, _ in river.fished)
         wanted = priority["wanted"]
         assert row == [f"{rank + 1}. {priority['name']}", priority["reach"], priority["gear"],
-                       priority["run"], str(len(days)), "any" if wanted is None else str(wanted),
+                       priority["run"], str(day_count), "any" if wanted is None else str(wanted),
                        str(caught["cautious"] // MILLION), str(caught["expected"] // MILLION)], row
 
-        so_far, run = 0, river.runs[priority["run"]]
+        so_far, run = river.own_catch(rank, "expected", set()), river.runs[priority["run"]]
         for day in days:
             before = so_far // MILLION
             so_far += river.school(run, "expected", river.arrival((rank, day)), shown)[1][rank]
@@ -237,7 +289,7 @@ def check_no_day_is_held_back(river, rank, calendar):
     same_gear = [other for other in river.ranks_in[priority["reach"]]
                  if river.priorities[other]["gear"] == priority["gear"]]
     run = river.runs[priority["run"]]
-    for day in range(day_of(priority["from"]), day_of(priority["to"]) + 1):
+    for day in range(max(day_of(priority["from"]), river.today), day_of(priority["to"]) + 1):
         opening = (rank, day)
         if any((other, day) in calendar for other in same_gear):
             continue
@@ -303,15 +355,21 @@ def check(season):
     river = River(season)
     shown = read_calendar(river, plan)
     check_runs(river, plan, shown)
-    check_timing(river, plan, shown)
+    if "today" in season:
+        check_fished(river, plan)
+    check_warnings(river, plan, shown)
     order = check_withdrawals(river, plan, shown)
     check_reliefs(river, plan, order)
     return plan, check_priorities(river, plan, shown)
 
 
-for season, has_warning in [(ordinary_season(), False), (hard_season(), True)]:
-    plan, short_count = check(season)
-    assert ("even with no fishing" in plan) == has_warning
+if __name__ == "__main__":
+    seasons = [ordinary_season(), hard_season(), season_under_way()]
+    with multiprocessing.Pool(len(seasons)) as pool:
+        results = pool.map(check, seasons)
+    for season, has_warning, (plan, short_count) in zip(seasons, [False, True, False], results):
+        assert ("even with no" in plan) == has_warning
+        assert ("the count of" in plan) == ("today" in season)
 
-    # It's only a test of the priorities if they really get in each other's way.
-    assert "to leave fish for" in plan and 0 < short_count < PRIORITIES
+        # It's only a test of the priorities if they really get in each other's way.
+        assert "to leave fish for" in plan and 0 < short_count < PRIORITIES
