@@ -357,7 +357,9 @@ fn Fates.follow(
       :river => @lost += take_share(edit swimming, hazard)
       :fishery(rank, days_from_mouth) => {
         opening = Opening { rank, day: arrival_day + days_from_mouth }
-        haul = fished.get(opening)
+
+        // Testing for an empty map saves hashing the opening in a season that hasn't begun.
+        haul = if fished.is_empty() { none } else { fished.get(opening) }
         if haul is some(:reported(fish)) {
           taken = min(amount_of(fish), swimming)
           swimming -= taken
