@@ -335,3 +335,15 @@ test "priorities do change days for the weak run in crowded seasons" {
   for seed in 0..2000 { detours += count_detours(Draw.crowded(u64(seed)).world()) }
   expect detours >= 5
 }
+
+// Few generated seasons under way move days or avoid the weak run, so these make sure that some do.
+test "days move, and avoid the weak run, in crowded seasons under way" {
+  var moves = 0, detours = 0
+  for seed in 0..2000 {
+    world = Draw.under_way(u64(seed)).world()
+    moves += count_fair_moves(world)
+    detours += count_detours(world)
+  }
+
+  expect moves >= 5 and detours >= 5
+}
