@@ -138,6 +138,19 @@ pub spec fn SeasonFile.listed_rate(self, gear_name: Str, run: Str) -> Share? {
   @gear[at].catch_rates.get(run)
 }
 
+pub spec fn SeasonFile.is_all_past(self) -> Bool {
+  (every entry in @fished { @is_past(entry.date.day_number()) })
+    and (every run in @runs { @has_past_counts(run) })
+}
+
+pub spec fn SeasonFile.has_past_counts(self, run: RunEntry) -> Bool {
+  run.counted.is_empty() or @is_past(run.first_day.day_number() + run.counted.size - 1)
+}
+
+pub spec fn SeasonFile.is_past(self, day: Int) -> Bool {
+  @today is some(today) and day < today.day_number()
+}
+
 pub spec fn are_distinct(names: [Text]) -> Bool {
   every j in 0..names.size {
     every i in 0..j { names[i] != names[j] }
@@ -156,6 +169,9 @@ pub fn parse(source: [u8]) -> Season {
 pub fn SeasonFile.to_season(self) -> Season {
   claim if succeeds { @describes(result) }
 
+  // Whatever has been fished or counted is before today.
+  claim if succeeds { @is_all_past() }
+
   // A name can only mean one thing.
   claim if succeeds {
     are_distinct(result.reaches)
@@ -171,8 +187,7 @@ pub fn SeasonFile.to_season(self) -> Season {
   check_names("priority", @priorities.map(priority => priority.name))
   for gear in @gear { @check_rates(gear) }
   for run in @runs { check_forecast(run) }
-  for run in @runs { @check_counts(run) }
-  for entry in @fished { @check_fished(entry) }
+  @check_past()
 
   var priorities = List<Priority>(), runs = List<Run>()
   for rank, entry in @priorities {
@@ -252,7 +267,16 @@ fn check_forecast(run: RunEntry) {
   }
 }
 
+fn SeasonFile.check_past(self) {
+  claim if succeeds { @is_all_past() }
+
+  for run in @runs { @check_counts(run) }
+  for entry in @fished { @check_fished(entry) }
+}
+
 fn SeasonFile.check_counts(self, run: RunEntry) {
+  claim if succeeds { @has_past_counts(run) }
+
   if run.counted.is_empty() { return }
 
   owner = "run '{run.name}'"
@@ -283,6 +307,8 @@ fn FishedEntry.label(self) -> Text { "the day fished by '{@priority}' on {@date}
 
 // A fished day is a fact, so it needn't keep to its priority's dates or to any rule.
 fn SeasonFile.check_fished(self, entry: FishedEntry) {
+  claim if succeeds { @is_past(entry.date.day_number()) }
+
   today = @today else fail invalid("{entry.label()}: the season has no today")
   if entry.date >= today {
     fail invalid("{entry.label()}: it isn't before today, {today}")
