@@ -56,7 +56,8 @@
   as a share of it, and a run with a goal of 0 plays no part. Where days save the same of that run,
   within 0.01%, the next nearest decides. Among equal days the latest is withdrawn first.
 - A dash among the withdrawals is about the cautious forecast. That opening may still catch some of
-  the run in an expected year.
+  the run in an expected year. It goes by the fish at the mouth, so an opening doesn't get one merely
+  because a fished day below it took them all.
 - A closed day with fish to catch under the cautious forecast is counted under each reason that
   closes it. Days before `today` aren't counted.
 - The calendar carries parts of a fish on to a priority's next day, starting with its fished days, so
