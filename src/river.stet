@@ -347,6 +347,8 @@ fn Fates.follow(
     // Until the school spawns, its survivors make up the difference in the account.
     invariant @arriving == @caught.sum() + @lost + @spawning + swimming
     invariant swimming == survivors(school, route[..at], fished, arrival_day, calendar)
+
+    // Each priority has what its gear on the route so far has taken.
     invariant @caught.size == old @caught.size and every rank, amount in @caught {
       amount
         == (old @caught)[rank]

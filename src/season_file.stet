@@ -199,9 +199,10 @@ pub fn SeasonFile.to_season(self) -> Season {
   }
 
   for at, entry in @runs {
-    // The runs so far are the file's first ones.
     invariant runs.size == at
     invariant every run in runs { run.fits(priorities) }
+
+    // The runs so far are the file's first ones.
     invariant every i in 0..at { @describes_run(@runs[i], runs[i], priorities) }
 
     runs.push(@to_run(entry, priorities))
