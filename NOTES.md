@@ -1,9 +1,10 @@
 # Notes
 
 ## Open questions
-- **Should a priority that ended short stop days from being moved for the rest of the season?** For
-  now it does. Days are moved only if a lower priority and all above it are then met, and one whose
-  dates are over can't be. The alternative is to leave out of that rule any that has no days left.
+- **Should an announced day stay open even against a goal or a higher priority?** For now it doesn't.
+  Rules 2 to 4 come first, so the day is closed, with a warning. Rule 3 is taken to cover a day that
+  holds the gear, or uses the spare spawners, that a higher priority can't do without, even one with
+  no `wanted`. The alternative is to keep such a day, and leave the higher one with less.
 
 ## Rules that must always hold
 1. Every fish is accounted for. For each run, the whole fish arriving equal those caught, lost or
@@ -24,6 +25,9 @@
 8. Avoiding the weak run never leaves that priority, or a higher one, with less of what it wants.
 9. The plan never changes the past. Nothing before `today` is opened or withdrawn, and each run's
    account includes every reported catch exactly, under both forecasts.
+10. An announced day from `today` on is never traded away just because another day would be better.
+    It's closed only for rules 2 to 4, and never without a warning.
+11. A priority that its fished and announced days already meet gets no other days.
 
 ## Other rules
 - "Unfished" means with the days already fished, and no others.
@@ -33,20 +37,28 @@
   equal days the earliest is opened.
 - If those days catch any of the weak run, even part of a fish under one forecast, the priority
   chooses again among the days that catch none. It takes those if they give it all its `wanted`,
-  however many that takes, and even if that leaves a lower priority short. Its fished days aren't
-  judged.
+  however many that takes, and even if that leaves a lower priority short. Its fished and announced
+  days aren't judged.
 - When days are moved so that all are met, each priority still avoids the weak run if it can. If that
   leaves one short, the move is tried again with none of them avoiding it.
 - The weak run is the one whose whole cautious spawners, unfished, are the smallest share of its
   goal. Goals of 0 play no part, and among equals it's the first listed.
-- A day on which a priority would catch none of its run under the cautious forecast isn't opened.
-  One on which it would catch less than a fish may be, and can show as "(0)".
+- A day on which a priority would catch none of its run under the cautious forecast isn't opened,
+  unless it's announced. One on which it would catch less than a fish may be, and can show as "(0)".
 - A run that misses its goal unfished under the cautious forecast is left alone, even by the first
   priority. A council that allows a small ceremonial take has to enter a lower goal.
 - A priority is met only if the cautious forecast meets it.
 - No two priorities are equal. The order of the list decides.
 - A higher priority's days are moved only if the lower one and all above it then get all that they
-  want. They aren't moved for a partial gain, or for a priority with no `wanted`.
+  want. They aren't moved for a partial gain, or for a priority with no `wanted`. A priority whose
+  `to` is before `today` needn't be met.
+- Where announced days can't all be opened, the higher priority's are kept first, and then the
+  earlier. A later one that still fits is kept. That goes for two that announce the same gear, too.
+- A lower priority's announced day gives way only if no days are found around it that give a higher
+  one its `wanted`, or else as many whole fish as without it, none of them lessened by it.
+- Whether its announced days meet a priority goes by what they catch in the finished plan. So it may
+  get other days if a higher priority, or another's announced day, takes some of their fish first.
+  Days aren't moved at the cost of one that its fished and announced days meet.
 - Fish are whole only as printed, and are followed upstream in millionths. Each priority's catch is
   rounded down, so five that each take 0.9 of a fish show as 0 caught and 5 lost.
 - The goals and the higher priorities' catches are protected under the expected forecast too.
@@ -81,4 +93,5 @@
   most the fish that pass.
 - Warnings of runs below their goals unfished come first, then those on dates, then those on timing,
   then those on low counts, each kind in the runs' order. The last three kinds change no opening.
+  After them comes one for each announced day that's closed, by priority and date, with one reason.
 - A season that leaves a priority short, or has any warning, still exits with 0.
