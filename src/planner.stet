@@ -209,11 +209,12 @@ fn overspent(guarded: [Safeguard], item: Item, room: [Int]) -> Set<Safeguard> {
 
 // A higher priority may have taken the only days that suit this one, when others would do. So this
 // lets it choose first, and returns the calendar if it and all the higher ones are then met in
-// full.
+// full, apart from any whose dates are over.
 fn meet_all_around(season: Season, rank: Size, avoided: Size?) -> Calendar? {
   var calendar = Calendar()
   if open_days(season, rank, avoided, edit calendar) is not :met { return none }
   for higher in 0..rank {
+    if season.is_over_for(higher) { continue }
     if open_days(season, higher, avoided, edit calendar) is not :met { return none }
   }
 
@@ -231,12 +232,11 @@ pub fn propose(season: Season) -> Plan {
     }
 
   weak = weak_run(season)
-  var calendar = Calendar(), standings = List<Standing>()
+  var calendar = Calendar(), standings = List<Standing>(), may_move = true
   for rank in 0..season.priorities.size {
     var standing = open_days(season, rank, weak, edit calendar)
 
-    // Days are only moved while everyone is met, so nobody who is short can lose by it.
-    if standing is not :met and standings.all(higher => higher is :met) {
+    if standing is not :met and may_move {
       // Meeting them all comes before avoiding the weak run.
       moved = meet_all_around(season, rank, weak) else meet_all_around(season, rank, none)
       if moved is some(rearranged) {
@@ -245,6 +245,8 @@ pub fn propose(season: Season) -> Plan {
       }
     }
 
+    // Days are only moved while all who can still fish are met, so nobody who is short loses by it.
+    if standing is not :met and not season.is_over_for(rank) { may_move = false }
     standings.push(standing)
   }
 

@@ -92,6 +92,7 @@ fn count_fair_moves(world: World) -> Int {
     if has_moved { moves += 1 }
     for each_rank, priority in world.priorities[..rank + 1] {
       expect not has_moved
+        or priority.to() < (world.today else 0)
         or (priority.wanted is some(wanted)
           and world.catch_of(each_rank, true, after) >= wanted * million)
     }
@@ -284,6 +285,17 @@ test "days that are moved avoid the weak run, unless that leaves someone short" 
   // With 50 fewer Sockeye to spare, both are met only if the market takes a day with Chinook.
   expect calendar_for(one_net.replace(`"goal": 2700`, `"goal": 2750`))
     == Set.of([opening(0, 1), opening(0, 2), opening(1, 3)])
+}
+
+test "a priority that isn't met stops days from moving only until its dates are over" {
+  ceremony = `{"name": "Ceremony", "reach": "Mouth", "gear": "net", "run": "Sockeye", `
+    + each(`"wanted": 50, `, "")
+    + `"from": "2027-05-01", "to": "2027-05-31"}, `
+  source = one_net.replace(`"priorities": [`, `"today": "TODAY", "priorities": [` + ceremony)
+  expect calendar_for(source.replace("TODAY", "2027-05-31"))
+    == Set.of([opening(1, 2), opening(1, 3), opening(2, 4)])
+  expect calendar_for(source.replace("TODAY", "2027-06-01"))
+    == Set.of([opening(1, 1), opening(1, 3), opening(2, 2), opening(2, 4)])
 }
 
 fn is_met_without_weak_run(world: World, rank: Size, calendar: Calendar) -> Bool {

@@ -95,6 +95,10 @@ pub fn Season.arrival_day(self, opening: Opening) -> Int {
   opening.day - @priorities[opening.rank].days_from_mouth
 }
 
+pub fn Season.is_over_for(self, rank: Size) -> Bool {
+  @today is some(today) and @priorities[rank].last_day < today
+}
+
 pub fn Season.days_fished(self, rank: Size) -> Int {
   @runs[@priorities[rank].run].fished.count((opening, _) => opening.rank == rank)
 }
