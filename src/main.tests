@@ -1317,3 +1317,51 @@ test "a priority that ended short doesn't stop days from being moved" with scena
     """
   check_plan(source, plan)
 }
+
+test "an announced day outside its priority's dates is refused" with scenarios {
+  source = """
+    \{
+      "reaches": [
+        \{"name": "Mouth", "travel_days": 0}
+      ],
+      "runs": [
+        \{"name": "Sockeye", "goal": 2800, "first_day": "2027-06-10",
+          "expected": [1200, 1440, 1200, 600], "cautious": [1000, 1200, 1000, 500]}
+      ],
+      "gear": [
+        \{"name": "net", "catch_rates": \{"Sockeye": 0.1}}
+      ],
+      "priorities": [
+        \{"name": "Elders", "reach": "Mouth", "gear": "net", "run": "Sockeye", "wanted": 100,
+          "from": "2027-06-10", "to": "2027-06-12", "announced": ["2027-06-11", "2027-06-13"]}
+      ]
+    }
+    """
+  check_refusal(
+    source,
+    "priority 'Elders': the announced day 2027-06-13 is outside its dates, 2027-06-10 to 2027-06-12",
+  )
+}
+
+test "a day that's announced twice is refused" with scenarios {
+  source = """
+    \{
+      "reaches": [
+        \{"name": "Mouth", "travel_days": 0}
+      ],
+      "runs": [
+        \{"name": "Sockeye", "goal": 2800, "first_day": "2027-06-10",
+          "expected": [1200, 1440, 1200, 600], "cautious": [1000, 1200, 1000, 500]}
+      ],
+      "gear": [
+        \{"name": "net", "catch_rates": \{"Sockeye": 0.1}}
+      ],
+      "priorities": [
+        \{"name": "Elders", "reach": "Mouth", "gear": "net", "run": "Sockeye", "wanted": 100,
+          "from": "2027-06-10", "to": "2027-06-13",
+          "announced": ["2027-06-11", "2027-06-12", "2027-06-11"]}
+      ]
+    }
+    """
+  check_refusal(source, "priority 'Elders': the announced day 2027-06-11 is listed twice")
+}

@@ -48,6 +48,13 @@ pub fn with_counts(source: Str, counts: [Int]) -> Text {
   source.replace(`"goal": 1000`, "\"goal\": 1000, \"counted\": {counts}")
 }
 
+// Gives the named priority its announced days in June.
+pub fn announcing(source: Str, priority: Str, days: [Int]) -> Text {
+  name = "\"name\": \"{priority}\""
+  dates = days.map(day => "\"{june(day)}\"").join(", ")
+  source.replace(name, "{name}, \"announced\": [{dates}]")
+}
+
 pub fn june(day: Int) -> Date { Date.of(2027, 6, day) else panic("June has that day") }
 
 pub fn opening(rank: Size, day_in_june: Int) -> Opening {

@@ -53,6 +53,7 @@ pub data Priority {
   wanted: Fish?,  // none means as many as can be spared
   first_day: Int,
   last_day: Int,
+  announced: List<Int>,  // in any order, and perhaps before today
 }
 
 // One priority's gear, in the water at its reach for one day.

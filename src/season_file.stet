@@ -38,6 +38,7 @@ pub data PriorityEntry {
   wanted: Fish? = none,
   from: Date,
   to: Date,
+  announced: List<Date> = [],
 }
 
 pub data FishedEntry { priority: Text, date: Date, caught: Map<Text, Fish> = Map() }
@@ -62,6 +63,7 @@ pub spec fn SeasonFile.describes_priority(self, entry: PriorityEntry, priority: 
     and priority.wanted == entry.wanted
     and priority.first_day == entry.from.day_number()
     and priority.last_day == entry.to.day_number()
+    and priority.announced == entry.announced.map(date => date.day_number())
     and priority.run < @runs.size
     and @runs[priority.run].name == entry.run
     and priority.reach < @reaches.size
@@ -392,6 +394,7 @@ fn SeasonFile.to_priority(self, entry: PriorityEntry) -> Priority {
     fail invalid("{owner}: '{entry.run}' leaves the river below '{entry.reach}'")
   }
 
+  check_announced(owner, entry)
   Priority {
     name: entry.name,
     reach,
@@ -401,6 +404,23 @@ fn SeasonFile.to_priority(self, entry: PriorityEntry) -> Priority {
     wanted: entry.wanted,
     first_day: entry.from.day_number(),
     last_day: entry.to.day_number(),
+    announced: entry.announced.map(date => date.day_number()),
+  }
+}
+
+fn check_announced(owner: Str, entry: PriorityEntry) {
+  claim succeeds == every at, date in entry.announced {
+    entry.from <= date <= entry.to and not entry.announced[..at].has(date)
+  }
+
+  var seen = Set<Date>()
+  for date in entry.announced {
+    label = "{owner}: the announced day {date}"
+    if not entry.from <= date <= entry.to {
+      fail invalid("{label} is outside its dates, {entry.from} to {entry.to}")
+    }
+
+    if not seen.add(date) { fail invalid("{label} is listed twice") }
   }
 }
 

@@ -1,5 +1,5 @@
 import ./model { Draw, date, million }
-import ./samples { small_season, under_way, with_counts }
+import ./samples { announcing, small_season, under_way, with_counts }
 
 // Returns what's said of the small season after one piece of its text is changed.
 fn complaint(before: Str, after: Str) -> Text {
@@ -185,4 +185,16 @@ test "a reported catch is judged by the count" {
   expect verdict(with_counts(under_way(3, market_day), [0, 99])).contains("only 99 passed")
   expect verdict(with_counts(under_way(3, market_day.replace("100", "3000")), [0, 3000]))
     == "accepted"
+}
+
+test "an announced day is listed once and within its dates, even if it's past" {
+  source = each("{small_season}", under_way(20))
+  expect verdict(announcing(source, "Market", [9, 1])) == "accepted"
+  expect verdict(announcing(source, "Market", [3, 1, 3]))
+    == "priority 'Market': the announced day 2027-06-03 is listed twice"
+  expect verdict(announcing(source, "Market", [10]))
+    == "priority 'Market': the announced day 2027-06-10 is outside its dates, "
+      + "2027-06-01 to 2027-06-09"
+  expect verdict(announcing(source.replace(`m": "2027-06-01`, `m": "2027-06-02`), "Market", [1]))
+    .contains("2027-06-01 is outside its dates")
 }
