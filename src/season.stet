@@ -96,6 +96,10 @@ pub fn Season.arrival_day(self, opening: Opening) -> Int {
   opening.day - @priorities[opening.rank].days_from_mouth
 }
 
+pub fn Season.is_announced(self, opening: Opening) -> Bool {
+  @priorities.get(opening.rank) is some(priority) and priority.announced.has(opening.day)
+}
+
 pub fn Season.is_over_for(self, rank: Size) -> Bool {
   @today is some(today) and @priorities[rank].last_day < today
 }

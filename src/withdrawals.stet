@@ -9,7 +9,8 @@ pub spec fn is_lowest_first(order: [Opening]) -> Bool {
 
 // Returns every opening, with the lowest priority's first. Among a priority's days, the first is
 // the one that saves the most spawners of the tightest run for each fish given up, or else the
-// latest, since that's the likeliest to be still ahead when the bad news comes.
+// latest, since that's the likeliest to be still ahead when the bad news comes. Its announced days
+// come after the others, and go by their dates alone.
 pub fn order(season: Season, calendar: Calendar) -> List<Opening> {
   claim is_permutation(result, calendar.keys())
   claim is_lowest_first(result)
@@ -20,16 +21,18 @@ pub fn order(season: Season, calendar: Calendar) -> List<Opening> {
   }
 
   calendar.keys()
-    .sorted_by(opening => (hardness[opening], opening.day))
-    .sorted_by(opening => opening.rank)
+    .sorted_by(opening => {
+      is_other = not season.is_announced(opening)
+      (opening.rank, is_other, if is_other { hardness[opening] } else { List<Int>() }, opening.day)
+    })
     .reversed()
 }
 
-// Grades each of a priority's days by how hard it is on each run, from the tightest run on.
+// Grades each of a priority's unannounced days by how hard it is on each run, from the tightest on.
 fn grade_days(season: Season, calendar: Calendar, rank: Size) -> Map<Opening, List<Int>> {
   // By its turn, the lower priorities' days have all been withdrawn.
   open = calendar.filter(opening => opening.rank <= rank)
-  days = open.keys().filter(opening => opening.rank == rank)
+  days = open.keys().filter(opening => opening.rank == rank and not season.is_announced(opening))
 
   // Each of its days meets a different school, so closing them all shows what closing each saves.
   closed = open.filter(opening => opening.rank != rank)
@@ -53,7 +56,7 @@ fn spawners_saved(season: Season, opening: Opening, open: Calendar, closed: Cale
   fished = river.follow_day(season, :cautious, day, open)
   spared = river.follow_day(season, :cautious, day, closed)
   given_up = fished[season.priorities[opening.rank].run].caught[opening.rank]
-  if given_up == 0 { panic("each open day catches some of its run") }
+  if given_up == 0 { panic("each chosen day catches some of its run") }
   List.filled_by(
     fished.size,
     run => F64(spared[run].spawning - fished[run].spawning) / F64(given_up),

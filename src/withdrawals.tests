@@ -1,6 +1,6 @@
 import ./model { Draw, Rate, World, million }
 import ./planner
-import ./samples { opening, small_season }
+import ./samples { announcing, opening, small_season }
 import ./season_file
 
 test "the lowest priority goes first, starting with the day that's hardest on the weak run" {
@@ -41,6 +41,17 @@ fn market_order(source: Str) -> List<Int> {
   calendar = Set.of([1, 2, 3, 4].map(day => opening(1, day)))
   june_1 = opening(1, 1).day
   order(season_file.parse(source), calendar).map(withdrawn => withdrawn.day - june_1 + 1)
+}
+
+test "announced days go after the others, the latest first, however hard they are" {
+  expect market_order(small_season) == [1, 2, 3, 4]
+  expect market_order(announcing(small_season, "Market", [1, 2])) == [3, 4, 2, 1]
+}
+
+test "a lower priority's announced days go before a higher one's other days" {
+  season = season_file.parse(announcing(small_season, "Market", [1, 9]))
+  expect order(season, Set.of([opening(1, 9), opening(0, 6), opening(1, 1)]))
+    == [opening(1, 9), opening(1, 1), opening(0, 6)]
 }
 
 test "the days that catch a weak run go first, however large the strong run is" {
