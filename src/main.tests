@@ -1365,3 +1365,282 @@ test "a day that's announced twice is refused" with scenarios {
     """
   check_refusal(source, "priority 'Elders': the announced day 2027-06-11 is listed twice")
 }
+
+test "announced days count toward what's wanted, and are withdrawn last" with scenarios {
+  source = """
+    \{
+      "reaches": [
+        \{"name": "Mouth", "travel_days": 0}
+      ],
+      "runs": [
+        \{"name": "Sockeye", "goal": 2800, "first_day": "2027-06-10",
+          "expected": [1200, 1200, 1200, 600], "cautious": [1000, 1000, 1000, 500]}
+      ],
+      "gear": [
+        \{"name": "net", "catch_rates": \{"Sockeye": 0.1}}
+      ],
+      "priorities": [
+        \{"name": "Elders", "reach": "Mouth", "gear": "net", "run": "Sockeye", "wanted": 250,
+          "from": "2027-06-10", "to": "2027-06-13", "announced": ["2027-06-12", "2027-06-13"]}
+      ]
+    }
+    """
+  plan = """
+    PROPOSED CALENDAR
+    Each opening shows its expected catch of the run that it's for. All other days are closed.
+
+    Date            Mouth
+    Thu 2027-06-10  Elders (120)
+    Sat 2027-06-12  Elders (120)
+    Sun 2027-06-13  Elders (60)
+
+    PRIORITIES
+    Priority   Reach  Gear  Run      Days  Wanted  Cautious  Expected
+    1. Elders  Mouth  net   Sockeye     3     250       250       300
+
+    EXPECTED CATCHES
+    Priority  Sockeye
+    Elders        300
+
+    RUNS
+    Run      Forecast  Arriving  Caught  Lost  Spawning   Goal
+    Sockeye  cautious     3,500     250     0     3,250  2,800
+    Sockeye  expected     4,200     300     0     3,900  2,800
+
+    OPENINGS TO WITHDRAW FIRST
+    Each row shows the cautious forecast's spawners once it and those above it are withdrawn.
+    A dash means that it takes none of that run in that forecast, and needn't close for its sake.
+
+    Order  Date            Reach  Priority  Sockeye
+    1      Thu 2027-06-10  Mouth  Elders      3,350
+    2      Sun 2027-06-13  Mouth  Elders      3,400
+    3      Sat 2027-06-12  Mouth  Elders      3,500
+
+    IF A RUN COMES IN BELOW THE CAUTIOUS FORECAST
+    Withdraw these openings to keep its goal. "all!" means that it misses the goal even then.
+
+    Run      5% low  10% low  20% low  30% low  50% low
+    Sockeye    none     none      1-3     all!     all!
+
+    TO PROTECT THE PRIORITIES IN A LOW RUN
+    Withdraw these lower openings to leave each the catch shown. A goal may need more.
+
+    Priority      5% low     10% low     20% low     30% low     50% low
+    Elders    none (237)  none (225)  none (200)  none (175)  none (125)
+
+    """
+  check_plan(source, plan)
+}
+
+test "announced days are opened even if they're needless, or catch nothing" with scenarios {
+  source = """
+    \{
+      "reaches": [
+        \{"name": "Mouth", "travel_days": 0}
+      ],
+      "runs": [
+        \{"name": "Sockeye", "goal": 2800, "first_day": "2027-06-10",
+          "expected": [1200, 1440, 1200, 600], "cautious": [1000, 1200, 1000, 500]}
+      ],
+      "gear": [
+        \{"name": "net", "catch_rates": \{"Sockeye": 0.1}}
+      ],
+      "priorities": [
+        \{"name": "Elders", "reach": "Mouth", "gear": "net", "run": "Sockeye", "wanted": 100,
+          "from": "2027-06-10", "to": "2027-06-15",
+          "announced": ["2027-06-13", "2027-06-15", "2027-06-10"]}
+      ]
+    }
+    """
+  plan = """
+    PROPOSED CALENDAR
+    Each opening shows its expected catch of the run that it's for. All other days are closed.
+
+    Date            Mouth
+    Thu 2027-06-10  Elders (120)
+    Sun 2027-06-13  Elders (60)
+    Tue 2027-06-15  Elders (0)
+
+    PRIORITIES
+    Priority   Reach  Gear  Run      Days  Wanted  Cautious  Expected
+    1. Elders  Mouth  net   Sockeye     3     100       150       180
+
+    EXPECTED CATCHES
+    Priority  Sockeye
+    Elders        180
+
+    RUNS
+    Run      Forecast  Arriving  Caught  Lost  Spawning   Goal
+    Sockeye  cautious     3,700     150     0     3,550  2,800
+    Sockeye  expected     4,440     180     0     4,260  2,800
+
+    OPENINGS TO WITHDRAW FIRST
+    Each row shows the cautious forecast's spawners once it and those above it are withdrawn.
+    A dash means that it takes none of that run in that forecast, and needn't close for its sake.
+
+    Order  Date            Reach  Priority  Sockeye
+    1      Tue 2027-06-15  Mouth  Elders          -
+    2      Sun 2027-06-13  Mouth  Elders      3,600
+    3      Thu 2027-06-10  Mouth  Elders      3,700
+
+    IF A RUN COMES IN BELOW THE CAUTIOUS FORECAST
+    Withdraw these openings to keep its goal. "all!" means that it misses the goal even then.
+
+    Run      5% low  10% low  20% low  30% low  50% low
+    Sockeye    none     none     none     all!     all!
+
+    TO PROTECT THE PRIORITIES IN A LOW RUN
+    Withdraw these lower openings to leave each the catch shown. A goal may need more.
+
+    Priority      5% low     10% low     20% low     30% low    50% low
+    Elders    none (142)  none (135)  none (120)  none (105)  none (75)
+
+    """
+  check_plan(source, plan)
+}
+
+test "an announced day before today has no effect" with scenarios {
+  source = """
+    \{
+      "today": "2027-06-12",
+      "reaches": [
+        \{"name": "Mouth", "travel_days": 0}
+      ],
+      "runs": [
+        \{"name": "Sockeye", "goal": 2800, "first_day": "2027-06-10",
+          "expected": [1200, 1440, 1200, 600], "cautious": [1000, 1200, 1000, 500]}
+      ],
+      "gear": [
+        \{"name": "net", "catch_rates": \{"Sockeye": 0.1}}
+      ],
+      "priorities": [
+        \{"name": "Elders", "reach": "Mouth", "gear": "net", "run": "Sockeye", "wanted": 100,
+          "from": "2027-06-10", "to": "2027-06-13",
+          "announced": ["2027-06-10", "2027-06-11", "2027-06-12", "2027-06-13"]}
+      ],
+      "fished": [
+        \{"priority": "Elders", "date": "2027-06-10", "caught": \{"Sockeye": 60}}
+      ]
+    }
+    """
+  plan = """
+    FISHED BEFORE 2027-06-12
+    Catches that weren't reported are estimated under the cautious forecast.
+
+    Priority  Days  Sockeye
+    Elders       1       60
+
+    PROPOSED CALENDAR
+    Each opening shows its expected catch of the run that it's for. All other days are closed.
+
+    Date            Mouth
+    Sat 2027-06-12  Elders (120)
+    Sun 2027-06-13  Elders (60)
+
+    PRIORITIES
+    Priority   Reach  Gear  Run      Days  Wanted  Cautious  Expected
+    1. Elders  Mouth  net   Sockeye     3     100       210       240
+
+    EXPECTED CATCHES
+    Priority  Sockeye
+    Elders        240
+
+    RUNS
+    Run      Forecast  Arriving  Caught  Lost  Spawning   Goal
+    Sockeye  cautious     3,700     210     0     3,490  2,800
+    Sockeye  expected     4,440     240     0     4,200  2,800
+
+    OPENINGS TO WITHDRAW FIRST
+    Each row shows the cautious forecast's spawners once it and those above it are withdrawn.
+    A dash means that it takes none of that run in that forecast, and needn't close for its sake.
+
+    Order  Date            Reach  Priority  Sockeye
+    1      Sun 2027-06-13  Mouth  Elders      3,540
+    2      Sat 2027-06-12  Mouth  Elders      3,640
+
+    IF A RUN COMES IN BELOW THE CAUTIOUS FORECAST
+    Withdraw these openings to keep its goal. "all!" means that it misses the goal even then.
+
+    Run      5% low  10% low  20% low  30% low  50% low
+    Sockeye    none     none        1     all!     all!
+
+    TO PROTECT THE PRIORITIES IN A LOW RUN
+    Withdraw these lower openings to leave each the catch shown. A goal may need more.
+
+    Priority      5% low     10% low     20% low     30% low     50% low
+    Elders    none (202)  none (195)  none (180)  none (165)  none (135)
+
+    """
+  check_plan(source, plan)
+}
+
+test "only the other days are judged for avoiding the weak run" with scenarios {
+  source = """
+    \{
+      "reaches": [
+        \{"name": "Mouth", "travel_days": 0}
+      ],
+      "runs": [
+        \{"name": "Sockeye", "goal": 2000, "first_day": "2027-06-10",
+          "expected": [1200, 1440, 720, 720], "cautious": [1000, 1200, 600, 600]},
+        \{"name": "Chinook", "goal": 170, "first_day": "2027-06-10", "expected": [120, 120],
+          "cautious": [100, 100]}
+      ],
+      "gear": [
+        \{"name": "net", "catch_rates": \{"Sockeye": 0.1, "Chinook": 0.1}}
+      ],
+      "priorities": [
+        \{"name": "Elders", "reach": "Mouth", "gear": "net", "run": "Sockeye", "wanted": 220,
+          "from": "2027-06-10", "to": "2027-06-13", "announced": ["2027-06-10"]}
+      ]
+    }
+    """
+  plan = """
+    PROPOSED CALENDAR
+    Each opening shows its expected catch of the run that it's for. All other days are closed.
+
+    Date            Mouth
+    Thu 2027-06-10  Elders (120)
+    Sat 2027-06-12  Elders (72)
+    Sun 2027-06-13  Elders (72)
+
+    PRIORITIES
+    Priority   Reach  Gear  Run      Days  Wanted  Cautious  Expected
+    1. Elders  Mouth  net   Sockeye     3     220       220       264
+
+    EXPECTED CATCHES
+    Priority  Sockeye  Chinook
+    Elders        264       12
+
+    RUNS
+    Run      Forecast  Arriving  Caught  Lost  Spawning   Goal
+    Sockeye  cautious     3,400     220     0     3,180  2,000
+    Sockeye  expected     4,080     264     0     3,816  2,000
+    Chinook  cautious       200      10     0       190    170
+    Chinook  expected       240      12     0       228    170
+
+    OPENINGS TO WITHDRAW FIRST
+    Each row shows the cautious forecast's spawners once it and those above it are withdrawn.
+    A dash means that it takes none of that run in that forecast, and needn't close for its sake.
+
+    Order  Date            Reach  Priority  Sockeye  Chinook
+    1      Sun 2027-06-13  Mouth  Elders      3,240        -
+    2      Sat 2027-06-12  Mouth  Elders      3,300        -
+    3      Thu 2027-06-10  Mouth  Elders      3,400      200
+
+    IF A RUN COMES IN BELOW THE CAUTIOUS FORECAST
+    Withdraw these openings to keep its goal. "all!" means that it misses the goal even then.
+
+    Run      5% low  10% low  20% low  30% low  50% low
+    Sockeye    none     none     none     none     all!
+    Chinook    none     none     all!     all!     all!
+
+    TO PROTECT THE PRIORITIES IN A LOW RUN
+    Withdraw these lower openings to leave each the catch shown. A goal may need more.
+
+    Priority      5% low     10% low     20% low     30% low     50% low
+    Elders    none (209)  none (198)  none (176)  none (154)  none (110)
+
+    """
+  check_plan(source, plan)
+}

@@ -15,14 +15,15 @@ import ./season { Calendar, Forecast, Opening, Run, Season }
 
 pub data Plan {
   calendar: Calendar,
-  standings: List<Standing>,  // by rank
+  standings: List<Standing>,         // by rank
+  canceled: Map<Opening, Obstacle>,  // the announced days that can't be opened
 }
 
 // A priority is limited if it would have taken more fish. `is_best` says that no other choice of
 // its days would catch more, given the days of the higher priorities.
 pub type Standing = met | limited(closed_days: Map<Obstacle, Int>, is_best: Bool)
 
-// A reason why a day with fish to catch stays closed.
+// A reason why a day stays closed, though it has fish to catch or was announced.
 pub type Obstacle = protects(Safeguard) | gear_in_use(rank: Size)
 
 // Something that an opening mustn't eat into.
@@ -31,16 +32,22 @@ pub type Safeguard =
   | whole_run(run: Size)  // every fish of a run that misses its goal even unfished
   | need(rank: Size)      // another priority's catch
 
-fn safeguards(season: Season, calendar: Calendar) -> List<Safeguard> {
+// Of the priorities that have days, only the served ones' catches are safeguarded.
+fn safeguards(season: Season, served: [Size], calendar: Calendar) -> List<Safeguard> {
   var all = List<Safeguard>()
   for run, unfished in river.follow_season(season, :cautious, Calendar()) {
     can_meet_goal = unfished.spawning >= amount_of(season.runs[run].goal)
     all.push(if can_meet_goal { :goal(run) } else { :whole_run(run) })
   }
 
-  for rank in Set.of(calendar.keys().map(opening => opening.rank)) { all.push(:need(rank)) }
+  for rank in Set.of(calendar.keys().map(opening => opening.rank)) {
+    if served.has(rank) { all.push(:need(rank)) }
+  }
+
   all
 }
+
+fn ranks_above(rank: Size) -> List<Size> { List.filled_by(rank, higher => Size(higher)) }
 
 // Returns how much of the safeguarded thing there is, given the fates of each run.
 fn Safeguard.level(self, season: Season, fates: [Fates]) -> Int {
@@ -107,6 +114,44 @@ fn gear_holder(season: Season, opening: Opening, calendar: Calendar) -> Size? {
   none
 }
 
+// What one calendar leaves of each budget, for adding announced days to it one by one.
+type Room { guarded: List<Safeguard>, spare: List<Int> }
+
+fn Room.new(season: Season, served: [Size], calendar: Calendar) -> Room {
+  guarded = safeguards(season, served, calendar)
+  Room { spare: budgets(season, guarded, calendar), guarded }
+}
+
+// Adds the opening, or else returns something that stands in its way.
+fn Room.admit(edit self, season: Season, opening: Opening, edit calendar: Calendar) -> Obstacle? {
+  if gear_holder(season, opening, calendar) is some(holder) { return :gear_in_use(holder) }
+  item = try_opening(season, @guarded, opening, edit calendar)
+  if overspent(@guarded, item, @spare).keys() is [safeguard, ..] { return :protects(safeguard) }
+
+  for budget, cost in item.costs { @spare[budget] -= cost }
+  _ = calendar.add(opening)
+  none
+}
+
+// Adds announced days, in order, to the days of the priorities above a rank. Returns those that the
+// goals, the gear or those priorities rule out.
+fn open_announced(
+  season: Season,
+  rank: Size,
+  days: [Opening],
+  edit calendar: Calendar,
+) -> Map<Opening, Obstacle> {
+  var refused = Map<Opening, Obstacle>()
+  if days.is_empty() { return refused }
+
+  var room = Room(season, ranks_above(rank), calendar)
+  for opening in days {
+    if room.admit(season, opening, edit calendar) is some(obstacle) { refused[opening] = obstacle }
+  }
+
+  refused
+}
+
 // Returns the days left within a priority's dates on which its run is passing its reach.
 fn possible_openings(season: Season, rank: Size) -> List<Opening> {
   priority = season.priorities[rank]
@@ -153,13 +198,32 @@ fn would_catch(season: Season, run: Run, opening: Opening, edit calendar: Calend
   catches
 }
 
-// Adds days for a priority that has none yet. They catch none of the avoided run, if it can get all
-// that it wants that way.
-fn open_days(season: Season, rank: Size, avoided: Size?, edit calendar: Calendar) -> Standing {
-  guarded = safeguards(season, calendar)
+fn cautious_catch(season: Season, rank: Size, calendar: Calendar) -> Int {
+  run = season.runs[season.priorities[rank].run]
+  river.follow_run(season, run, run.arrivals(:cautious), calendar).caught[rank]
+}
+
+// Adds days for a priority that has only its announced ones. They catch none of the avoided run, if
+// it can get all that it wants that way.
+fn open_days(
+  season: Season,
+  rank: Size,
+  served: [Size],
+  avoided: Size?,
+  edit calendar: Calendar,
+) -> Standing {
+  // Wanting more than the whole run has is the same as wanting all that can be spared.
+  priority = season.priorities[rank]
+  own_run = season.runs[priority.run]
+  wanted = priority.wanted.map(fish => amount_of(fish)) else (own_run.cautious.sum() + 1) * one_fish
+  gained = cautious_catch(season, rank, calendar)
+  if gained >= wanted { return :met }
+
+  guarded = safeguards(season, served, calendar)
   var openings = List<Opening>(), items = List<Item>()
   var closed = List<Item>(), obstacles = Map<Obstacle, Int>()
   for opening in possible_openings(season, rank) {
+    if calendar.has(opening) { continue }
     item = try_opening(season, guarded, opening, edit calendar)
     if item.gain == 0 { continue }
     if gear_holder(season, opening, calendar) is some(holder) {
@@ -172,16 +236,11 @@ fn open_days(season: Season, rank: Size, avoided: Size?, edit calendar: Calendar
     items.push(item)
   }
 
-  // Wanting more than the whole run has is the same as wanting all that can be spared.
-  priority = season.priorities[rank]
-  own_run = season.runs[priority.run]
-  wanted = priority.wanted.map(fish => amount_of(fish)) else (own_run.cautious.sum() + 1) * one_fish
-  fished = river.follow_run(season, own_run, own_run.arrivals(:cautious), Calendar()).caught[rank]
   spare = budgets(season, guarded, calendar)
-  var choice = knapsack.choose(items, spare, wanted, one_fish, gained: fished)
+  var choice = knapsack.choose(items, spare, wanted, one_fish, gained: gained)
   if avoided is some(run) and priority.wanted is not none {
     catches = openings.map(opening => would_catch(season, season.runs[run], opening, edit calendar))
-    choice.avoid(catches, items, spare, wanted, gained: fished)
+    choice.avoid(catches, items, spare, wanted, gained: gained)
   }
 
   for index, opening in openings {
@@ -210,12 +269,14 @@ fn overspent(guarded: [Safeguard], item: Item, room: [Int]) -> Set<Safeguard> {
 // A higher priority may have taken the only days that suit this one, when others would do. So this
 // lets it choose first, and returns the calendar if it and all the higher ones are then met in
 // full, apart from any whose dates are over.
-fn meet_all_around(season: Season, rank: Size, avoided: Size?) -> Calendar? {
-  var calendar = Calendar()
-  if open_days(season, rank, avoided, edit calendar) is not :met { return none }
-  for higher in 0..rank {
-    if season.is_over_for(higher) { continue }
-    if open_days(season, higher, avoided, edit calendar) is not :met { return none }
+fn meet_all_around(season: Season, rank: Size, avoided: Size?, before: Calendar) -> Calendar? {
+  // Announced days stay, and so does the catch of any priority that they meet.
+  var calendar = before.filter(opening => season.is_announced(opening))
+  var served =
+    ranks_above(rank).filter(higher => rules.gets_all_wanted(season, higher, :cautious, calendar))
+  for next in [rank] + ranks_above(rank).filter(higher => not season.is_over_for(higher)) {
+    if open_days(season, next, served, avoided, edit calendar) is not :met { return none }
+    served.push(next)
   }
 
   calendar
@@ -233,12 +294,20 @@ pub fn propose(season: Season) -> Plan {
 
   weak = weak_run(season)
   var calendar = Calendar(), standings = List<Standing>(), may_move = true
+  var canceled = Map<Opening, Obstacle>()
+  announced = season.announced_ahead()
   for rank in 0..season.priorities.size {
-    var standing = open_days(season, rank, weak, edit calendar)
+    own = announced.filter(opening => opening.rank == rank)
+    for opening, obstacle in open_announced(season, rank, own, edit calendar) {
+      canceled[opening] = obstacle
+    }
+
+    var standing = open_days(season, rank, ranks_above(rank), weak, edit calendar)
 
     if standing is not :met and may_move {
       // Meeting them all comes before avoiding the weak run.
-      moved = meet_all_around(season, rank, weak) else meet_all_around(season, rank, none)
+      moved = meet_all_around(season, rank, weak, calendar)
+        else meet_all_around(season, rank, none, calendar)
       if moved is some(rearranged) {
         calendar = rearranged
         standing = :met
@@ -257,5 +326,7 @@ pub fn propose(season: Season) -> Plan {
     }
   }
 
-  Plan { calendar, standings }
+  // Moving days may have opened one after all.
+  canceled.retain((opening, _) => not calendar.has(opening))
+  Plan { calendar, standings, canceled }
 }

@@ -1,5 +1,7 @@
 import ./model { Draw, World, million, opening_on }
-import ./samples { opening, small_season, under_way }
+import ./samples {
+  announcing, chinook_that_may_recover, doomed_chinook, opening, small_season, under_way,
+}
 import ./season_file
 
 fn calendar_for(source: Str) -> Calendar { propose(season_file.parse(source)).calendar }
@@ -314,7 +316,7 @@ fn count_detours(world: World) -> Int {
     after = propose(world.first(rank + 1).to_season()).calendar
     has_moved = after.filter(opening => opening.rank < rank) != before
     var heedless = copy before
-    _ = open_days(season, rank, none, edit heedless)
+    _ = open_days(season, rank, ranks_above(rank), none, edit heedless)
 
     must_detour = not world.avoids_weak_run(rank, heedless)
       and every_choice(world, rank, before)
@@ -358,4 +360,34 @@ test "days move, and avoid the weak run, in crowded seasons under way" {
   }
 
   expect moves >= 5 and detours >= 5
+}
+
+fn canceled_in(source: Str) -> List<(Opening, Obstacle)> {
+  propose(season_file.parse(source)).canceled.map((day, obstacle) => (day, obstacle))
+}
+
+test "announced days are kept from the earliest on, as far as a goal allows" {
+  // The market's first three days cost 45, 18 and 4.5 of the 135 Chinook that would spawn.
+  source = announcing(small_season, "Market", [3, 2, 1]).replace(`"goal": 120`, `"goal": 80`)
+  expect canceled_in(source) == [(opening(1, 2), :protects(:goal(1)))]
+}
+
+test "an announced day takes nothing from a run that's below its goal" {
+  source = announcing(each(doomed_chinook(), chinook_that_may_recover()), "Market", [3, 4])
+  expect canceled_in(source) == [(opening(1, 3), :protects(:whole_run(1)))]
+}
+
+test "gear that two priorities announce goes to the higher" {
+  source = announcing(announcing(one_net, "Elders", [3]), "Market", [3])
+  expect canceled_in(source) == [(opening(1, 3), :gear_in_use(0))]
+}
+
+test "an announced day isn't moved, even if all would then be met" {
+  // The Elders' other day moves from June 1 to June 3, but an announced June 1 stays.
+  source = one_net
+    .replace(`"2027-06-02", "to": "2027-06-04"`, `"2027-06-01", "to": "2027-06-01"`)
+    .replace(`"Chinook": 0.1`, `"Chinook": 0`)
+  expect calendar_for(announcing(source, "Elders", [2]))
+    == Set.of([opening(0, 2), opening(0, 3), opening(1, 1)])
+  expect calendar_for(announcing(source, "Elders", [1])) == Set.of([opening(0, 1), opening(0, 2)])
 }

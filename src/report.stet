@@ -20,7 +20,8 @@ pub fn write(season: Season, plan: Plan) -> Text {
     goal_warnings(season, plan.calendar)
       + date_warnings(season)
       + timing_warnings(season, plan.calendar)
-      + count_warnings(season),
+      + count_warnings(season)
+      + announcement_warnings(season, plan),
     fished_section(season),
     calendar_section(season, plan.calendar),
     priorities_section(season, plan),
@@ -135,6 +136,19 @@ fn count_warnings(season: Season) -> Text {
     text.add(
       "WARNING: the count of {run.name} so far is {count.with_commas()}, "
         + "against a cautious forecast of {run.forecast_so_far.with_commas()}.\n"
+    )
+  }
+
+  text
+}
+
+fn announcement_warnings(season: Season, plan: Plan) -> Text {
+  var text = ""
+  for opening, obstacle in plan.canceled {
+    date = Date.from_day_number(opening.day)
+    text.add(
+      "WARNING: {date} was announced for {season.priorities[opening.rank].name}, "
+        + "but is closed {obstacle_text(season, obstacle)}.\n"
     )
   }
 

@@ -1,5 +1,7 @@
 import ./model { Draw, opening_on }
-import ./samples { chinook_that_may_recover, doomed_chinook, small_season, under_way, with_counts }
+import ./samples {
+  announcing, chinook_that_may_recover, doomed_chinook, small_season, under_way, with_counts,
+}
 import ./season_file
 
 fn report_for(source: Str) -> Text {
@@ -109,6 +111,19 @@ test "warnings on counts come last, in the runs' order" {
       + "WARNING: the count of Sockeye so far is 499, against a cautious forecast of 500.\n"
       + "WARNING: the count of Chinook so far is 0, against a cautious forecast of 100.\n\n"
   )
+}
+
+test "an announced day that's closed is warned of last, with a reason" {
+  expect report_for(announcing(with_counts(under_way(2), [499]), "Market", [1, 2, 4])).contains(
+    "against a cautious forecast of 500.\n"
+      + "WARNING: 2027-06-02 was announced for Market, but is closed for the Chinook spawning goal."
+      + "\n\nFISHED"
+  )
+}
+
+test "announced days before today change nothing, and nor does an empty list" {
+  source = announcing(announcing(under_way(4), "Market", [1, 2, 3]), "Ceremony", [])
+  expect report_for(source) == report_for(under_way(4))
 }
 
 test "dates that are over don't bring the warning on dates" {

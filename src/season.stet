@@ -100,6 +100,19 @@ pub fn Season.is_announced(self, opening: Opening) -> Bool {
   @priorities.get(opening.rank) is some(priority) and priority.announced.has(opening.day)
 }
 
+// Returns the announced days from today on, by priority and then by date.
+pub fn Season.announced_ahead(self) -> List<Opening> {
+  var openings = List<Opening>()
+  for rank, priority in @priorities {
+    for day in priority.announced.sorted() {
+      if @today is some(today) and day < today { continue }
+      openings.push(Opening { rank, day })
+    }
+  }
+
+  openings
+}
+
 pub fn Season.is_over_for(self, rank: Size) -> Bool {
   @today is some(today) and @priorities[rank].last_day < today
 }
