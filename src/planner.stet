@@ -6,7 +6,10 @@
 //
 // The days already fished aren't in a calendar, so an empty one leaves the runs "unfished". Fish
 // meet those days before any that's proposed, so no opening changes what they caught.
-import ./amounts { amount_of, one_fish }
+//
+// Announced days are in the calendar before any other is chosen. They give way only to a goal, or
+// to a higher priority that has announced the same gear or can't do as well around them.
+import ./amounts { amount_of, one_fish, whole_fish }
 import ./knapsack { Item }
 import ./ledger
 import ./river { Fates }
@@ -24,7 +27,10 @@ pub data Plan {
 pub type Standing = met | limited(closed_days: Map<Obstacle, Int>, is_best: Bool)
 
 // A reason why a day stays closed, though it has fish to catch or was announced.
-pub type Obstacle = protects(Safeguard) | gear_in_use(rank: Size)
+pub type Obstacle =
+  | protects(Safeguard)
+  | gear_in_use(rank: Size)
+  | fished_below  // a lower priority's announced day would lessen its catch
 
 // Something that an opening mustn't eat into.
 pub type Safeguard =
@@ -187,15 +193,37 @@ fn weak_run(season: Season) -> Size? {
 // Says whether an opening would catch any of the run under either forecast. Its cost to the run's
 // goal doesn't tell, since a catch can cost no spawners. The calendar is left as it was.
 fn would_catch(season: Season, run: Run, opening: Opening, edit calendar: Calendar) -> Bool {
-  day = season.arrival_day(opening)
-  _ = calendar.add(opening)
-  catches = Forecast.all.any(forecast => {
-    school = amount_of(run.arriving_on(day, forecast))
-    river.follow_school(season, run, school, day, calendar).caught[opening.rank] > 0
-  })
+  Forecast.all.any(forecast => catch_if_open(season, run, forecast, opening, edit calendar) > 0)
+}
 
+fn catch_if_open(
+  season: Season,
+  run: Run,
+  forecast: Forecast,
+  opening: Opening,
+  edit calendar: Calendar,
+) -> Int {
+  day = season.arrival_day(opening)
+  school = amount_of(run.arriving_on(day, forecast))
+  _ = calendar.add(opening)
+  caught = river.follow_school(season, run, school, day, calendar).caught[opening.rank]
   _ = calendar.swap_remove(opening)
-  catches
+  caught
+}
+
+// Says whether lower priorities would lessen an opening's catch under either forecast. `above` is
+// the calendar without their days. Both are left as they were.
+fn is_fished_below(
+  season: Season,
+  opening: Opening,
+  edit calendar: Calendar,
+  edit above: Calendar,
+) -> Bool {
+  run = season.runs[season.priorities[opening.rank].run]
+  Forecast.all.any(forecast => {
+    catch_if_open(season, run, forecast, opening, edit calendar)
+      < catch_if_open(season, run, forecast, opening, edit above)
+  })
 }
 
 fn cautious_catch(season: Season, rank: Size, calendar: Calendar) -> Int {
@@ -204,13 +232,15 @@ fn cautious_catch(season: Season, rank: Size, calendar: Calendar) -> Int {
 }
 
 // Adds days for a priority that has only its announced ones. They catch none of the avoided run, if
-// it can get all that it wants that way.
+// it can get all that it wants that way. One that's known to fall short gets no day whose catch a
+// lower priority would lessen, since it needs every fish.
 fn open_days(
   season: Season,
   rank: Size,
   served: [Size],
   avoided: Size?,
   edit calendar: Calendar,
+  falls_short: Bool = false,
 ) -> Standing {
   // Wanting more than the whole run has is the same as wanting all that can be spared.
   priority = season.priorities[rank]
@@ -222,12 +252,19 @@ fn open_days(
   guarded = safeguards(season, served, calendar)
   var openings = List<Opening>(), items = List<Item>()
   var closed = List<Item>(), obstacles = Map<Obstacle, Int>()
+  var above = calendar.filter(opening => opening.rank <= rank)
   for opening in possible_openings(season, rank) {
     if calendar.has(opening) { continue }
     item = try_opening(season, guarded, opening, edit calendar)
     if item.gain == 0 { continue }
     if gear_holder(season, opening, calendar) is some(holder) {
       obstacles.increment(:gear_in_use(holder))
+      closed.push(item)
+      continue
+    }
+
+    if falls_short and is_fished_below(season, opening, edit calendar, edit above) {
+      obstacles.increment(:fished_below)
       closed.push(item)
       continue
     }
@@ -282,6 +319,94 @@ fn meet_all_around(season: Season, rank: Size, avoided: Size?, before: Calendar)
   calendar
 }
 
+// One priority's turn to get its days, after all the higher ones.
+type Turn { rank: Size, weak_run: Size?, may_move: Bool }
+
+// Adds its other days, and moves the higher priorities' if that meets them all.
+fn Turn.serve(self, season: Season, edit calendar: Calendar) -> Standing {
+  standing = open_days(season, @rank, ranks_above(@rank), @weak_run, edit calendar)
+  if standing is :met or not @may_move { return standing }
+
+  // Meeting them all comes before avoiding the weak run.
+  moved = meet_all_around(season, @rank, @weak_run, calendar)
+    else meet_all_around(season, @rank, none, calendar)
+  calendar = moved else return standing
+  :met
+}
+
+// The same, but it also adds those of the lower priorities' announced days that cost this one
+// nothing that it needs. Those that come first in the list are kept first.
+fn Turn.serve_around(self, season: Season, lower: [Opening], edit calendar: Calendar) -> Standing {
+  alone = calendar
+  _ = open_announced(season, @rank, lower, edit calendar)
+  held = lower.filter(opening => calendar.has(opening))
+  standing = @serve(season, edit calendar)
+  if standing is :met or held.is_empty() { return standing }
+
+  // It's owed as much as it would get if they hadn't been announced.
+  var best = copy alone
+  var best_standing = @serve(season, edit best)
+  most = whole_fish(cautious_catch(season, @rank, best))
+  owed = min(most, season.priorities[@rank].wanted else most)
+  if @gets(season, owed, calendar) { return standing }
+
+  // They go back one at a time. If one doesn't fit, this priority tries other days.
+  var fixed = copy alone, room = Room(season, ranks_above(@rank + 1), best)
+  for opening in held {
+    if room.admit(season, opening, edit best) is not none {
+      var other = copy fixed
+      _ = other.add(opening)
+      other_standing = if best_standing is :met {
+        @serve(season, edit other)
+      } else {
+        open_days(season, @rank, ranks_above(@rank), @weak_run, edit other, falls_short: true)
+      }
+
+      if not @gets(season, owed, other) { continue }
+      best = other
+      best_standing = other_standing
+      room = Room(season, ranks_above(@rank + 1), best)
+    }
+
+    _ = fixed.add(opening)
+  }
+
+  calendar = best
+  best_standing
+}
+
+// Says whether it catches that many whole fish, and loses none that it needs to a lower priority.
+fn Turn.gets(self, season: Season, fish: Int, calendar: Calendar) -> Bool {
+  whole_fish(cautious_catch(season, @rank, calendar)) >= fish
+    and Forecast.all.all(forecast => rules.gets_share(season, @rank, forecast, calendar))
+}
+
+// Gives each priority its announced days and then its others, around the lower ones' reserved days.
+fn plan_around(season: Season, reserved: [Opening]) -> Plan {
+  weak = weak_run(season)
+  announced = season.announced_ahead()
+  var calendar = Calendar(), standings = List<Standing>(), may_move = true
+  var canceled = Map<Opening, Obstacle>()
+  for rank in 0..season.priorities.size {
+    own = announced.filter(opening => opening.rank == rank)
+    for opening, obstacle in open_announced(season, rank, own, edit calendar) {
+      canceled[opening] = obstacle
+    }
+
+    lower = reserved.filter(opening => opening.rank > rank)
+    standing = Turn { rank, weak_run: weak, may_move }.serve_around(season, lower, edit calendar)
+    calendar.retain(opening => opening.rank <= rank)
+
+    // Days are only moved while all who can still fish are met, so nobody who is short loses by it.
+    if standing is not :met and not season.is_over_for(rank) { may_move = false }
+    standings.push(standing)
+  }
+
+  // Moving days may have opened one after all.
+  canceled.retain((opening, _) => not calendar.has(opening))
+  Plan { calendar, standings, canceled }
+}
+
 pub fn propose(season: Season) -> Plan {
   claim rules.is_sound(season, result.calendar)
   claim every run in season.runs { rules.is_safe(run, run.arrivals(:cautious), result.calendar) }
@@ -292,41 +417,20 @@ pub fn propose(season: Season) -> Plan {
       (standing is :met) == rules.is_met(season, rank, :cautious, result.calendar)
     }
 
-  weak = weak_run(season)
-  var calendar = Calendar(), standings = List<Standing>(), may_move = true
-  var canceled = Map<Opening, Obstacle>()
-  announced = season.announced_ahead()
-  for rank in 0..season.priorities.size {
-    own = announced.filter(opening => opening.rank == rank)
-    for opening, obstacle in open_announced(season, rank, own, edit calendar) {
-      canceled[opening] = obstacle
-    }
-
-    var standing = open_days(season, rank, ranks_above(rank), weak, edit calendar)
-
-    if standing is not :met and may_move {
-      // Meeting them all comes before avoiding the weak run.
-      moved = meet_all_around(season, rank, weak, calendar)
-        else meet_all_around(season, rank, none, calendar)
-      if moved is some(rearranged) {
-        calendar = rearranged
-        standing = :met
-      }
-    }
-
-    // Days are only moved while all who can still fish are met, so nobody who is short loses by it.
-    if standing is not :met and not season.is_over_for(rank) { may_move = false }
-    standings.push(standing)
+  // Nobody should keep days that were chosen around one that's then canceled, so it plans again.
+  var reserved = season.announced_ahead()
+  var plan = plan_around(season, reserved)
+  while reserved.any(opening => plan.canceled.has(opening)) {
+    reserved.retain(opening => not plan.canceled.has(opening))
+    plan = plan_around(season, reserved)
   }
 
-  if not rules.allow(season, calendar) { panic("the planner broke a goal or a priority") }
-  for rank, standing in standings {
-    if (standing is :met) != rules.gets_all_wanted(season, rank, :cautious, calendar) {
+  if not rules.allow(season, plan.calendar) { panic("the planner broke a goal or a priority") }
+  for rank, standing in plan.standings {
+    if (standing is :met) != rules.gets_all_wanted(season, rank, :cautious, plan.calendar) {
       panic("the planner misjudged whether a priority is met")
     }
   }
 
-  // Moving days may have opened one after all.
-  canceled.retain((opening, _) => not calendar.has(opening))
-  Plan { calendar, standings, canceled }
+  plan
 }

@@ -391,3 +391,44 @@ test "an announced day isn't moved, even if all would then be met" {
     == Set.of([opening(0, 2), opening(0, 3), opening(1, 1)])
   expect calendar_for(announcing(source, "Elders", [1])) == Set.of([opening(0, 1), opening(0, 2)])
 }
+
+// The market has announced June 2 and 3, which halve the ceremony's 180 fish on June 4 and 5. Its
+// June 3 and 6 have 90 each.
+fn market_below(ceremony_wants: Str) -> Text {
+  announcing(small_season, "Market", [2, 3])
+    .replace(`"goal": 120`, `"goal": 0`)
+    .replace(`"gear": "gillnet"`, `"gear": "gillnet", "wanted": 0`)
+    .replace(`"wanted": 150,`, ceremony_wants)
+}
+
+test "announced days downstream give way just as far as a higher priority needs" {
+  expect canceled_in(market_below(`"wanted": 360,`)).is_empty()
+  expect canceled_in(market_below(`"wanted": 361,`)) == [(opening(1, 3), :protects(:need(0)))]
+  expect canceled_in(market_below(each(`"wanted": 451,`, `"wanted": 9999,`, "")))
+    == [(opening(1, 2), :protects(:need(0))), (opening(1, 3), :protects(:need(0)))]
+}
+
+test "a priority makes up for what another's announced day takes from its own" {
+  source = announcing(market_below(`"wanted": 180,`), "Ceremony", [4])
+  expect calendar_for(source)
+    == Set.of([opening(0, 3), opening(0, 4), opening(1, 2), opening(1, 3)])
+}
+
+test "an announced day gives up gear or spare spawners that a higher priority can't do without" {
+  expect canceled_in(announcing(one_net, "Market", [2, 3])) == [(opening(1, 3), :gear_in_use(0))]
+
+  source = announcing(one_net, "Market", [4])
+  expect canceled_in(source.replace(`"goal": 2700`, `"goal": 2800`)).is_empty()
+  expect canceled_in(source.replace(`"goal": 2700`, `"goal": 2801`))
+    == [(opening(1, 4), :protects(:goal(0)))]
+}
+
+test "a short priority doesn't cancel an announced day for part of a fish" {
+  // The ceremony's June 4 and 5 would add 0.36 of a fish to its 180.
+  source = market_below("")
+    .replace("[500, 1000, 1000, 500]", "[500, 1, 1, 500]")
+    .replace(`"goal": 1000`, `"goal": 0`)
+  plan = propose(season_file.parse(source))
+  expect plan.calendar == Set.of([opening(0, 3), opening(0, 6), opening(1, 2), opening(1, 3)])
+  expect plan.standings[0] == :limited(Map.of_pairs([(:fished_below, 2)]), true)
+}

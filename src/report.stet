@@ -267,6 +267,7 @@ fn obstacle_text(season: Season, obstacle: Obstacle) -> Text {
     :protects(:goal(run) | :whole_run(run)) => "for the {season.runs[run].name} spawning goal"
     :protects(:need(rank)) => "to leave fish for {season.priorities[rank].name}"
     :gear_in_use(rank) => "while {season.priorities[rank].name} fishes the same gear there"
+    :fished_below => "while a lower priority meets the same fish first"
   }
 }
 

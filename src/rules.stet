@@ -200,7 +200,7 @@ fn follow_own_catch(season: Season, rank: Size, forecast: Forecast, calendar: Ca
   river.follow_run(season, run, run.arrivals(forecast), calendar).caught[rank]
 }
 
-fn gets_share(season: Season, rank: Size, forecast: Forecast, calendar: Calendar) -> Bool {
+pub fn gets_share(season: Season, rank: Size, forecast: Forecast, calendar: Calendar) -> Bool {
   claim result == has_its_share(season, rank, forecast, calendar)
 
   if gets_all_wanted(season, rank, forecast, calendar) { return true }
