@@ -55,12 +55,14 @@ pub data SmallPriority {
   wanted: Count?,
   from: Day,
   days_cut: Day,
+  announced: SmallAnnounced = [],
 }
 
 pub data SmallFished { rank: ZeroToFour, day: Day, caught: [Count?; 3] }  // `caught` is by run
 
 pub type SmallDays = List<SmallDay> where it.size <= 5
 pub type SmallCounts = List<Count> where it.size <= 5
+pub type SmallAnnounced = List<Day> where it.size <= 16
 pub type SmallReaches = List<SmallReach> where 1 <= it.size <= 4
 pub type SmallRuns = List<SmallRun> where 1 <= it.size <= 3
 pub type SmallPriorities = List<SmallPriority> where it.size <= 5
@@ -77,7 +79,7 @@ pub data World {
 
 // Priorities seldom meet in a world whose every field is generated, so some worlds are made
 // crowded.
-pub type Draw = arbitrary(World) | crowded(seed: u64) | under_way(seed: u64)
+pub type Draw = arbitrary(World) | crowded(seed: u64) | under_way(seed: u64) | announced(seed: u64)
 
 pub fn Draw.world(self) -> World { @as_reported().with_possible_catches() }
 
@@ -87,6 +89,7 @@ pub fn Draw.as_reported(self) -> World {
     :arbitrary(world) => world.with_possible_days()
     :crowded(seed) => crowded_world(seed)
     :under_way(seed) => world_under_way(seed)
+    :announced(seed) => world_with_announced_days(seed)
   }
 }
 
@@ -108,12 +111,24 @@ fn world_under_way(seed: u64) -> World {
   world.with_possible_days()
 }
 
+// A crowded world, perhaps under way, whose announced days take no notice of any plan.
+fn world_with_announced_days(seed: u64) -> World {
+  var rng = random.new(seed ^ 0x5555_5555)
+  var world = if rng.chance(0.3) { world_under_way(seed) } else { crowded_world(seed) }
+  for rank in 0..world.priorities.size {
+    first = world.first_day_with_fish(rank)
+    world.priorities[rank].announced = List.filled_by(rng.below(5), _ => first + rng.below(6))
+  }
+
+  world.with_possible_days()
+}
+
 fn some_catch(edit rng: Rng) -> Count? {
   if rng.chance(0.5) { rng.below(10) } else { none }
 }
 
-// Drops the counts and the fished days that a file can't have, and puts the other fished days in
-// the order in which fish meet them.
+// Drops the counts and the fished or announced days that a file can't have, and puts the other
+// fished days in the order in which fish meet them.
 fn World.with_possible_days(self) -> World {
   var days = @fished
     .filter(entry => entry.rank < @priorities.size and entry.day < (@today else 0))
@@ -122,6 +137,11 @@ fn World.with_possible_days(self) -> World {
   var world = World { ..self, fished: days }
   for edit run in world.runs {
     run.counted.truncate(((@today else 0) - run.start).clamp(0, run.days.size))
+  }
+
+  for rank, priority in @priorities {
+    world.priorities[rank].announced =
+      Set.of(priority.announced).keys().filter(day => priority.from <= day <= priority.to())
   }
 
   world
@@ -207,11 +227,39 @@ pub fn World.reach_of(self, rank: Size) -> Int {
   @priorities[rank].reach % (@last_reach(@runs[@run_of(rank)]) + 1)
 }
 
-// Returns the season in which just the first priorities want any more. The others' fished days
-// stay.
+// Returns the day on which the first day of a priority's run passes its reach.
+pub fn World.first_day_with_fish(self, rank: Size) -> Int {
+  @runs[@run_of(rank)].start + @reaches[..@reach_of(rank) + 1].sum(reach => reach.travel_days)
+}
+
+// Returns the announced days from today on.
+pub fn World.announced(self) -> Calendar {
+  var calendar = Calendar()
+  for rank, priority in @priorities {
+    for day in priority.announced {
+      if day >= (@today else 0) { _ = calendar.add(opening_on(rank, day)) }
+    }
+  }
+
+  calendar
+}
+
+// Returns the season in which just the first priorities want any more, or have announced any. The
+// others' fished days stay.
 pub fn World.first(self, priority_count: Size) -> World {
   var world = copy self
-  for edit priority in world.priorities[priority_count..] { priority.wanted = 0 }
+  for edit priority in world.priorities[priority_count..] {
+    priority.wanted = 0
+    priority.announced = []
+  }
+
+  world
+}
+
+// The same, once a priority has its announced days and before it wants any others.
+pub fn World.before_turn_of(self, rank: Size) -> World {
+  var world = @first(rank + 1)
+  world.priorities[rank].wanted = 0
   world
 }
 
@@ -258,6 +306,7 @@ pub fn World.to_file(self) -> SeasonFile {
       wanted: priority.wanted.map(fish => fish),
       from: date(priority.from),
       to: date(priority.to()),
+      announced: priority.announced.map(day => date(day)),
     })
   }
 
@@ -404,9 +453,12 @@ pub fn World.weak_run(self) -> Size? {
     .min_by(run => F64(@swim(run, true, Calendar()).spawning / million) / F64(@runs[run].goal))
 }
 
+// The priority's announced days aren't judged.
 pub fn World.avoids_weak_run(self, rank: Size, calendar: Calendar) -> Bool {
   weak = @weak_run() else return true
-  [true, false].all(is_cautious => @swim(weak, is_cautious, calendar).caught_ahead[rank] == 0)
+  announced = @announced()
+  judged = calendar.filter(opening => opening.rank != rank or not announced.has(opening))
+  [true, false].all(is_cautious => @swim(weak, is_cautious, judged).caught_ahead[rank] == 0)
 }
 
 // Returns a priority's cautious catch, as far as it's wanted.

@@ -84,14 +84,19 @@ test "a proposal changes nothing in the past" (seed: u64) {
   }
 }
 
+fn days_above(rank: Int, calendar: Calendar) -> Calendar {
+  calendar.filter(opening => opening.rank < rank)
+}
+
 // Adds the priorities one at a time, and returns how many of them changed a higher one's days.
 fn count_fair_moves(world: World) -> Int {
   var moves = 0
   for rank in 0..world.priorities.size {
-    before = propose(world.first(rank).to_season()).calendar
+    before = propose(world.before_turn_of(rank).to_season()).calendar
     after = propose(world.first(rank + 1).to_season()).calendar
-    has_moved = after.filter(opening => opening.rank < rank) != before
+    has_moved = days_above(rank, after) != days_above(rank, before)
     if has_moved { moves += 1 }
+    expect after.has_all(before.intersection(world.announced()))
     for each_rank, priority in world.priorities[..rank + 1] {
       expect not has_moved
         or priority.to() < (world.today else 0)
@@ -163,8 +168,10 @@ fn obstacles_to(world: World, added: Opening, calendar: Calendar) -> Set<Obstacl
       if not is_met and caught < world.catch_of(rank, is_cautious, calendar) {
         _ = found.add(:protects(:need(rank)))
       }
+    }
 
-      has_the_gear = higher.gear == world.priorities[added.rank].gear
+    for rank, other in world.priorities {
+      has_the_gear = other.gear == world.priorities[added.rank].gear
         and world.reach_of(rank) == world.reach_of(added.rank)
         and calendar.has(Opening { rank, day: added.day })
       if has_the_gear { _ = found.add(:gear_in_use(rank)) }
@@ -174,35 +181,62 @@ fn obstacles_to(world: World, added: Opening, calendar: Calendar) -> Set<Obstacl
   found
 }
 
+// A lower priority's announced days may add reasons. With none, the least is also the most.
 test "each closed day with fish to catch is counted under just the reasons for it" (draw: Draw) {
   world = draw.world()
   plan = propose(world.to_season())
   for rank, priority in world.priorities {
     :limited(closed_days, _) = plan.standings[rank] else continue
-    calendar = plan.calendar.filter(opening => opening.rank <= rank)
-    var counts = Map<Obstacle, Int>()
+    calendar = days_above(rank + 1, plan.calendar)
+    around = calendar.union(plan.calendar.intersection(world.announced()))
+    var least = Map<Obstacle, Int>(), most = Map<Obstacle, Int>()
     for day in world.first_day_left(rank)..=priority.to() {
       added = opening_on(rank, day)
-      opened = Set.of(calendar.keys() + [added])
-      if world.catch_of(rank, true, opened) == world.catch_of(rank, true, calendar) { continue }
+      gains = gains_by(world, added, calendar)
+      if gains[0] == 0 { continue }
       obstacles = obstacles_to(world, added, calendar)
-      expect not obstacles.is_empty()
-      for obstacle in obstacles { counts.increment(obstacle) }
+      gains_around = gains_by(world, added, around)
+      var all = obstacles.union(obstacles_to(world, added, around))
+      if gains_around != gains { _ = all.add(:fished_below) }
+      expect not all.is_empty()
+      for obstacle in all { most.increment(obstacle) }
+      if gains_around[0] == 0 { continue }
+      for obstacle in obstacles.intersection(obstacles_to(world, added, around)) {
+        least.increment(obstacle)
+      }
     }
 
-    expect closed_days == counts
+    for obstacle in closed_days.keys() + most.keys() {
+      expect (least.get(obstacle) else 0)
+        <= (closed_days.get(obstacle) else 0)
+        <= (most.get(obstacle) else 0)
+    }
   }
+}
+
+// Returns what an opening would add to its priority's cautious and expected catch.
+fn gains_by(world: World, added: Opening, calendar: Calendar) -> List<Int> {
+  opened = Set.of(calendar.keys() + [added])
+  [true, false].map(is_cautious => {
+    world.catch_of(added.rank, is_cautious, opened)
+      - world.catch_of(added.rank, is_cautious, calendar)
+  })
 }
 
 // Returns the higher priorities' calendar with each choice of this one's days. Its run passes on at
 // most five days, so there are 32.
 fn every_choice(world: World, rank: Size, higher: Calendar) -> List<Calendar> {
-  first_day = world.runs[world.run_of(rank)].start
-    + world.reaches[..world.reach_of(rank) + 1].sum(reach => reach.travel_days)
+  first_day = world.first_day_with_fish(rank)
   List.filled_by(32, days => {
     chosen = [0, 1, 2, 3, 4].filter(i => ((days >> i) & 1) == 1)
     Set.of(higher.keys() + chosen.map(i => opening_on(rank, first_day + i)))
   })
+}
+
+// Returns the higher priorities' days and this one's announced ones, with none of the lower ones'.
+fn fixed_for(world: World, rank: Size, calendar: Calendar) -> Calendar {
+  announced = days_above(rank + 1, calendar).intersection(world.announced())
+  days_above(rank, calendar).union(announced)
 }
 
 test "a priority is only left short if no choice of its days catches more" (draw: Draw) {
@@ -214,7 +248,7 @@ test "a priority is only left short if no choice of its days catches more" (draw
     expect is_met == (plan.standings[rank] is :met)
     if is_met { continue }
 
-    for other in every_choice(world, rank, plan.calendar.filter(opening => opening.rank < rank)) {
+    for other in every_choice(world, rank, fixed_for(world, rank, plan.calendar)) {
       if world.catch_of(rank, true, other) / million > caught { expect not world.is_sound(other) }
     }
   }
@@ -311,10 +345,11 @@ fn is_met_without_weak_run(world: World, rank: Size, calendar: Calendar) -> Bool
 fn count_detours(world: World) -> Int {
   season = world.to_season()
   expect weak_run(season) == world.weak_run()
-  var detours = 0, before = Calendar()
+  var detours = 0
   for rank in 0..world.priorities.size {
+    before = propose(world.before_turn_of(rank).to_season()).calendar
     after = propose(world.first(rank + 1).to_season()).calendar
-    has_moved = after.filter(opening => opening.rank < rank) != before
+    has_moved = days_above(rank, after) != days_above(rank, before)
     var heedless = copy before
     _ = open_days(season, rank, ranks_above(rank), none, edit heedless)
 
@@ -331,8 +366,6 @@ fn count_detours(world: World) -> Int {
     for each_rank in 0..=rank {
       expect world.wanted_catch(each_rank, after) >= world.wanted_catch(each_rank, heedless)
     }
-
-    before = after
   }
 
   detours
@@ -431,4 +464,55 @@ test "a short priority doesn't cancel an announced day for part of a fish" {
   plan = propose(season_file.parse(source))
   expect plan.calendar == Set.of([opening(0, 3), opening(0, 6), opening(1, 2), opening(1, 3)])
   expect plan.standings[0] == :limited(Map.of_pairs([(:fished_below, 2)]), true)
+}
+
+// Checks rules 10 and 11 of NOTES.md by the model, and returns how many days were canceled.
+fn count_canceled(world: World) -> Int {
+  season = world.to_season()
+  plan = propose(season)
+  announced = world.announced()
+  expect world.is_sound(plan.calendar)
+  expect Set.of(plan.canceled.keys()) == announced.difference(plan.calendar)
+  for closed, _ in plan.canceled {
+    // It isn't closed for the sake of that priority's other days, or of a lower one's days.
+    fixed = fixed_for(world, closed.rank, plan.calendar)
+    expect not world.is_sound(Set.of(fixed.keys() + [closed]))
+  }
+
+  for rank, priority in world.priorities {
+    wanted = priority.wanted else continue
+    without_others = plan.calendar.filter(opening => opening.rank != rank or announced.has(opening))
+    if world.catch_of(rank, true, without_others) >= wanted * million {
+      expect plan.calendar == without_others
+    }
+  }
+
+  plan.canceled.size
+}
+
+test "an announced day is closed only for a rule, and a priority that they meet gets no more" (
+  draw: Draw,
+) {
+  _ = count_canceled(draw.world())
+}
+
+test "announced days do clash with the rules in crowded seasons" {
+  var canceled = 0
+  for seed in 0..1000 {
+    canceled += count_canceled(Draw.announced(u64(seed)).world())
+  }
+
+  expect canceled >= 100
+}
+
+test "announcing a whole proposal and planning again loses none of its days" (draw: Draw) {
+  var world = draw.world()
+  proposed = propose(world.to_season()).calendar
+  for rank, edit priority in world.priorities {
+    priority.announced = proposed.keys()
+      .filter(opening => opening.rank == rank)
+      .map(opening => opening.day - opening_on(rank, 0).day)
+  }
+
+  expect propose(world.to_season()).calendar.has_all(proposed)
 }

@@ -65,7 +65,8 @@ test "a note that no other day has fish is true of each forecast that it covers"
     note = standing_note(season, rank, 0, plan.standings[rank])
     if not note.contains("no other day") { continue }
 
-    calendar = plan.calendar.filter(opening => opening.rank <= rank)
+    announced = world.announced()
+    calendar = plan.calendar.filter(opening => opening.rank <= rank or announced.has(opening))
     for is_cautious in [true, false] {
       if not is_cautious and note.contains("under the cautious forecast") { continue }
       caught = world.catch_of(rank, is_cautious, calendar)

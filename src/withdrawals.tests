@@ -146,6 +146,12 @@ fn gains_by_closing(season: Season, calendar: Calendar, closed: Opening) -> List
 // The first run that tells two days apart decides, and otherwise the later goes first. Gains within
 // 0.001% are the same, and those more than 0.1% apart aren't. In between, either order will do.
 fn may_go_before(season: Season, calendar: Calendar, first: Opening, second: Opening) -> Bool {
+  if season.is_announced(first) {
+    return season.is_announced(second) and first.day > second.day
+  }
+
+  if season.is_announced(second) { return true }
+
   others = gains_by_closing(season, calendar, second)
   for at, gain in gains_by_closing(season, calendar, first) {
     if (gain - others[at]).abs() > gain * 0.00001 { return others[at] <= gain * 1.001 }
