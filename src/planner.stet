@@ -409,6 +409,10 @@ fn plan_around(season: Season, reserved: [Opening]) -> Plan {
 
 pub fn propose(season: Season) -> Plan {
   claim rules.is_sound(season, result.calendar)
+  claim every rank in 0..season.priorities.size {
+    rules.needs_its_other_days(season, rank, result.calendar)
+  }
+
   claim every run in season.runs { rules.is_safe(run, run.arrivals(:cautious), result.calendar) }
 
   // A priority that's short is never passed off as met, nor one that's met as short.
@@ -430,6 +434,10 @@ pub fn propose(season: Season) -> Plan {
     if (standing is :met) != rules.gets_all_wanted(season, rank, :cautious, plan.calendar) {
       panic("the planner misjudged whether a priority is met")
     }
+  }
+
+  if not rules.other_days_are_needed(season, plan.calendar) {
+    panic("the planner gave more days to a priority that was met")
   }
 
   plan

@@ -220,3 +220,23 @@ pub fn gets_share(season: Season, rank: Size, forecast: Forecast, calendar: Cale
 
   follow_own_catch(season, rank, forecast, calendar) >= most
 }
+
+// Rule 11 of NOTES.md. `fixed` is the calendar without the priority's unannounced days.
+pub spec fn needs_its_other_days(season: Season, rank: Int, calendar: Calendar) -> Bool {
+  fixed = calendar.filter(opening => opening.rank != rank or season.is_announced(opening))
+  fixed.size == calendar.size or not is_met(season, rank, :cautious, fixed)
+}
+
+pub fn other_days_are_needed(season: Season, calendar: Calendar) -> Bool {
+  claim result
+    == every rank in 0..season.priorities.size { needs_its_other_days(season, rank, calendar) }
+
+  for rank in 0..season.priorities.size {
+    fixed = calendar.filter(opening => opening.rank != rank or season.is_announced(opening))
+    if fixed.size != calendar.size and gets_all_wanted(season, rank, :cautious, fixed) {
+      return false
+    }
+  }
+
+  true
+}

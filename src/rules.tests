@@ -1,6 +1,8 @@
 import ./model { Day, Draw, ZeroToFour, opening_on }
 import ./planner
-import ./samples { chinook_that_may_recover, doomed_chinook, opening, small_season, under_way }
+import ./samples {
+  announcing, chinook_that_may_recover, doomed_chinook, opening, small_season, under_way,
+}
 import ./season { Opening }
 import ./season_file
 
@@ -52,6 +54,14 @@ test "two priorities may share a reach's day only with different gear" {
     small_season.replace(`"reach": "Mouth"`, `"reach": "Falls"`).replace(`"goal": 120`, `"goal": 0`)
   expect allows(both, one_reach)
   expect not allows(both, one_reach.replace(`"gear": "gillnet"`, `"gear": "dip net"`))
+}
+
+test "a priority needs other days only if its announced ones fall short in that calendar" {
+  // The ceremony's June 4 gives it 180 fish, or 90 after the market's June 2.
+  season = season_file.parse(announcing(small_season, "Ceremony", [4, 9]))
+  expect other_days_are_needed(season, Set.of([opening(0, 4), opening(0, 9)]))
+  expect not other_days_are_needed(season, Set.of([opening(0, 4), opening(0, 5)]))
+  expect other_days_are_needed(season, Set.of([opening(0, 4), opening(0, 5), opening(1, 2)]))
 }
 
 test "the rules agree with the model's" (draw: Draw, openings: List<(ZeroToFour, Day)>) {
