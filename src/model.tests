@@ -244,6 +244,18 @@ pub fn World.announced(self) -> Calendar {
   calendar
 }
 
+// Returns the season with just these announced days.
+pub fn World.announcing(self, days: Calendar) -> World {
+  var world = copy self
+  for rank, edit priority in world.priorities {
+    priority.announced = days.keys()
+      .filter(opening => opening.rank == rank)
+      .map(opening => opening.day - opening_on(rank, 0).day)
+  }
+
+  world
+}
+
 // Returns the season in which just the first priorities want any more, or have announced any. The
 // others' fished days stay.
 pub fn World.first(self, priority_count: Size) -> World {

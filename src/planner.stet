@@ -388,7 +388,10 @@ fn plan_around(season: Season, reserved: [Opening]) -> Plan {
   var calendar = Calendar(), standings = List<Standing>(), may_move = true
   var canceled = Map<Opening, Obstacle>()
   for rank in 0..season.priorities.size {
-    own = announced.filter(opening => opening.rank == rank)
+    // Its days that aren't reserved may still fit, but don't push out those that are.
+    own = announced
+      .filter(opening => opening.rank == rank)
+      .sorted_by(opening => not reserved.has(opening))
     for opening, obstacle in open_announced(season, rank, own, edit calendar) {
       canceled[opening] = obstacle
     }
@@ -407,6 +410,50 @@ fn plan_around(season: Season, reserved: [Opening]) -> Plan {
   Plan { calendar, standings, canceled }
 }
 
+// Nobody should keep days that were chosen around one that's then canceled, so this plans again.
+fn settle(season: Season, take reserved: List<Opening>) -> Plan {
+  loop {
+    plan = plan_around(season, reserved)
+    if not reserved.any(opening => plan.canceled.has(opening)) { return plan }
+    reserved.retain(opening => not plan.canceled.has(opening))
+  }
+}
+
+// Enough to plan a season of a few months hundreds of times, and a large year-long one once.
+const steps_for_retries = 20_000_000
+
+// A day may have been crowded out by one that was canceled later, so each gets another chance.
+fn keep_announced(season: Season) -> Plan {
+  announced = season.announced_ahead()
+  var plan = settle(season, announced)
+  var waiting = worth_retrying(season, plan), steps_left = steps_for_retries
+  steps = season.priorities.size * season.runs.sum(run => run.cautious.size * run.route.size)
+  while not waiting.is_empty() and steps_left >= steps {
+    steps_left -= steps
+    retried = waiting.remove(0)
+    days = announced.filter(opening => opening == retried or plan.calendar.has(opening))
+    other = settle(season, days)
+    if days.all(opening => other.calendar.has(opening)) {
+      plan = other
+      waiting = worth_retrying(season, plan)
+    }
+  }
+
+  plan
+}
+
+// Returns the canceled days that the goals and the gear allow beside the other announced ones.
+fn worth_retrying(season: Season, plan: Plan) -> List<Opening> {
+  if plan.canceled.is_empty() { return [] }
+
+  kept = plan.calendar.filter(opening => season.is_announced(opening))
+  room = Room(season, [], kept)
+  plan.canceled.keys().filter(opening => {
+    var its_room = copy room, calendar = copy kept
+    its_room.admit(season, opening, edit calendar) is none
+  })
+}
+
 pub fn propose(season: Season) -> Plan {
   claim rules.is_sound(season, result.calendar)
   claim every rank in 0..season.priorities.size {
@@ -421,14 +468,7 @@ pub fn propose(season: Season) -> Plan {
       (standing is :met) == rules.is_met(season, rank, :cautious, result.calendar)
     }
 
-  // Nobody should keep days that were chosen around one that's then canceled, so it plans again.
-  var reserved = season.announced_ahead()
-  var plan = plan_around(season, reserved)
-  while reserved.any(opening => plan.canceled.has(opening)) {
-    reserved.retain(opening => not plan.canceled.has(opening))
-    plan = plan_around(season, reserved)
-  }
-
+  plan = keep_announced(season)
   if not rules.allow(season, plan.calendar) { panic("the planner broke a goal or a priority") }
   for rank, standing in plan.standings {
     if (standing is :met) != rules.gets_all_wanted(season, rank, :cautious, plan.calendar) {

@@ -505,14 +505,21 @@ test "announced days do clash with the rules in crowded seasons" {
   expect canceled >= 100
 }
 
-test "announcing a whole proposal and planning again loses none of its days" (draw: Draw) {
-  var world = draw.world()
-  proposed = propose(world.to_season()).calendar
-  for rank, edit priority in world.priorities {
-    priority.announced = proposed.keys()
-      .filter(opening => opening.rank == rank)
-      .map(opening => opening.day - opening_on(rank, 0).day)
+// Few seasons have such a day, so some that do are listed. The search isn't exhaustive: a retry can
+// make room for a higher priority's canceled day, which crowds it out again, as with seed 56718.
+test "a day that was crowded out by one that's canceled later is opened after all" {
+  for seed in List.filled_by(500, seed => seed) + [4016, 6482, 9037, 12324, 13378, 14243] {
+    world = Draw.announced(u64(seed)).world()
+    plan = propose(world.to_season())
+    for closed, _ in plan.canceled {
+      days = Set.of(plan.calendar.intersection(world.announced()).keys() + [closed])
+      expect not propose(world.announcing(days).to_season()).canceled.is_empty()
+    }
   }
+}
 
-  expect propose(world.to_season()).calendar.has_all(proposed)
+test "announcing a whole proposal and planning again loses none of its days" (draw: Draw) {
+  world = draw.world()
+  proposed = propose(world.to_season()).calendar
+  expect propose(world.announcing(proposed).to_season()).calendar.has_all(proposed)
 }
