@@ -144,7 +144,8 @@ fn count_warnings(season: Season) -> Text {
 
 fn announcement_warnings(season: Season, plan: Plan) -> Text {
   var text = ""
-  for opening, obstacle in plan.canceled {
+  for opening in season.announced_ahead() {
+    obstacle = plan.canceled.get(opening) else continue
     date = Date.from_day_number(opening.day)
     text.add(
       "WARNING: {date} was announced for {season.priorities[opening.rank].name}, "

@@ -1,7 +1,8 @@
 #!/usr/bin/env python3
-# Plans three year-long seasons on a long river with the built program, one of them half over. For
-# each, it reads the calendar that's printed, follows the fish itself from the season file, and checks
-# the rules of NOTES.md and the figures in each table.
+# Plans four year-long seasons on a long river with the built program, one of them half over and one
+# with announced days. For each, it reads the calendar that's printed, follows the fish itself from the
+# season file, and checks the rules of NOTES.md and the figures in each table.
+import copy
 import datetime
 import functools
 import json
@@ -86,6 +87,17 @@ def season_under_way():
     return season
 
 
+# Staff announced the first 150 openings of a plan, and then the cautious forecasts fell by a tenth.
+def season_with_bad_news(season):
+    season = copy.deepcopy(season)
+    for rank, day in list(read_calendar(River(season), plan_for(season)))[:150]:
+        date = datetime.date.fromordinal(day)
+        season["priorities"][rank].setdefault("announced", []).insert(0, str(date))
+    for run in season["runs"][1:]:
+        run["cautious"] = [fish * 9 // 10 for fish in run["cautious"]]
+    return season
+
+
 def date_of(text, days_later=0):
     return datetime.date.fromisoformat(text) + datetime.timedelta(days_later)
 
@@ -110,6 +122,8 @@ class River:
         self.today = day_of(season.get("today", "0001-01-01"))
         self.fished = {(int(entry["priority"].removeprefix("priority")), day_of(entry["date"])):
                        entry.get("caught", {}) for entry in season.get("fished", [])}
+        self.announced = {(rank, day_of(date)) for rank, priority in enumerate(self.priorities)
+                          for date in priority.get("announced", []) if day_of(date) >= self.today}
         self.ranks_in, self.days_to, days = {}, {}, 0
         for reach in self.reaches:
             days += reach["travel_days"]
@@ -187,6 +201,15 @@ def check_fished(river, plan):
         for rank, priority in enumerate(river.priorities)]
 
 
+def check_announced(river, plan, calendar):
+    warned = re.findall(r"^WARNING: (\S+) was announced for priority(\d+)", plan, re.MULTILINE)
+    assert [(int(rank), day_of(date)) for date, rank in warned] == sorted(river.announced - calendar)
+    for rank, priority in enumerate(river.priorities):
+        others = {opening for opening in calendar - river.announced if opening[0] == rank}
+        if others and priority["wanted"] is not None:
+            assert river.own_catch(rank, "cautious", calendar - others) < priority["wanted"] * MILLION
+
+
 def check_runs(river, plan, calendar):
     accounts = {(name, forecast): list(map(int, counts))
                 for name, forecast, *counts in table(plan, "Run +Forecast")}
@@ -228,7 +251,7 @@ def check_warnings(river, plan, calendar):
         if count < forecast:
             expected.append(f"WARNING: the count of {name} so far is {count:,}, "
                             f"against a cautious forecast of {forecast:,}.")
-    assert re.findall(r"^WARNING: (?!\S+ misses).*", plan, re.MULTILINE) == expected
+    assert re.findall(r"^WARNING: (?!\S+ misses|\S+ was announced).*", plan, re.MULTILINE) == expected
 
 
 def check_priorities(river, plan, shown):
@@ -303,6 +326,9 @@ def check_withdrawals(river, plan, calendar):
     order = [(int(row[3].removeprefix("priority")), day_of(row[1])) for row in rows]
     assert sorted(order) == sorted(calendar)
     assert all(earlier[0] >= later[0] for earlier, later in zip(order, order[1:]))
+    for earlier, later in zip(order, order[1:]):
+        if earlier[0] == later[0] and earlier in river.announced:
+            assert later in river.announced and later[1] < earlier[1], later
     for number, (row, (rank, _)) in enumerate(zip(rows, order), 1):
         assert (row[0], row[2]) == (str(number), river.priorities[rank]["reach"]), row
 
@@ -348,12 +374,17 @@ def check_reliefs(river, plan, order):
             assert count == 0 or catch_after(count - 1) < target, (name, cell)
 
 
+def plan_for(season):
+    return subprocess.run([os.environ["PROGRAM"], "-"], input=json.dumps(season), text=True,
+                          stdout=subprocess.PIPE, check=True, timeout=60).stdout
+
+
 def check(season):
     """Returns the plan, and how many priorities get less than they'd take."""
-    plan = subprocess.run([os.environ["PROGRAM"], "-"], input=json.dumps(season), text=True,
-                          stdout=subprocess.PIPE, check=True, timeout=60).stdout
+    plan = plan_for(season)
     river = River(season)
     shown = read_calendar(river, plan)
+    check_announced(river, plan, set(shown))
     check_runs(river, plan, shown)
     if "today" in season:
         check_fished(river, plan)
@@ -365,10 +396,12 @@ def check(season):
 
 if __name__ == "__main__":
     seasons = [ordinary_season(), hard_season(), season_under_way()]
+    seasons.append(season_with_bad_news(seasons[0]))
     with multiprocessing.Pool(len(seasons)) as pool:
         results = pool.map(check, seasons)
-    for season, has_warning, (plan, short_count) in zip(seasons, [False, True, False], results):
-        assert ("even with no" in plan) == has_warning
+    for season, (plan, short_count) in zip(seasons, results):
+        assert ("even with no" in plan) == (season is seasons[1])
+        assert ("was announced" in plan) == (season is seasons[3])
         assert ("the count of" in plan) == ("today" in season)
 
         # It's only a test of the priorities if they really get in each other's way.
