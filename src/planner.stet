@@ -383,6 +383,8 @@ fn Turn.gets(self, season: Season, fish: Int, calendar: Calendar) -> Bool {
 
 // Gives each priority its announced days and then its others, around the lower ones' reserved days.
 fn plan_around(season: Season, reserved: [Opening]) -> Plan {
+  claim result.standings.size == season.priorities.size
+
   weak = weak_run(season)
   announced = season.announced_ahead()
   var calendar = Calendar(), standings = List<Standing>(), may_move = true
@@ -412,6 +414,8 @@ fn plan_around(season: Season, reserved: [Opening]) -> Plan {
 
 // Nobody should keep days that were chosen around one that's then canceled, so this plans again.
 fn settle(season: Season, take reserved: List<Opening>) -> Plan {
+  claim result.standings.size == season.priorities.size
+
   loop {
     plan = plan_around(season, reserved)
     if not reserved.any(opening => plan.canceled.has(opening)) { return plan }
@@ -424,6 +428,8 @@ const steps_for_retries = 20_000_000
 
 // A day may have been crowded out by one that was canceled later, so each gets another chance.
 fn keep_announced(season: Season) -> Plan {
+  claim result.standings.size == season.priorities.size
+
   announced = season.announced_ahead()
   var plan = settle(season, announced)
   var waiting = worth_retrying(season, plan), steps_left = steps_for_retries
@@ -468,16 +474,26 @@ pub fn propose(season: Season) -> Plan {
       (standing is :met) == rules.is_met(season, rank, :cautious, result.calendar)
     }
 
+  // An announced day that's still ahead is either open or listed as canceled.
+  claim every opening in season.announced_ahead() {
+    result.calendar.has(opening) != result.canceled.has(opening)
+  }
+
   plan = keep_announced(season)
+  if season.announced_ahead()
+      .any(opening => plan.calendar.has(opening) == plan.canceled.has(opening)) {
+    panic("the planner lost track of an announced day")
+  }
+
   if not rules.allow(season, plan.calendar) { panic("the planner broke a goal or a priority") }
   for rank, standing in plan.standings {
     if (standing is :met) != rules.gets_all_wanted(season, rank, :cautious, plan.calendar) {
       panic("the planner misjudged whether a priority is met")
     }
-  }
 
-  if not rules.other_days_are_needed(season, plan.calendar) {
-    panic("the planner gave more days to a priority that was met")
+    if not rules.is_owed_its_other_days(season, rank, plan.calendar) {
+      panic("the planner gave more days to a priority that was met")
+    }
   }
 
   plan

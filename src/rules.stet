@@ -221,22 +221,24 @@ pub fn gets_share(season: Season, rank: Size, forecast: Forecast, calendar: Cale
   follow_own_catch(season, rank, forecast, calendar) >= most
 }
 
-// Rule 11 of NOTES.md. `fixed` is the calendar without the priority's unannounced days.
+// Rule 11 of NOTES.md.
 pub spec fn needs_its_other_days(season: Season, rank: Int, calendar: Calendar) -> Bool {
-  fixed = calendar.filter(opening => opening.rank != rank or season.is_announced(opening))
-  fixed.size == calendar.size or not is_met(season, rank, :cautious, fixed)
+  (every opening in calendar { opening.rank != rank or season.is_announced(opening) })
+    or not is_met(season, rank, :cautious, without_other_days(season, rank, calendar))
 }
 
-pub fn other_days_are_needed(season: Season, calendar: Calendar) -> Bool {
-  claim result
-    == every rank in 0..season.priorities.size { needs_its_other_days(season, rank, calendar) }
-
-  for rank in 0..season.priorities.size {
-    fixed = calendar.filter(opening => opening.rank != rank or season.is_announced(opening))
-    if fixed.size != calendar.size and gets_all_wanted(season, rank, :cautious, fixed) {
-      return false
-    }
+pub fn without_other_days(season: Season, rank: Int, calendar: Calendar) -> Calendar {
+  claim every opening: Opening {
+    result.has(opening)
+      == (calendar.has(opening) and (opening.rank != rank or season.is_announced(opening)))
   }
 
-  true
+  calendar.filter(opening => opening.rank != rank or season.is_announced(opening))
+}
+
+pub fn is_owed_its_other_days(season: Season, rank: Size, calendar: Calendar) -> Bool {
+  claim result == needs_its_other_days(season, rank, calendar)
+
+  calendar.all(opening => opening.rank != rank or season.is_announced(opening))
+    or not gets_all_wanted(season, rank, :cautious, without_other_days(season, rank, calendar))
 }

@@ -59,9 +59,9 @@ test "two priorities may share a reach's day only with different gear" {
 test "a priority needs other days only if its announced ones fall short in that calendar" {
   // The ceremony's June 4 gives it 180 fish, or 90 after the market's June 2.
   season = season_file.parse(announcing(small_season, "Ceremony", [4, 9]))
-  expect other_days_are_needed(season, Set.of([opening(0, 4), opening(0, 9)]))
-  expect not other_days_are_needed(season, Set.of([opening(0, 4), opening(0, 5)]))
-  expect other_days_are_needed(season, Set.of([opening(0, 4), opening(0, 5), opening(1, 2)]))
+  expect is_owed_its_other_days(season, 0, Set.of([opening(0, 4), opening(0, 9)]))
+  expect not is_owed_its_other_days(season, 0, Set.of([opening(0, 4), opening(0, 5)]))
+  expect is_owed_its_other_days(season, 0, Set.of([opening(0, 4), opening(0, 5), opening(1, 2)]))
 }
 
 test "the rules agree with the model's" (draw: Draw, openings: List<(ZeroToFour, Day)>) {

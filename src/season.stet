@@ -102,15 +102,31 @@ pub fn Season.is_announced(self, opening: Opening) -> Bool {
 
 // Returns the announced days from today on, by priority and then by date.
 pub fn Season.announced_ahead(self) -> List<Opening> {
+  claim every opening: Opening {
+    result.has(opening)
+      == (@is_announced(opening) and not (@today is some(today) and opening.day < today))
+  }
+
   var openings = List<Opening>()
   for rank, priority in @priorities {
-    for day in priority.announced.sorted() {
-      if @today is some(today) and day < today { continue }
+    invariant every opening: Opening {
+      openings.has(opening) == (opening.rank < rank and @is_announced(opening))
+    }
+
+    days = priority.announced.sorted()
+    spec higher = openings
+    for at, day in days {
+      invariant every opening: Opening {
+        openings.has(opening)
+          == (higher.has(opening) or (opening.rank == rank and days[..at].has(opening.day)))
+      }
+
       openings.push(Opening { rank, day })
     }
   }
 
-  openings
+  today = @today else return openings
+  openings.filter(opening => opening.day >= today)
 }
 
 pub fn Season.is_over_for(self, rank: Size) -> Bool {

@@ -23,8 +23,9 @@ pub fn order(season: Season, calendar: Calendar) -> List<Opening> {
   calendar.keys()
     .sorted_by(opening => {
       is_other = not season.is_announced(opening)
-      (opening.rank, is_other, if is_other { hardness[opening] } else { List<Int>() }, opening.day)
+      (is_other, if is_other { hardness[opening] } else { List<Int>() }, opening.day)
     })
+    .sorted_by(opening => opening.rank)
     .reversed()
 }
 
