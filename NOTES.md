@@ -56,6 +56,8 @@
   earlier. A later one that still fits is kept. That goes for two that announce the same gear, too.
 - A lower priority's announced day gives way only if no days are found around it that give a higher
   one its `wanted`, or else as many whole fish as without it, none of them lessened by it.
+  Closed days then get another try beside those that were kept, but in a large season only the first
+  few do.
 - Whether its announced days meet a priority goes by what they catch in the finished plan. So it may
   get other days if a higher priority, or another's announced day, takes some of their fish first.
   Days aren't moved at the cost of one that its fished and announced days meet.
