@@ -87,3 +87,71 @@ README.md or NOTES.md names each of these, and each could hurt.
 - **Bad news is slow to plan in a large season.** test/large.py's ordinary year, with its whole plan
   announced, took 1 s. With the strong runs' cautious forecasts 5% lower it took 88 s, with four plans
   running at once. Seasons of 90 to 150 days took up to 20 s, against 0.1 s with nothing announced.
+
+## 2027-01-08, at 805061a
+The review above is mostly of announced days, so this one is of seasons without them. **It found no
+new bug.** The code hasn't changed, so the four above still stand.
+
+**Tried,** with the built program:
+- 60,000 small drawn seasons, half of them under way, against a separate model of the river. No plan
+  broke a goal or a priority, and no short priority had a better set of days beside the higher ones'.
+- 1,000 seasons of 30 to 90 days, each followed as planned and planned again on up to six later dates.
+- 1,000 seasons with counts and reported catches, with their tables and warnings checked by
+  test/large.py's model. All agreed.
+- 20,000 seasons with up to a trillion fish, and shares of 0.000001 and 0.999999. None panicked.
+- 35 searches that were cut short. A random search of mine beat five of them, by 6% at most.
+- 108 large seasons, up to a year with 12 runs, 20 reaches and 100 priorities. The slowest took 11 s.
+- A byte order mark, CRLF, UTF-16, exponents, nulls, a misspelled field and a run given twice in
+  `caught`. Each was accepted or refused sensibly.
+
+### For the owner to decide, worst first
+README.md or NOTES.md allows each of these, but each could hurt. The inputs are changes to the first
+review's season, written the same way, with only the priorities named and nothing announced.
+
+**1. Counting an early run adds fish that don't exist, and its goal is missed with no warning.**
+Counts replace the past days and the rest of the forecast stays, so the early fish are there twice.
+Only low counts are warned of. Rule 7 of NOTES.md promises that a run with no warning meets its goal
+"even up to three days early or late". That holds only for its uncounted days.
+- Input: forecast `[0, 1000, 1000, 1000]`, goal 2900, and Ceremony wants 1000 on the 10th to 13th. The
+  same 3,000 fish come a day early, so `today` is the 11th and `counted` is `[1000]`.
+- Got: the 11th to 13th are all opened, with 4,000 arriving and no warning. If they're fished, 2,800
+  spawn. Without the count it opens one day, which keeps the goal.
+- Likewise in examples/season.json, with no `wanted` for Market and `today` the 14th. Start Spring
+  Chinook's forecasts on the 8th with two days of 0, and count `[9, 12, 16, 20, 24, 27]`, which is the
+  cautious run two days early. The plan shows 283 spawners and no warning. It leaves 246 of a goal of 275.
+- Should high counts be warned of, where the goal would be missed if the run is only early?
+
+**2. Planning again with no news can take all of a priority's catch.** README.md says that it doesn't
+try every calendar, but here it misses its own of the day before.
+- Input: forecast `[400, 900, 900, 1000]`. Ceremony wants 130 on the 10th to 13th, Elders 90 on the 10th
+  to 11th, and Market 90 on the 12th. All are met, with Ceremony on the 10th and 13th. Now set `today`
+  to the 11th, and enter Ceremony's 10th as fished.
+- Got: Ceremony takes the 12th, the 13th goes unused, and Market falls from 90 fish to 0. Announcing
+  the first plan's days prevents it.
+- Of the 1,000 longer seasons, 150 met everyone at first. Four of those later left somebody short, by up
+  to 981 fish, though the first plan's remaining days still met them all.
+- A first plan can miss an easy calendar too. With 100 wanted by each, Ceremony on the 10th to 12th,
+  Elders on the 10th to 11th and Market on the 10th, Market gets nothing and the 12th goes unused.
+- Should it search harder for a calendar that meets everyone?
+
+**3. A fished day with the wrong year takes no fish, so they're spent twice.** It would be refused with
+a catch above 0, but with no `caught` it passes.
+- Input: forecast `[1000, 1000]`, goal 1900, and Ceremony wants 200 on the 10th to 11th. `today` is the
+  11th, and Ceremony's fished 10th is entered as 2026-06-10.
+- Got: the 11th is opened with no warning, so 1,800 really spawn. With the right year it stays closed.
+- Should a fished day that meets no run's forecast be warned of, as a wrong `first_day` is?
+
+**4. Moving days for two priorities can put a third on the weak run, though it's in nobody's way.**
+NOTES.md says that a move is tried again "with none of them avoiding it". It was rare in drawn seasons.
+- Input: forecast `[1000, 500, 500, 200, 1000, 500, 500]`. Add Chinook from the 10th, with
+  `[100, 0, 0, 10, 0, 10, 10]`, a goal of 60 and a rate of 0.1. Ceremony wants 100 on the 10th to 12th,
+  Elders 150 on the 13th to 16th, and Market 50 on the 14th to 15th.
+- Got: Ceremony fishes the 10th, and 12 Chinook are caught in all. With Ceremony on the 11th and 12th,
+  and the others' days the same, all are still met and 2 are caught.
+- Should a priority keep avoiding the weak run where that costs the others nothing?
+
+**5. A run that's one day off can leave a higher priority short while Market fishes.** README.md says
+that the warning on timing doesn't check catches.
+- Input: examples/season.json's plan, with the cautious Summer Chinook a day early.
+- Got: no warning of it, and Elders catch 214 of their 250. With Market closed they'd catch 257.
+- Should that warning cover the priorities, as the low-run advice does?
