@@ -275,6 +275,24 @@ pub fn World.before_turn_of(self, rank: Size) -> World {
   world
 }
 
+// Returns how many more fish were counted than the cautious forecast had for those days.
+pub fn SmallRun.excess(self) -> Int {
+  @counted.sum() - @days[..@counted.size].sum(day => day.cautious)
+}
+
+// Returns the season in which each fish of a run's excess is the last of its forecast, come early.
+pub fn World.only_early(self) -> World {
+  var world = copy self
+  for edit run in world.runs {
+    for _ in 0..run.excess() {
+      last = run.days.find_last_where(day => day.cautious > 0) else break
+      if last >= run.counted.size { run.days[last].cautious -= 1 }
+    }
+  }
+
+  world
+}
+
 pub fn World.to_season(self) -> Season {
   @to_file().to_season() catch e { panic("a small season was refused: {e.message}") }
 }

@@ -1,4 +1,4 @@
-import ./model { Draw, opening_on }
+import ./model { Draw, World, million, opening_on }
 import ./samples {
   announcing, chinook_that_may_recover, doomed_chinook, small_season, under_way, with_counts,
 }
@@ -112,6 +112,45 @@ test "warnings on counts come last, in the runs' order" {
       + "WARNING: the count of Sockeye so far is 499, against a cautious forecast of 500.\n"
       + "WARNING: the count of Chinook so far is 0, against a cautious forecast of 100.\n\n"
   )
+}
+
+// Checks the warnings by the model, and returns how many are of a count that's ahead.
+fn count_early_warnings(world: World) -> Int {
+  season = world.to_season()
+  plan = planner.propose(season)
+  report = write(season, plan)
+  var count = 0
+  for index, run in world.runs {
+    warnings =
+      report.lines().filter(line => line.starts_with("WARNING") and line.contains("run {index}"))
+    spawning = world.only_early().swim(index, true, plan.calendar).spawning / million
+    expect spawning >= run.goal or warnings.any(line => line.contains("its goal of"))
+
+    ahead = warnings.filter(line => line.contains("ahead"))
+    if spawning < run.goal <= world.swim(index, true, Calendar()).spawning / million {
+      expect ahead.join("\n")
+        == "WARNING: the count of run {index} is {run.excess()} ahead of the cautious forecast. "
+          + "If it's only early, {spawning} would spawn against its goal of {run.goal}."
+      count += 1
+    } else {
+      expect ahead.is_empty()
+    }
+  }
+
+  count
+}
+
+test "a run with no warning meets its goal, even if its count is only early" (draw: Draw) {
+  _ = count_early_warnings(draw.world())
+}
+
+test "goals do depend on early counts in crowded seasons under way" {
+  var count = 0
+  for seed in 0..2000 {
+    count += count_early_warnings(Draw.under_way(u64(seed)).world())
+  }
+
+  expect count >= 20
 }
 
 test "an announced day that's closed is warned of last, with a reason" {

@@ -233,6 +233,15 @@ def check_runs(river, plan, calendar):
                 assert [int(row[1 + index]) for row in catches] == whole, name
 
 
+def only_early(run, excess):
+    cautious = list(run["cautious"])
+    for day in reversed(range(len(run["counted"]), DAYS)):
+        taken = min(cautious[day], excess)
+        cautious[day] -= taken
+        excess -= taken
+    return {**run, "cautious": cautious}
+
+
 def check_warnings(river, plan, calendar):
     expected = []
     for name, run in river.runs.items():
@@ -251,6 +260,12 @@ def check_warnings(river, plan, calendar):
         if count < forecast:
             expected.append(f"WARNING: the count of {name} so far is {count:,}, "
                             f"against a cautious forecast of {forecast:,}.")
+        elif count > forecast and f"WARNING: {name} misses" not in plan:
+            fish = river.follow(only_early(run, count - forecast), "cautious", calendar)[0] // MILLION
+            if fish < run["goal"]:
+                expected.append(f"WARNING: the count of {name} is {count - forecast:,} ahead of the "
+                                f"cautious forecast. If it's only early, {fish:,} would spawn "
+                                f"against its goal of {run['goal']:,}.")
     assert re.findall(r"^WARNING: (?!\S+ misses|\S+ was announced).*", plan, re.MULTILINE) == expected
 
 
@@ -402,7 +417,7 @@ if __name__ == "__main__":
     for season, (plan, short_count) in zip(seasons, results):
         assert ("even with no" in plan) == (season is seasons[1])
         assert ("was announced" in plan) == (season is seasons[3])
-        assert ("the count of" in plan) == ("today" in season)
+        assert ("so far is" in plan) == ("only early" in plan) == ("today" in season)
 
         # It's only a test of the priorities if they really get in each other's way.
         assert "to leave fish for" in plan and 0 < short_count < PRIORITIES
