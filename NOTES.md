@@ -20,14 +20,16 @@
 6. Withdrawing what a priority's low-run cell says gives it its target, no fewer would, and only
    lower priorities lose days. Its target is the whole fish that it would catch with every lower
    opening withdrawn, or its `wanted` if that's less.
-7. A run with no warning meets its goal under the cautious forecast, even up to three days early or
-   late.
+7. A run with no warning meets its goal under the cautious forecast, even if its uncounted days come
+   up to three days early or late.
 8. Avoiding the weak run never leaves that priority, or a higher one, with less of what it wants.
 9. The plan never changes the past. Nothing before `today` is opened or withdrawn, and each run's
    account includes every reported catch exactly, under both forecasts.
 10. An announced day from `today` on is never traded away just because another day would be better.
     It's closed only for rules 2 to 4, and never without a warning.
 11. A priority that its fished and announced days already meet gets no other days.
+12. A run with no warning meets its goal under the cautious forecast, even once its excess count is
+    taken off its last days.
 
 ## Other rules
 - "Unfished" means with the days already fished, and no others.
@@ -91,9 +93,10 @@
   misses it unfished. The warning names the move with the fewest whole spawners, among equals the
   smallest, and then the early one. Only uncounted days move, and they join any counted fish that
   they land on.
-- In the low-run tables and the warning on timing, a reported catch stays on its date, and takes at
-  most the fish that pass.
+- In the low-run tables and the warnings on timing and high counts, a reported catch stays on its
+  date, and takes at most the fish that pass.
+- A warning on a high count names the whole excess, even if the uncounted days have fewer fish.
 - Warnings of runs below their goals unfished come first, then those on dates, then those on timing,
-  then those on low counts, each kind in the runs' order. The last three kinds change no opening.
+  then those on counts, each kind in the runs' order. The last three kinds change no opening.
   After them comes one for each announced day that's closed, by priority and date, with one reason.
 - A season that leaves a priority short, or has any warning, still exits with 0.

@@ -20,7 +20,7 @@ pub fn write(season: Season, plan: Plan) -> Text {
     goal_warnings(season, plan.calendar)
       + date_warnings(season)
       + timing_warnings(season, plan.calendar)
-      + count_warnings(season)
+      + count_warnings(season, plan.calendar)
       + announcement_warnings(season, plan),
     fished_section(season),
     calendar_section(season, plan.calendar),
@@ -128,9 +128,35 @@ fn timing_warnings(season: Season, calendar: Calendar) -> Text {
   text
 }
 
-fn count_warnings(season: Season) -> Text {
+// Returns the run's spawners if its excess count is only early, and it would then miss its goal.
+fn spawners_if_only_early(season: Season, run: Run, calendar: Calendar) -> Int? {
+  proved require rules.is_protected(season, run, calendar)
+
+  // Rule 12 of NOTES.md. A run that misses its goal unfished has a warning of its own.
+  spec unfished = river.spawners(run, run.arrivals(:cautious), Calendar()) / one_fish
+  spec early = river.spawners(run, timing.arrivals_if_only_early(run), calendar) / one_fish
+  claim (result is none) == (unfished < run.goal or early >= run.goal)
+  claim if result is some(fish) { fish == early and timing.excess_count(run) > 0 }
+
+  if spawners_if_short(season, run, proof_only(calendar)) is not none { return none }
+  fates = river.follow_run(season, run, timing.arrivals_if_only_early(run), calendar)
+  spawning = whole_fish(fates.spawning)
+  if spawning < run.goal { spawning } else { none }
+}
+
+fn count_warnings(season: Season, calendar: Calendar) -> Text {
+  proved require rules.is_sound(season, calendar)
+
   var text = ""
   for run in season.runs {
+    if spawners_if_only_early(season, run, calendar) is some(spawning) {
+      text.add(
+        "WARNING: the count of {run.name} is {timing.excess_count(run).with_commas()} ahead of "
+          + "the cautious forecast. If it's only early, {spawning.with_commas()} would spawn "
+          + "against its goal of {run.goal.with_commas()}.\n"
+      )
+    }
+
     count = run.cautious[..run.counted_days].sum()
     if count >= run.forecast_so_far { continue }
     text.add(

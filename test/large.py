@@ -72,6 +72,10 @@ def season_under_way():
     season = {**ordinary_season(), "today": "2027-07-01", "fished": []}
     for run in season["runs"]:
         run["counted"] = [fish * rng.randint(70, 130) // 100 for fish in run["cautious"][:178]]
+
+    # The weak run is ahead of its forecast, and needs some of its last fish to meet its goal.
+    weak = season["runs"][0]
+    weak["cautious"][:178] = [fish * 9 // 10 for fish in weak["counted"]]
     for priority in season["priorities"]:
         for day in rng.sample(range(181), rng.randrange(12)):
             season["fished"].append(
