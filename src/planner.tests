@@ -523,3 +523,24 @@ test "announcing a whole proposal and planning again loses none of its days" (dr
   proposed = propose(world.to_season()).calendar
   expect propose(world.announcing(proposed).to_season()).calendar.has_all(proposed)
 }
+
+fn whole_catch(world: World, rank: Size, calendar: Calendar) -> Int {
+  world.wanted_catch(rank, calendar) / million
+}
+
+fn check_council_order(world: World) {
+  calendar = propose(world.to_season()).calendar
+  for rank in 0..world.priorities.size {
+    without_lower = world.announcing(days_above(rank + 1, world.announced()))
+    expect whole_catch(world, rank, calendar)
+      >= whole_catch(world, rank, propose(without_lower.to_season()).calendar)
+  }
+}
+
+test "a priority gets as much as if those below it had announced nothing" (draw: Draw) {
+  check_council_order(draw.world())
+}
+
+test "no priority loses by what those below it announce in crowded seasons" {
+  for seed in 0..3000 { check_council_order(Draw.announced(u64(seed)).world()) }
+}
