@@ -1974,3 +1974,241 @@ test "a lower priority's announced day doesn't push one higher priority onto ano
     """
   check_plan(source, plan)
 }
+
+test "announcing some of a plan's own days leaves its calendar" with scenarios {
+  source = """
+    \{
+      "reaches": [
+        \{"name": "Mouth", "travel_days": 0}
+      ],
+      "runs": [
+        \{"name": "Sockeye", "goal": 500, "first_day": "2027-06-10", "expected": [1000, 500],
+          "cautious": [1000, 500]}
+      ],
+      "gear": [
+        \{"name": "net", "catch_rates": \{"Sockeye": 0.5}},
+        \{"name": "seine", "catch_rates": \{"Sockeye": 0.5}},
+        \{"name": "dip", "catch_rates": \{"Sockeye": 0.1}}
+      ],
+      "priorities": [
+        \{"name": "Ceremony", "reach": "Mouth", "gear": "net", "run": "Sockeye",
+          "from": "2027-06-10", "to": "2027-06-11", "wanted": 30},
+        \{"name": "Elders", "reach": "Mouth", "gear": "seine", "run": "Sockeye",
+          "from": "2027-06-10", "to": "2027-06-11", "announced": ["2027-06-10"]},
+        \{"name": "Market", "reach": "Mouth", "gear": "dip", "run": "Sockeye",
+          "from": "2027-06-10", "to": "2027-06-11", "wanted": 225, "announced": ["2027-06-10"]}
+      ]
+    }
+    """
+  plan = """
+    PROPOSED CALENDAR
+    Each opening shows its expected catch of the run that it's for. All other days are closed.
+
+    Date            Mouth
+    Thu 2027-06-10  Elders (500), Market (50)
+    Fri 2027-06-11  Ceremony (250), Elders (125), Market (12)
+
+    PRIORITIES
+    Priority     Reach  Gear   Run      Days  Wanted  Cautious  Expected
+    1. Ceremony  Mouth  net    Sockeye     1      30       250       250
+    2. Elders    Mouth  seine  Sockeye     2     any       625       625
+    3. Market    Mouth  dip    Sockeye     2     225        62        62
+
+    Elders takes what can be spared under the cautious forecast:
+      no other day within its dates has any to catch
+
+    Market is 163 short under the cautious forecast:
+      no other day within its dates has any to catch
+
+    EXPECTED CATCHES
+    Priority  Sockeye
+    Ceremony      250
+    Elders        625
+    Market         62
+
+    RUNS
+    Run      Forecast  Arriving  Caught  Lost  Spawning  Goal
+    Sockeye  cautious     1,500     937     1       562   500
+    Sockeye  expected     1,500     937     1       562   500
+
+    OPENINGS TO WITHDRAW FIRST
+    Each row shows the cautious forecast's spawners once it and those above it are withdrawn.
+    A dash means that it takes none of that run in that forecast, and needn't close for its sake.
+
+    Order  Date            Reach  Priority  Sockeye
+    1      Fri 2027-06-11  Mouth  Market        575
+    2      Thu 2027-06-10  Mouth  Market        625
+    3      Fri 2027-06-11  Mouth  Elders        750
+    4      Thu 2027-06-10  Mouth  Elders      1,250
+    5      Fri 2027-06-11  Mouth  Ceremony    1,500
+
+    IF A RUN COMES IN BELOW THE CAUTIOUS FORECAST
+    Withdraw these openings to keep its goal. "all!" means that it misses the goal even then.
+
+    Run      5% low  10% low  20% low  30% low  50% low
+    Sockeye    none     none      1-2      1-3      1-4
+
+    TO PROTECT THE PRIORITIES IN A LOW RUN
+    Withdraw these lower openings to leave each the catch shown. A goal may need more.
+
+    Priority      5% low     10% low     20% low     30% low     50% low
+    Ceremony  none (237)  none (225)  none (200)  none (175)  none (125)
+    Elders    none (593)  none (562)  none (500)  none (437)  none (312)
+    Market     none (59)   none (56)   none (50)   none (43)   none (31)
+
+    """
+  check_plan(source, plan)
+}
+
+test "an announced day that's closed goes to the priority that needs it" with scenarios {
+  source = """
+    \{
+      "reaches": [
+        \{"name": "Mouth", "travel_days": 0}
+      ],
+      "runs": [
+        \{"name": "Sockeye", "goal": 700, "first_day": "2027-06-10", "expected": [300, 800],
+          "cautious": [300, 800]}
+      ],
+      "gear": [
+        \{"name": "net", "catch_rates": \{"Sockeye": 0.1}}
+      ],
+      "priorities": [
+        \{"name": "Ceremony", "reach": "Mouth", "gear": "net", "run": "Sockeye",
+          "from": "2027-06-10", "to": "2027-06-11", "wanted": 25},
+        \{"name": "Elders", "reach": "Mouth", "gear": "net", "run": "Sockeye",
+          "from": "2027-06-10", "to": "2027-06-10", "wanted": 100},
+        \{"name": "Market", "reach": "Mouth", "gear": "net", "run": "Sockeye",
+          "from": "2027-06-10", "to": "2027-06-11", "wanted": 25, "announced": ["2027-06-10"]}
+      ]
+    }
+    """
+  plan = """
+    WARNING: 2027-06-10 was announced for Market, but is closed while Elders fishes the same gear there.
+
+    PROPOSED CALENDAR
+    Each opening shows its expected catch of the run that it's for. All other days are closed.
+
+    Date            Mouth
+    Thu 2027-06-10  Elders (30)
+    Fri 2027-06-11  Ceremony (80)
+
+    PRIORITIES
+    Priority     Reach  Gear  Run      Days  Wanted  Cautious  Expected
+    1. Ceremony  Mouth  net   Sockeye     1      25        80        80
+    2. Elders    Mouth  net   Sockeye     1     100        30        30
+    3. Market    Mouth  net   Sockeye     0      25         0         0
+
+    Elders is 70 short under the cautious forecast:
+      no other day within its dates has any to catch
+
+    Market is 25 short under the cautious forecast:
+      1 day closed while Elders fishes the same gear there
+      1 day closed while Ceremony fishes the same gear there
+
+    EXPECTED CATCHES
+    Priority  Sockeye
+    Ceremony       80
+    Elders         30
+    Market          0
+
+    RUNS
+    Run      Forecast  Arriving  Caught  Lost  Spawning  Goal
+    Sockeye  cautious     1,100     110     0       990   700
+    Sockeye  expected     1,100     110     0       990   700
+
+    OPENINGS TO WITHDRAW FIRST
+    Each row shows the cautious forecast's spawners once it and those above it are withdrawn.
+    A dash means that it takes none of that run in that forecast, and needn't close for its sake.
+
+    Order  Date            Reach  Priority  Sockeye
+    1      Thu 2027-06-10  Mouth  Elders      1,020
+    2      Fri 2027-06-11  Mouth  Ceremony    1,100
+
+    IF A RUN COMES IN BELOW THE CAUTIOUS FORECAST
+    Withdraw these openings to keep its goal. "all!" means that it misses the goal even then.
+
+    Run      5% low  10% low  20% low  30% low  50% low
+    Sockeye    none     none     none        1     all!
+
+    TO PROTECT THE PRIORITIES IN A LOW RUN
+    Withdraw these lower openings to leave each the catch shown. A goal may need more.
+
+    Priority     5% low    10% low    20% low    30% low    50% low
+    Ceremony  none (76)  none (72)  none (64)  none (56)  none (40)
+    Elders    none (28)  none (27)  none (24)  none (21)  none (15)
+    Market     none (0)   none (0)   none (0)   none (0)   none (0)
+
+    """
+  check_plan(source, plan)
+}
+
+test "a higher priority doesn't move onto an announced day's fish" with scenarios {
+  source = """
+    \{
+      "reaches": [
+        \{"name": "Mouth", "travel_days": 0},
+        \{"name": "Falls", "travel_days": 0}
+      ],
+      "runs": [
+        \{"name": "Sockeye", "goal": 1000, "first_day": "2027-06-10",
+          "expected": [1000, 1000, 1000], "cautious": [1000, 1000, 1000]}
+      ],
+      "gear": [
+        \{"name": "net", "catch_rates": \{"Sockeye": 0.1}}
+      ],
+      "priorities": [
+        \{"name": "Ceremony", "reach": "Mouth", "gear": "net", "run": "Sockeye",
+          "from": "2027-06-10", "to": "2027-06-12", "wanted": 100},
+        \{"name": "Elders", "reach": "Falls", "gear": "net", "run": "Sockeye",
+          "from": "2027-06-10", "to": "2027-06-12", "wanted": 100, "announced": ["2027-06-11"]}
+      ]
+    }
+    """
+  plan = """
+    PROPOSED CALENDAR
+    Each opening shows its expected catch of the run that it's for. All other days are closed.
+
+    Date            Mouth           Falls
+    Thu 2027-06-10  Ceremony (100)  -
+    Fri 2027-06-11  -               Elders (100)
+
+    PRIORITIES
+    Priority     Reach  Gear  Run      Days  Wanted  Cautious  Expected
+    1. Ceremony  Mouth  net   Sockeye     1     100       100       100
+    2. Elders    Falls  net   Sockeye     1     100       100       100
+
+    EXPECTED CATCHES
+    Priority  Sockeye
+    Ceremony      100
+    Elders        100
+
+    RUNS
+    Run      Forecast  Arriving  Caught  Lost  Spawning   Goal
+    Sockeye  cautious     3,000     200     0     2,800  1,000
+    Sockeye  expected     3,000     200     0     2,800  1,000
+
+    OPENINGS TO WITHDRAW FIRST
+    Each row shows the cautious forecast's spawners once it and those above it are withdrawn.
+    A dash means that it takes none of that run in that forecast, and needn't close for its sake.
+
+    Order  Date            Reach  Priority  Sockeye
+    1      Fri 2027-06-11  Falls  Elders      2,900
+    2      Thu 2027-06-10  Mouth  Ceremony    3,000
+
+    IF A RUN COMES IN BELOW THE CAUTIOUS FORECAST
+    Withdraw these openings to keep its goal. "all!" means that it misses the goal even then.
+
+    Run      5% low  10% low  20% low  30% low  50% low
+    Sockeye    none     none     none     none     none
+
+    TO PROTECT THE PRIORITIES IN A LOW RUN
+    Withdraw these lower openings to leave each the catch shown. A goal may need more.
+
+    Priority     5% low    10% low    20% low    30% low    50% low
+    Ceremony  none (95)  none (90)  none (80)  none (70)  none (50)
+    Elders    none (95)  none (90)  none (80)  none (70)  none (50)
+
+    """
+  check_plan(source, plan)
+}
