@@ -1,3 +1,4 @@
+import random
 import ./model { Draw, World, million, opening_on }
 import ./samples {
   announcing, chinook_that_may_recover, doomed_chinook, opening, small_season, under_way,
@@ -543,4 +544,81 @@ test "a priority gets as much as if those below it had announced nothing" (draw:
 
 test "no priority loses by what those below it announce in crowded seasons" {
   for seed in 0..3000 { check_council_order(Draw.announced(u64(seed)).world()) }
+}
+
+fn check_announcing_own_days(world: World, seed: u64) {
+  var rng = random.new(seed)
+  calendar = propose(world.announcing(Calendar()).to_season()).calendar
+  announced = calendar.filter(_ => rng.chance(0.5))
+  expect propose(world.announcing(announced).to_season()).calendar == calendar
+}
+
+test "announcing any of the days that would be opened anyway changes no day" (
+  draw: Draw,
+  seed: u64,
+) {
+  check_announcing_own_days(draw.world(), seed)
+}
+
+test "days that would be opened anyway change no day in crowded seasons" {
+  for seed in 0..3000 {
+    check_announcing_own_days(Draw.crowded(u64(seed)).world(), u64(seed))
+  }
+}
+
+// Returns the ways to add days for the priorities above a rank that give each as much as the plan
+// does, and all that it could get beside the higher ones. None of them has a day to spare.
+fn other_ways(world: World, rank: Size, announced: Calendar, plan: Calendar) -> List<Calendar> {
+  var ways: List<Calendar> = [announced]
+  for next in 0..rank {
+    so_far = world.first(next + 1)
+    ways = ways.flat_map(way => {
+      var owed = whole_catch(world, next, plan)
+      for alone in every_choice(world, next, days_above(next + 1, way)) {
+        caught = whole_catch(world, next, alone)
+        if caught > owed and so_far.is_sound(alone) { owed = caught }
+      }
+
+      choices = every_choice(world, next, Calendar()).filter(days => not days.has_any(way))
+      choices.map(days => days.union(way)).filter(other => {
+        whole_catch(world, next, other) >= owed
+          and other.difference(way)
+            .all(day => whole_catch(world, next, other.filter(kept => kept != day)) < owed)
+          and so_far.is_sound(other)
+      })
+    })
+  }
+
+  ways.filter(way => world.is_sound(way))
+}
+
+// The planner doesn't try every calendar, so these two take listed seeds and not generated ones.
+test "no other days for the higher priorities would have kept a closed day open" {
+  for seed in 0..2000 {
+    world = Draw.announced(u64(seed)).world()
+    plan = propose(world.to_season())
+    for closed, _ in plan.canceled {
+      var days = days_above(closed.rank + 1, plan.calendar).intersection(world.announced())
+      _ = days.add(closed)
+      expect other_ways(world, closed.rank, days, plan.calendar).is_empty()
+    }
+  }
+}
+
+test "no other days for the higher priorities would have let announced days meet a priority" {
+  for seed in 0..2000 {
+    var world = Draw.announced(u64(seed)).world()
+
+    // With no weak run, nobody has that reason to take an announced day's fish.
+    for edit run in world.runs { run.goal = 0 }
+    calendar = propose(world.to_season()).calendar
+    kept = calendar.intersection(world.announced())
+    for rank, priority in world.priorities {
+      wanted = priority.wanted else continue
+      if whole_catch(world, rank, fixed_for(world, rank, calendar)) == wanted { continue }
+      for way in other_ways(world, rank, kept, calendar) {
+        expect whole_catch(world, rank, way) < wanted
+      }
+    }
+  }
 }
