@@ -460,6 +460,25 @@ fn worth_retrying(season: Season, plan: Plan) -> List<Opening> {
   })
 }
 
+// Rule 14 of NOTES.md: adding the opening to the calendar would break the rule that's named.
+spec fn Obstacle.is_true_of(self, season: Season, opening: Opening, calendar: Calendar) -> Bool {
+  opened = with_opening(calendar, opening)
+  match self {
+    :gear_in_use(rank) => calendar.has(Opening { ..opening, rank })
+      and rules.share_gear(season, opening, Opening { ..opening, rank })
+    :protects(:goal(at) | :whole_run(at)) =>
+      season.runs.get(at) is some(run) and not rules.is_protected(season, run, opened)
+    :protects(:need(rank)) => not rules.has_its_share(season, rank, :cautious, opened)
+      or not rules.has_its_share(season, rank, :expected, opened)
+    :fished_below => false
+  }
+}
+
+fn with_opening(take calendar: Calendar, opening: Opening) -> Calendar {
+  _ = calendar.add(opening)
+  calendar
+}
+
 pub fn propose(season: Season) -> Plan {
   claim rules.is_sound(season, result.calendar)
   claim every rank in 0..season.priorities.size {
@@ -477,6 +496,10 @@ pub fn propose(season: Season) -> Plan {
   // An announced day that's still ahead is either open or listed as canceled.
   claim every opening in season.announced_ahead() {
     result.calendar.has(opening) != result.canceled.has(opening)
+  }
+
+  claim every opening, reason in result.canceled {
+    reason.is_true_of(season, opening, result.calendar)
   }
 
   plan = keep_announced(season)

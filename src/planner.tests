@@ -474,10 +474,13 @@ fn count_canceled(world: World) -> Int {
   announced = world.announced()
   expect world.is_sound(plan.calendar)
   expect Set.of(plan.canceled.keys()) == announced.difference(plan.calendar)
-  for closed, _ in plan.canceled {
+  for closed, reason in plan.canceled {
+    expect obstacles_to(world, closed, plan.calendar).has(reason)
+
     // It isn't closed for the sake of that priority's other days, or of a lower one's days.
     fixed = fixed_for(world, closed.rank, plan.calendar)
     expect not world.is_sound(Set.of(fixed.keys() + [closed]))
+    expect obstacles_to(world, closed, fixed).has(reason)
   }
 
   for rank, priority in world.priorities {
@@ -499,7 +502,7 @@ test "an announced day is closed only for a rule, and a priority that they meet 
 
 test "announced days do clash with the rules in crowded seasons" {
   var canceled = 0
-  for seed in 0..1000 {
+  for seed in 0..5000 {
     canceled += count_canceled(Draw.announced(u64(seed)).world())
   }
 
