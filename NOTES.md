@@ -1,10 +1,7 @@
 # Notes
 
 ## Open questions
-- **Should an announced day stay open even against a goal or a higher priority?** For now it doesn't.
-  Rules 2 to 4 come first, so the day is closed, with a warning. Rule 3 is taken to cover a day that
-  holds the gear, or uses the spare spawners, that a higher priority can't do without, even one with
-  no `wanted`. The alternative is to keep such a day, and leave the higher one with less.
+None.
 
 ## Rules that must always hold
 1. Every fish is accounted for. For each run, the whole fish arriving equal those caught, lost or
@@ -30,6 +27,9 @@
 11. A priority that its fished and announced days already meet gets no other days.
 12. A run with no warning meets its goal under the cautious forecast, even once its excess count is
     taken off its last days.
+13. A priority gets at least as many whole cautious fish, up to its `wanted`, as if those below it had
+    announced nothing.
+14. The reason given for closing an announced day is true of the plan that's printed.
 
 ## Other rules
 - "Unfished" means with the days already fished, and no others.

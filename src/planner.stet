@@ -7,8 +7,10 @@
 // The days already fished aren't in a calendar, so an empty one leaves the runs "unfished". Fish
 // meet those days before any that's proposed, so no opening changes what they caught.
 //
-// Announced days are in the calendar before any other is chosen. They give way only to a goal, or
-// to a higher priority that has announced the same gear or can't do as well around them.
+// No turn looks at what lower priorities have announced, or leaves a higher one with less. So each
+// gets as much as if those below it had announced nothing.
+part announced, reasons
+
 import ./amounts { amount_of, one_fish, whole_fish }
 import ./knapsack { Item }
 import ./ledger
@@ -139,23 +141,13 @@ fn Room.admit(edit self, season: Season, opening: Opening, edit calendar: Calend
   none
 }
 
-// Adds announced days, in order, to the days of the priorities above a rank. Returns those that the
-// goals, the gear or those priorities rule out.
-fn open_announced(
-  season: Season,
-  rank: Size,
-  days: [Opening],
-  edit calendar: Calendar,
-) -> Map<Opening, Obstacle> {
-  var refused = Map<Opening, Obstacle>()
-  if days.is_empty() { return refused }
+// Adds announced days in order, apart from those that the goals, the gear or the served rule out.
+fn open_announced(season: Season, served: [Size], days: [Opening], edit calendar: Calendar) {
+  closed = days.filter(opening => not calendar.has(opening))
+  if closed.is_empty() { return }
 
-  var room = Room(season, ranks_above(rank), calendar)
-  for opening in days {
-    if room.admit(season, opening, edit calendar) is some(obstacle) { refused[opening] = obstacle }
-  }
-
-  refused
+  var room = Room(season, served, calendar)
+  for opening in closed { _ = room.admit(season, opening, edit calendar) }
 }
 
 // Returns the days left within a priority's dates on which its run is passing its reach.
@@ -231,6 +223,9 @@ fn cautious_catch(season: Season, rank: Size, calendar: Calendar) -> Int {
   river.follow_run(season, run, run.arrivals(:cautious), calendar).caught[rank]
 }
 
+// A priority that's short can't get more beside the calendar's other days.
+type Outcome = met | short | cut_short
+
 // Adds days for a priority that has only its announced ones. They catch none of the avoided run, if
 // it can get all that it wants that way. One that's known to fall short gets no day whose catch a
 // lower priority would lessen, since it needs every fish.
@@ -241,7 +236,7 @@ fn open_days(
   avoided: Size?,
   edit calendar: Calendar,
   falls_short: Bool = false,
-) -> Standing {
+) -> Outcome {
   // Wanting more than the whole run has is the same as wanting all that can be spared.
   priority = season.priorities[rank]
   own_run = season.runs[priority.run]
@@ -251,24 +246,12 @@ fn open_days(
 
   guarded = safeguards(season, served, calendar)
   var openings = List<Opening>(), items = List<Item>()
-  var closed = List<Item>(), obstacles = Map<Obstacle, Int>()
   var above = calendar.filter(opening => opening.rank <= rank)
   for opening in possible_openings(season, rank) {
-    if calendar.has(opening) { continue }
+    if gear_holder(season, opening, calendar) is not none { continue }
+    if falls_short and is_fished_below(season, opening, edit calendar, edit above) { continue }
     item = try_opening(season, guarded, opening, edit calendar)
     if item.gain == 0 { continue }
-    if gear_holder(season, opening, calendar) is some(holder) {
-      obstacles.increment(:gear_in_use(holder))
-      closed.push(item)
-      continue
-    }
-
-    if falls_short and is_fished_below(season, opening, edit calendar, edit above) {
-      obstacles.increment(:fished_below)
-      closed.push(item)
-      continue
-    }
-
     openings.push(opening)
     items.push(item)
   }
@@ -281,16 +264,10 @@ fn open_days(
   }
 
   for index, opening in openings {
-    if choice.basket.holds[index] { _ = calendar.add(opening) } else { closed.push(items[index]) }
+    if choice.basket.holds[index] { _ = calendar.add(opening) }
   }
 
-  for item in closed {
-    for safeguard in overspent(guarded, item, choice.basket.room) {
-      obstacles.increment(:protects(safeguard))
-    }
-  }
-
-  if choice.basket.gain >= wanted { :met } else { :limited(obstacles, choice.is_best) }
+  if choice.basket.gain >= wanted { :met } else if choice.is_best { :short } else { :cut_short }
 }
 
 // Returns the safeguards that can't afford the item, under one forecast or both.
@@ -306,9 +283,9 @@ fn overspent(guarded: [Safeguard], item: Item, room: [Int]) -> Set<Safeguard> {
 // A higher priority may have taken the only days that suit this one, when others would do. So this
 // lets it choose first, and returns the calendar if it and all the higher ones are then met in
 // full, apart from any whose dates are over.
-fn meet_all_around(season: Season, rank: Size, avoided: Size?, before: Calendar) -> Calendar? {
+fn meet_all_around(season: Season, rank: Size, avoided: Size?, announced: Calendar) -> Calendar? {
   // Announced days stay, and so does the catch of any priority that they meet.
-  var calendar = before.filter(opening => season.is_announced(opening))
+  var calendar = copy announced
   var served =
     ranks_above(rank).filter(higher => rules.gets_all_wanted(season, higher, :cautious, calendar))
   for next in [rank] + ranks_above(rank).filter(higher => not season.is_over_for(higher)) {
@@ -319,164 +296,54 @@ fn meet_all_around(season: Season, rank: Size, avoided: Size?, before: Calendar)
   calendar
 }
 
-// One priority's turn to get its days, after all the higher ones.
-type Turn { rank: Size, weak_run: Size?, may_move: Bool }
+// The days of the priorities that have had their turn.
+type Draft {
+  weak_run: Size?,
+  calendar: Calendar = Calendar(),
+  announced: List<Opening> = [],  // whether they're open or not
+  cut_short: Set<Size> = Set(),   // those whose search for days ran out of steps
+}
+
+// Returns the announced days that are open.
+fn Draft.kept(self) -> Calendar { Set.of(@announced).intersection(@calendar) }
+
+// Adds a priority's other days, and returns whether it's met.
+fn Draft.add_days(edit self, season: Season, rank: Size, falls_short: Bool = false) -> Bool {
+  outcome = open_days(season, rank, ranks_above(rank), @weak_run, edit @calendar, falls_short)
+  if outcome is :cut_short { _ = @cut_short.add(rank) }
+  outcome is :met
+}
 
 // Adds its other days, and moves the higher priorities' if that meets them all.
-fn Turn.serve(self, season: Season, edit calendar: Calendar) -> Standing {
-  standing = open_days(season, @rank, ranks_above(@rank), @weak_run, edit calendar)
-  if standing is :met or not @may_move { return standing }
+fn Draft.serve(edit self, season: Season, rank: Size) {
+  if @add_days(season, rank) { return }
+
+  // Days are only moved while all who can still fish are met, so nobody who is short loses by it.
+  may_move = ranks_above(rank).all(higher => {
+    season.is_over_for(higher) or rules.gets_all_wanted(season, higher, :cautious, @calendar)
+  })
+
+  if not may_move { return }
 
   // Meeting them all comes before avoiding the weak run.
-  moved = meet_all_around(season, @rank, @weak_run, calendar)
-    else meet_all_around(season, @rank, none, calendar)
-  calendar = moved else return standing
-  :met
-}
-
-// The same, but it also adds those of the lower priorities' announced days that cost this one
-// nothing that it needs. Those that come first in the list are kept first.
-fn Turn.serve_around(self, season: Season, lower: [Opening], edit calendar: Calendar) -> Standing {
-  alone = calendar
-  _ = open_announced(season, @rank, lower, edit calendar)
-  held = lower.filter(opening => calendar.has(opening))
-  standing = @serve(season, edit calendar)
-  if standing is :met or held.is_empty() { return standing }
-
-  // It's owed as much as it would get if they hadn't been announced.
-  var best = copy alone
-  var best_standing = @serve(season, edit best)
-  most = whole_fish(cautious_catch(season, @rank, best))
-  owed = min(most, season.priorities[@rank].wanted else most)
-  if @gets(season, owed, calendar) { return standing }
-
-  // They go back one at a time. If one doesn't fit, this priority tries other days.
-  var fixed = copy alone, room = Room(season, ranks_above(@rank + 1), best)
-  for opening in held {
-    if room.admit(season, opening, edit best) is not none {
-      var other = copy fixed
-      _ = other.add(opening)
-      other_standing = if best_standing is :met {
-        @serve(season, edit other)
-      } else {
-        open_days(season, @rank, ranks_above(@rank), @weak_run, edit other, falls_short: true)
-      }
-
-      if not @gets(season, owed, other) { continue }
-      best = other
-      best_standing = other_standing
-      room = Room(season, ranks_above(@rank + 1), best)
-    }
-
-    _ = fixed.add(opening)
+  for avoided in [@weak_run, none] {
+    calendar = meet_all_around(season, rank, avoided, @kept()) else continue
+    moved = Draft { ..self, calendar }
+    if moved.canceled(season) is none { continue }
+    self = moved
+    return
   }
-
-  calendar = best
-  best_standing
 }
 
-// Says whether it catches that many whole fish, and loses none that it needs to a lower priority.
-fn Turn.gets(self, season: Season, fish: Int, calendar: Calendar) -> Bool {
-  whole_fish(cautious_catch(season, @rank, calendar)) >= fish
-    and Forecast.all.all(forecast => rules.gets_share(season, @rank, forecast, calendar))
-}
-
-// Gives each priority its announced days and then its others, around the lower ones' reserved days.
-fn plan_around(season: Season, reserved: [Opening]) -> Plan {
-  claim result.standings.size == season.priorities.size
-
-  weak = weak_run(season)
+fn take_turns(season: Season) -> Draft {
   announced = season.announced_ahead()
-  var calendar = Calendar(), standings = List<Standing>(), may_move = true
-  var canceled = Map<Opening, Obstacle>()
+  var draft = Draft { weak_run: weak_run(season) }
   for rank in 0..season.priorities.size {
-    // Its days that aren't reserved may still fit, but don't push out those that are.
-    own = announced
-      .filter(opening => opening.rank == rank)
-      .sorted_by(opening => not reserved.has(opening))
-    for opening, obstacle in open_announced(season, rank, own, edit calendar) {
-      canceled[opening] = obstacle
-    }
-
-    lower = reserved.filter(opening => opening.rank > rank)
-    standing = Turn { rank, weak_run: weak, may_move }.serve_around(season, lower, edit calendar)
-    calendar.retain(opening => opening.rank <= rank)
-
-    // Days are only moved while all who can still fish are met, so nobody who is short loses by it.
-    if standing is not :met and not season.is_over_for(rank) { may_move = false }
-    standings.push(standing)
+    draft.announce(season, rank, announced.filter(opening => opening.rank == rank))
+    draft.serve(season, rank)
   }
 
-  // Moving days may have opened one after all.
-  canceled.retain((opening, _) => not calendar.has(opening))
-  Plan { calendar, standings, canceled }
-}
-
-// Nobody should keep days that were chosen around one that's then canceled, so this plans again.
-fn settle(season: Season, take reserved: List<Opening>) -> Plan {
-  claim result.standings.size == season.priorities.size
-
-  loop {
-    plan = plan_around(season, reserved)
-    if not reserved.any(opening => plan.canceled.has(opening)) { return plan }
-    reserved.retain(opening => not plan.canceled.has(opening))
-  }
-}
-
-// Enough to plan a season of a few months hundreds of times, and a large year-long one once.
-const steps_for_retries = 20_000_000
-
-// A day may have been crowded out by one that was canceled later, so each gets another chance.
-fn keep_announced(season: Season) -> Plan {
-  claim result.standings.size == season.priorities.size
-
-  announced = season.announced_ahead()
-  var plan = settle(season, announced)
-  var waiting = worth_retrying(season, plan), steps_left = steps_for_retries
-  steps = season.priorities.size * season.runs.sum(run => run.cautious.size * run.route.size)
-  while not waiting.is_empty() and steps_left >= steps {
-    steps_left -= steps
-    retried = waiting.remove(0)
-    days = announced.filter(opening => opening == retried or plan.calendar.has(opening))
-    other = settle(season, days)
-    if days.all(opening => other.calendar.has(opening)) {
-      plan = other
-      waiting = worth_retrying(season, plan)
-    }
-  }
-
-  plan
-}
-
-// Returns the canceled days that the goals and the gear allow beside the other announced ones.
-fn worth_retrying(season: Season, plan: Plan) -> List<Opening> {
-  if plan.canceled.is_empty() { return [] }
-
-  kept = plan.calendar.filter(opening => season.is_announced(opening))
-  room = Room(season, [], kept)
-  plan.canceled.keys().filter(opening => {
-    var its_room = copy room, calendar = copy kept
-    its_room.admit(season, opening, edit calendar) is none
-  })
-}
-
-// Rule 14 of NOTES.md: adding the opening to the calendar would break the rule that's named.
-spec fn Obstacle.is_true_of(self, season: Season, opening: Opening, calendar: Calendar) -> Bool {
-  opened = with_opening(calendar, opening)
-  match self {
-    :gear_in_use(rank) => calendar.has(Opening { ..opening, rank })
-      and rules.share_gear(season, opening, Opening { ..opening, rank })
-    :protects(:goal(at) | :whole_run(at)) =>
-      season.runs.get(at) is some(run) and not rules.is_protected(season, run, opened)
-    :protects(:need(rank)) => not rules.has_its_share(season, rank, :cautious, opened)
-      or not rules.has_its_share(season, rank, :expected, opened)
-    :fished_below => false
-  }
-}
-
-fn with_opening(take calendar: Calendar, opening: Opening) -> Calendar {
-  _ = calendar.add(opening)
-  calendar
+  draft
 }
 
 pub fn propose(season: Season) -> Plan {
@@ -502,18 +369,20 @@ pub fn propose(season: Season) -> Plan {
     reason.is_true_of(season, opening, result.calendar)
   }
 
-  plan = keep_announced(season)
+  draft = take_turns(season)
+  plan = Plan {
+    standings: List.filled_by(season.priorities.size, rank => draft.standing(season, rank)),
+    canceled: draft.canceled(season) else panic("the planner closed a day for no reason"),
+    calendar: draft.calendar,
+  }
+
   if season.announced_ahead()
       .any(opening => plan.calendar.has(opening) == plan.canceled.has(opening)) {
     panic("the planner lost track of an announced day")
   }
 
   if not rules.allow(season, plan.calendar) { panic("the planner broke a goal or a priority") }
-  for rank, standing in plan.standings {
-    if (standing is :met) != rules.gets_all_wanted(season, rank, :cautious, plan.calendar) {
-      panic("the planner misjudged whether a priority is met")
-    }
-
+  for rank in 0..season.priorities.size {
     if not rules.is_owed_its_other_days(season, rank, plan.calendar) {
       panic("the planner gave more days to a priority that was met")
     }
