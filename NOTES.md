@@ -30,6 +30,8 @@ None.
 13. A priority gets at least as many whole cautious fish, up to its `wanted`, as if those below it had
     announced nothing.
 14. The reason given for closing an announced day is true of the plan that's printed.
+15. If the plan with nothing announced opens every announced day from `today` on, announcing them
+    leaves its calendar as it is.
 
 ## Other rules
 - "Unfished" means with the days already fished, and no others.

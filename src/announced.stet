@@ -66,7 +66,7 @@ fn Draft.serve_around(edit self, season: Season, rank: Size) {
     return
   }
 
-  var alone = Draft { ..self, calendar: @calendar.filter(opening => opening.rank <= rank) }
+  var alone = @above(rank + 1)
   _ = alone.add_days(season, rank)
   owed = alone.catch_of(season, rank)
   if around.gets(season, rank, owed) {

@@ -307,6 +307,15 @@ type Draft {
 // Returns the announced days that are open.
 fn Draft.kept(self) -> Calendar { Set.of(@announced).intersection(@calendar) }
 
+// Returns it with just the days of the priorities above a rank.
+fn Draft.above(self, rank: Size) -> Draft {
+  Draft {
+    ..self,
+    calendar: @calendar.filter(opening => opening.rank < rank),
+    cut_short: @cut_short.filter(higher => higher < rank),
+  }
+}
+
 // Adds a priority's other days, and returns whether it's met.
 fn Draft.add_days(edit self, season: Season, rank: Size, falls_short: Bool = false) -> Bool {
   outcome = open_days(season, rank, ranks_above(rank), @weak_run, edit @calendar, falls_short)
@@ -335,10 +344,33 @@ fn Draft.serve(edit self, season: Season, rank: Size) {
   }
 }
 
+// Returns the drafts that there would be with nothing announced, from before the first turn to
+// after the last.
+fn plain_drafts(season: Season) -> List<Draft> {
+  var draft = Draft { weak_run: weak_run(season) }
+  var drafts: List<Draft> = [draft]
+  for rank in 0..season.priorities.size {
+    draft.serve(season, rank)
+    drafts.push(draft)
+  }
+
+  drafts
+}
+
+// The plan with nothing announced stands, down to the first priority that announces a day that it
+// doesn't open. So announcing its own days changes nothing.
 fn take_turns(season: Season) -> Draft {
   announced = season.announced_ahead()
-  var draft = Draft { weak_run: weak_run(season) }
-  for rank in 0..season.priorities.size {
+  plain = plain_drafts(season)
+  turns = season.priorities.size
+  first = announced.first_where(opening => not plain[turns].calendar.has(opening))?.rank else turns
+
+  // The earliest draft that will do has the fewest days moved for the priorities from there on.
+  agreed = announced.filter(opening => opening.rank < first)
+  start = plain[first..].first_where(each_draft => each_draft.count_open(agreed) == agreed.size)
+    else panic("the last draft opens them all")
+  var draft = Draft { ..start.above(first), announced: agreed }
+  for rank in first..turns {
     draft.announce(season, rank, announced.filter(opening => opening.rank == rank))
     draft.serve(season, rank)
   }

@@ -40,7 +40,7 @@ fn Draft.canceled(self, season: Season) -> Map<Opening, Obstacle>? {
 // Returns what rules out each of a priority's closed days that has fish to catch. Of the lower
 // priorities' days, only the announced ones play a part.
 fn Draft.obstacles(self, season: Season, rank: Size) -> List<List<Obstacle>> {
-  var above = @calendar.filter(opening => opening.rank <= rank)
+  var above = @above(rank + 1).calendar
   var calendar = above.union(@kept())
   room = Room(season, ranks_above(rank), calendar)
   var days = List<List<Obstacle>>()
