@@ -357,19 +357,34 @@ fn plain_drafts(season: Season) -> List<Draft> {
   drafts
 }
 
+// A day may only have made up for what a lower priority took, on a day that's now gone.
+fn Draft.close_needless_days(edit self, season: Season) {
+  loop {
+    others = @calendar.difference(@kept()).keys()
+    needless = others.last_where(opening => {
+      without = @calendar.filter(other => other != opening)
+      rules.gets_all_wanted(season, opening.rank, :cautious, without)
+    }) else return
+
+    @calendar.retain(opening => opening != needless)
+  }
+}
+
 // The plan with nothing announced stands, down to the first priority that announces a day that it
 // doesn't open. So announcing its own days changes nothing.
 fn take_turns(season: Season) -> Draft {
   announced = season.announced_ahead()
   plain = plain_drafts(season)
   turns = season.priorities.size
-  first = announced.first_where(opening => not plain[turns].calendar.has(opening))?.rank else turns
+  first = announced.first_where(opening => not plain[turns].calendar.has(opening))?.rank
+    else return Draft { ..plain[turns], announced }
 
   // The earliest draft that will do has the fewest days moved for the priorities from there on.
   agreed = announced.filter(opening => opening.rank < first)
   start = plain[first..].first_where(each_draft => each_draft.count_open(agreed) == agreed.size)
     else panic("the last draft opens them all")
   var draft = Draft { ..start.above(first), announced: agreed }
+  draft.close_needless_days(season)
   for rank in first..turns {
     draft.announce(season, rank, announced.filter(opening => opening.rank == rank))
     draft.serve(season, rank)

@@ -569,6 +569,18 @@ test "days that would be opened anyway change no day in crowded seasons" {
   }
 }
 
+test "a day that only made up for a lower priority's is closed when that one's days change" {
+  // With nothing announced, the market's June 2 halves the ceremony's June 4.
+  source = small_season
+    .replace(`"goal": 120`, `"goal": 0`)
+    .replace("2027-06-10", "2027-06-04")
+    .replace(`"to": "2027-06-09"`, `"to": "2027-06-02", "wanted": 500`)
+  expect calendar_for(source) == Set.of([opening(0, 3), opening(0, 4), opening(1, 2)])
+  expect calendar_for(announcing(announcing(source, "Ceremony", [4]), "Market", [1]))
+    == Set.of([opening(0, 4), opening(1, 1)])
+  _ = count_canceled(Draw.announced(27541).world())
+}
+
 // Returns the ways to add days for the priorities above a rank that give each as much as the plan
 // does, and all that it could get beside the higher ones. None of them has a day to spare.
 fn other_ways(world: World, rank: Size, announced: Calendar, plan: Calendar) -> List<Calendar> {
