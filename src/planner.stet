@@ -228,7 +228,7 @@ type Outcome = met | short | cut_short
 
 // Adds days for a priority that has only its announced ones. They catch none of the avoided run, if
 // it can get all that it wants that way. One that's known to fall short gets no day whose catch a
-// lower priority would lessen, since it needs every fish.
+// lower priority would lessen, since it needs every fish. `enough` takes the place of `wanted`.
 fn open_days(
   season: Season,
   rank: Size,
@@ -236,11 +236,12 @@ fn open_days(
   avoided: Size?,
   edit calendar: Calendar,
   falls_short: Bool = false,
+  enough: Int? = none,
 ) -> Outcome {
   // Wanting more than the whole run has is the same as wanting all that can be spared.
   priority = season.priorities[rank]
   own_run = season.runs[priority.run]
-  wanted = priority.wanted.map(fish => amount_of(fish)) else (own_run.cautious.sum() + 1) * one_fish
+  wanted = (enough else priority.wanted else (own_run.cautious.sum() + 1)) * one_fish
   gained = cautious_catch(season, rank, calendar)
   if gained >= wanted { return :met }
 
@@ -317,8 +318,15 @@ fn Draft.above(self, rank: Size) -> Draft {
 }
 
 // Adds a priority's other days, and returns whether it's met.
-fn Draft.add_days(edit self, season: Season, rank: Size, falls_short: Bool = false) -> Bool {
-  outcome = open_days(season, rank, ranks_above(rank), @weak_run, edit @calendar, falls_short)
+fn Draft.add_days(
+  edit self,
+  season: Season,
+  rank: Size,
+  spared: [Size] = [],
+  falls_short: Bool = false,
+) -> Bool {
+  outcome =
+    open_days(season, rank, ranks_above(rank) + spared, @weak_run, edit @calendar, falls_short)
   if outcome is :cut_short { _ = @cut_short.add(rank) }
   outcome is :met
 }

@@ -588,17 +588,17 @@ fn other_ways(world: World, rank: Size, announced: Calendar, plan: Calendar) -> 
   for next in 0..rank {
     so_far = world.first(next + 1)
     ways = ways.flat_map(way => {
-      var owed = whole_catch(world, next, plan)
+      var owed = world.wanted_catch(next, plan)
       for alone in every_choice(world, next, days_above(next + 1, way)) {
-        caught = whole_catch(world, next, alone)
+        caught = whole_catch(world, next, alone) * million
         if caught > owed and so_far.is_sound(alone) { owed = caught }
       }
 
       choices = every_choice(world, next, Calendar()).filter(days => not days.has_any(way))
       choices.map(days => days.union(way)).filter(other => {
-        whole_catch(world, next, other) >= owed
+        world.wanted_catch(next, other) >= owed
           and other.difference(way)
-            .all(day => whole_catch(world, next, other.filter(kept => kept != day)) < owed)
+            .all(day => world.wanted_catch(next, other.filter(kept => kept != day)) < owed)
           and so_far.is_sound(other)
       })
     })
