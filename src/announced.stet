@@ -8,11 +8,37 @@ const steps_to_make_room = 10_000_000
 // Even once the steps are spent, the higher priorities may choose again this many times.
 const least_rounds = 3
 
-// Opens as many of a priority's announced days as it can. If they don't all fit, they're tried one
-// by one from the earliest while the steps last, and then the rest together.
+// Opens a priority's announced days, and keeps the higher ones off their fish, as far as it can.
 fn Draft.announce(edit self, season: Season, rank: Size, days: [Opening]) {
+  if days.is_empty() { return }
+
   steps_per_turn = season.runs.sum(run => run.cautious.size * run.route.size)
   var turns_left = steps_to_make_room / max(steps_per_turn, 1)
+  before = @calendar
+  @open_earliest(season, rank, days, edit turns_left)
+
+  // Sparing their fish can cost more spawners, so it waits until the days are open.
+  kept = @kept()
+  has_moved = @above(rank).calendar != before
+  if has_moved
+      or is_met_by_announced(season, rank, @calendar) != is_met_by_announced(season, rank, kept) {
+    @rearrange(
+      season,
+      Round { rank, announced: kept, required: kept, spares_fish: true },
+      edit turns_left,
+    )
+  }
+}
+
+// If the days don't all fit, they're tried one by one from the earliest while the steps last, and
+// then the rest together.
+fn Draft.open_earliest(
+  edit self,
+  season: Season,
+  rank: Size,
+  days: [Opening],
+  edit turns_left: Int,
+) {
   var together = copy self
   together.make_room(season, rank, days, edit turns_left)
   if together.count_open(days) == days.size or days.size == 1 or turns_left <= 0 {
@@ -26,109 +52,195 @@ fn Draft.announce(edit self, season: Season, rank: Size, days: [Opening]) {
   }
 }
 
-// Opens as many of these days as fit, or takes other days for the higher priorities if that has
-// more merit.
+// Opens as many of these days as fit, and looks for other days for the higher priorities if those
+// are in the way.
 fn Draft.make_room(edit self, season: Season, rank: Size, days: [Opening], edit turns_left: Int) {
+  required = @kept()
   @announced.extend(days)
-  before = self
   open_announced(season, ranks_above(rank), days, edit @calendar)
   turns_left -= 1
   if @count_open(days) == days.size { return }
 
-  var fixed = before.kept()
-  open_announced(season, [], days, edit fixed)
+  var announced = copy required
+  open_announced(season, [], days, edit announced)
+  if @calendar.has_all(announced) { return }
+  @rearrange(season, Round { rank, announced, required }, edit turns_left)
+}
 
-  // One that's crowded out has days set aside for it, and they all choose again.
-  var favored = List<Size>()
-  while not @calendar.has_all(fixed) and (turns_left > 0 or favored.size < least_rounds) {
-    turns_left -= rank + favored.size
-    round = before.choose_again(season, rank, fixed, favored)
-    if round.draft is some(other)
-        and other.merit(season, rank, days) > @merit(season, rank, days)
-        and other.is_settled(season, rank) {
+// One try at other days for the priorities above a rank.
+type Round {
+  rank: Size,
+  announced: Calendar,        // the days that they choose around
+  required: Calendar,         // those of them that can't give way
+  spares_fish: Bool = false,  // whether they try to leave those days' fish alone
+  favored: List<Size> = [],   // those that have days set aside before anyone chooses
+}
+
+// Takes the best of some rounds, if it's better. Each favors one more that was crowded out.
+fn Draft.rearrange(edit self, season: Season, take round: Round, edit turns_left: Int) {
+  before = self
+  while turns_left > 0 or round.favored.size < least_rounds {
+    turns_left -= round.rank + round.favored.size
+    var crowded = List<Size>()
+    if round.play(season, before, edit crowded) is some(other)
+        and other.merit(season, round.rank) > @merit(season, round.rank)
+        and other.is_settled(season, round.rank) {
       self = other
     }
 
-    favored.insert(0, round.crowded.first_where(higher => not favored.has(higher)) else return)
+    next = crowded.first_where(higher => not round.favored.has(higher)) else return
+    round.favored.insert(0, next)
   }
 }
 
-// A round that opens no more days may still show that a higher priority can have more fish.
-fn Draft.merit(self, season: Season, rank: Size, days: [Opening]) -> (Int, List<Int>) {
-  (@count_open(days), ranks_above(rank).map(higher => @catch_of(season, higher)))
+// The number of announced days that are open counts most. Then comes what each higher priority
+// gets, and then what each priority gets on its announced days.
+fn Draft.merit(self, season: Season, rank: Size) -> (Int, List<Int>, List<Int>) {
+  in_all = ranks_above(rank).map(higher => wanted_catch(season, higher, @calendar))
+  on_announced = ranks_above(rank + 1).map(next => {
+    wanted_catch(season, next, rules.without_other_days(season, next, @calendar))
+  })
+
+  (@kept().size, in_all, on_announced)
+}
+
+fn is_met_by_announced(season: Season, rank: Size, calendar: Calendar) -> Bool {
+  rules.gets_all_wanted(season, rank, :cautious, rules.without_other_days(season, rank, calendar))
 }
 
 fn Draft.count_open(self, days: [Opening]) -> Int { days.count(opening => @calendar.has(opening)) }
 
 // Returns a priority's whole cautious fish, as far as they're wanted.
-fn Draft.catch_of(self, season: Season, rank: Size) -> Int {
-  fish = whole_fish(cautious_catch(season, rank, @calendar))
+fn wanted_catch(season: Season, rank: Size, calendar: Calendar) -> Int {
+  fish = whole_fish(cautious_catch(season, rank, calendar))
   min(fish, season.priorities[rank].wanted else fish)
 }
 
-// One try at other days for the higher priorities.
-type Round {
-  draft: Draft?,        // none if one of them got less than it had, or lost an announced day
-  crowded: List<Size>,  // those that got less, or that an announced day gave way to
+// Gives each higher priority its days again. Returns none if one gets less than before, or closes a
+// required day. `crowded` gets those that got less, or that took an announced day or its fish.
+fn Round.play(self, season: Season, before: Draft, edit crowded: List<Size>) -> Draft? {
+  var draft = Draft {
+    ..before,
+    calendar: @set_days_aside(season, before.calendar),
+    cut_short: Set(),
+  }
+
+  for rank in ranks_above(@rank) {
+    open = draft.kept()
+    met = @met_below(season, rank, draft.calendar)
+    @serve(season, rank, edit draft)
+    has_less = not draft.has_as_much(season, rank, before)
+    has_intruded =
+      not draft.calendar.has_all(open) or not @met_below(season, rank, draft.calendar).has_all(met)
+    if has_less or has_intruded { crowded.push(rank) }
+    if has_less or not draft.calendar.has_all(@required) { return none }
+  }
+
+  draft.open_own(season, @rank)
+  draft
 }
 
-// Gives each priority above the rank its days again, around the fixed ones.
-fn Draft.choose_again(self, season: Season, rank: Size, fixed: Calendar, favored: [Size]) -> Round {
-  var draft = Draft { weak_run: @weak_run, calendar: fixed, announced: @announced }
-  for at, next in favored {
-    var calendar = copy draft.calendar
-    falls_short = not rules.gets_all_wanted(season, next, :cautious, @calendar)
-    enough = @catch_of(season, next)
-    if open_days(season, next, favored[..at], none, edit calendar, falls_short, enough) is :met {
-      draft.calendar = calendar
+// Returns the lower priorities that their announced days meet, if this round spares their fish.
+fn Round.met_below(self, season: Season, rank: Size, calendar: Calendar) -> Set<Size> {
+  Set.of(ranks_above(@rank + 1))
+    .filter(lower => @spares_fish and lower > rank and is_met_by_announced(season, lower, calendar))
+}
+
+// Opens any of a priority's announced days that fit now that the higher ones have other days.
+fn Draft.open_own(edit self, season: Season, rank: Size) {
+  own = @announced.filter(opening => opening.rank == rank)
+  open_announced(season, ranks_above(rank), own, edit @calendar)
+}
+
+// Returns the announced days, with others that give each favored priority what it had, if any do.
+fn Round.set_days_aside(self, season: Season, before: Calendar) -> Calendar {
+  var calendar = @announced
+  for at, rank in @favored {
+    var tried = copy calendar
+    falls_short = not rules.gets_all_wanted(season, rank, :cautious, before)
+    enough = wanted_catch(season, rank, before)
+    served = @met_below(season, rank, calendar).keys() + @favored[..at]
+    if open_days(season, rank, served, none, edit tried, falls_short, enough) is :met {
+      calendar = tried
     }
   }
 
-  kept = @kept()
-  var crowded = List<Size>()
-  for next in ranks_above(rank) {
-    open = draft.kept()
-    draft.serve_around(season, next, favored)
-    has_less = draft.catch_of(season, next) < @catch_of(season, next)
-    if has_less or not draft.calendar.has_all(open) { crowded.push(next) }
-    if has_less or not draft.calendar.has_all(kept) { return Round { draft: none, crowded } }
-  }
-
-  Round { draft, crowded }
+  calendar
 }
 
-// Adds a priority's days around the lower ones' announced days. Those give way as far as it needs
-// to get what it would without them.
-fn Draft.serve_around(edit self, season: Season, rank: Size, favored: [Size]) {
-  own = @announced.filter(opening => opening.rank == rank)
-  spared = favored.filter(lower => lower > rank)
-  @calendar.retain(opening => opening.rank != rank or own.has(opening))
-  open_announced(season, ranks_above(rank), own, edit @calendar)
-  var around = copy self
-  if around.add_days(season, rank, spared) {
-    self = around
+// Chooses a priority's other days around the lower ones'. Those give way as far as it needs, to get
+// what it would without them.
+fn Round.serve(self, season: Season, rank: Size, edit draft: Draft) {
+  draft.calendar = rules.without_other_days(season, rank, draft.calendar)
+  draft.open_own(season, rank)
+  around = @with_days(season, rank, draft)
+  if rules.gets_all_wanted(season, rank, :cautious, around.calendar) {
+    draft = around
     return
   }
 
-  var alone = @above(rank + 1)
+  var alone = draft.above(rank + 1)
   _ = alone.add_days(season, rank)
-  owed = alone.catch_of(season, rank)
-  if around.gets(season, rank, owed) {
-    self = around
+  if around.does_as_well(season, rank, alone) {
+    draft = around
     return
   }
 
-  lower = @kept().keys()
-  _ = @add_days(season, rank, spared, falls_short: true)
-  if @gets(season, rank, owed) { return }
+  unshared = @with_days(season, rank, draft, falls_short: true)
+  if unshared.does_as_well(season, rank, alone) {
+    draft = unshared
+    return
+  }
 
-  self = alone
-  open_announced(season, ranks_above(rank + 1), lower, edit @calendar)
+  open_announced(season, ranks_above(rank + 1), draft.kept().keys(), edit alone.calendar)
+  draft = alone
 }
 
-// Says whether it catches that many whole fish, and loses none that it needs to a lower priority.
-fn Draft.gets(self, season: Season, rank: Size, fish: Int) -> Bool {
-  @catch_of(season, rank) >= fish
+// Adds a priority's other days. To spare fish, it leaves those of every lower one's announced days
+// if it can do as well that way, or else of the days that meet their priorities.
+fn Round.with_days(
+  self,
+  season: Season,
+  rank: Size,
+  before: Draft,
+  falls_short: Bool = false,
+) -> Draft {
+  favored = @favored.filter(next => next > rank)
+  var usual = copy before
+  _ = usual.add_days(season, rank, favored, falls_short)
+  if not @spares_fish { return usual }
+
+  lower = ranks_above(@rank + 1).filter(next => next > rank)
+  for spared in [lower, @met_below(season, rank, before.calendar).keys()] {
+    if spared.all(next => usual.has_as_much(season, next, before)) { break }
+    var other = copy before
+    _ = other.add_days(
+      season,
+      rank,
+      lower.filter(next => favored.has(next) or spared.has(next)),
+      falls_short,
+    )
+    if usual.avoids_weak_run(season, rank) and not other.avoids_weak_run(season, rank) { continue }
+    if other.has_as_much(season, rank, usual) { return other }
+  }
+
+  usual
+}
+
+fn Draft.has_as_much(self, season: Season, rank: Size, other: Draft) -> Bool {
+  wanted_catch(season, rank, @calendar) >= wanted_catch(season, rank, other.calendar)
+}
+
+fn Draft.avoids_weak_run(self, season: Season, rank: Size) -> Bool {
+  weak = @weak_run else return true
+  var calendar = rules.without_other_days(season, rank, @calendar)
+  others = @calendar.difference(calendar)
+  not others.any(opening => would_catch(season, season.runs[weak], opening, edit calendar))
+}
+
+// Says whether a priority has as much, and loses none that it needs to a lower one.
+fn Draft.does_as_well(self, season: Season, rank: Size, other: Draft) -> Bool {
+  @has_as_much(season, rank, other)
     and Forecast.all.all(forecast => rules.gets_share(season, rank, forecast, @calendar))
 }
 
