@@ -268,13 +268,6 @@ pub fn World.first(self, priority_count: Size) -> World {
   world
 }
 
-// The same, once a priority has its announced days and before it wants any others.
-pub fn World.before_turn_of(self, rank: Size) -> World {
-  var world = @first(rank + 1)
-  world.priorities[rank].wanted = 0
-  world
-}
-
 // Returns how many more fish were counted than the cautious forecast had for those days.
 pub fn SmallRun.excess(self) -> Int {
   @counted.sum() - @days[..@counted.size].sum(day => day.cautious)

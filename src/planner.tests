@@ -89,12 +89,26 @@ fn days_above(rank: Int, calendar: Calendar) -> Calendar {
   calendar.filter(opening => opening.rank < rank)
 }
 
+// Returns the calendar once a priority has its announced days, and once it has its others too. With
+// announced days, what it wants has a say in the first as well, so no season's plan shows that one.
+fn around_turn(world: World, rank: Size) -> (Calendar, Calendar) {
+  season = world.first(rank + 1).to_season()
+  higher = world.first(rank).to_season()
+  calendar = propose(higher).calendar
+  if season.announced_ahead().is_empty() { return (calendar, propose(season).calendar) }
+
+  var draft = Draft { weak_run: weak_run(season), calendar, announced: higher.announced_ahead() }
+  draft.announce(season, rank, season.announced_ahead().filter(opening => opening.rank == rank))
+  before = draft.calendar
+  draft.serve(season, rank)
+  (before, draft.calendar)
+}
+
 // Adds the priorities one at a time, and returns how many of them changed a higher one's days.
 fn count_fair_moves(world: World) -> Int {
   var moves = 0
   for rank in 0..world.priorities.size {
-    before = propose(world.before_turn_of(rank).to_season()).calendar
-    after = propose(world.first(rank + 1).to_season()).calendar
+    (before, after) = around_turn(world, rank)
     has_moved = days_above(rank, after) != days_above(rank, before)
     if has_moved { moves += 1 }
     expect after.has_all(before.intersection(world.announced()))
@@ -348,8 +362,7 @@ fn count_detours(world: World) -> Int {
   expect weak_run(season) == world.weak_run()
   var detours = 0
   for rank in 0..world.priorities.size {
-    before = propose(world.before_turn_of(rank).to_season()).calendar
-    after = propose(world.first(rank + 1).to_season()).calendar
+    (before, after) = around_turn(world, rank)
     has_moved = days_above(rank, after) != days_above(rank, before)
     var heedless = copy before
     _ = open_days(season, rank, ranks_above(rank), none, edit heedless)
