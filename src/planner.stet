@@ -436,6 +436,10 @@ pub fn propose(season: Season) -> Plan {
     panic("the planner lost track of an announced day")
   }
 
+  if not plan.canceled.all((opening, reason) => reason.holds(season, opening, plan.calendar)) {
+    panic("the planner gave a false reason for closing a day")
+  }
+
   if not rules.allow(season, plan.calendar) { panic("the planner broke a goal or a priority") }
   for rank in 0..season.priorities.size {
     if not rules.is_owed_its_other_days(season, rank, plan.calendar) {

@@ -16,6 +16,26 @@ spec fn Obstacle.is_true_of(self, season: Season, opening: Opening, calendar: Ca
   }
 }
 
+// It follows the whole season again, and uses none of the planner's sums.
+fn Obstacle.holds(self, season: Season, opening: Opening, calendar: Calendar) -> Bool {
+  claim result == @is_true_of(season, opening, calendar)
+
+  opened = with_opening(calendar, opening)
+  match self {
+    :gear_in_use(rank) => {
+      own = season.priorities[opening.rank]
+      other = season.priorities[rank]
+      calendar.has(Opening { ..opening, rank })
+        and own.gear == other.gear
+        and own.reach == other.reach
+    }
+    :protects(:goal(at) | :whole_run(at)) => not rules.protects(season, season.runs[at], opened)
+    :protects(:need(rank)) => not rules.gets_share(season, rank, :cautious, opened)
+      or not rules.gets_share(season, rank, :expected, opened)
+    :fished_below => false
+  }
+}
+
 fn with_opening(take calendar: Calendar, opening: Opening) -> Calendar {
   _ = calendar.add(opening)
   calendar

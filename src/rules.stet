@@ -153,7 +153,7 @@ fn keeps_reported_catches(season: Season, run: Run, calendar: Calendar) -> Bool 
   true
 }
 
-fn protects(season: Season, run: Run, calendar: Calendar) -> Bool {
+pub fn protects(season: Season, run: Run, calendar: Calendar) -> Bool {
   claim result == is_protected(season, run, calendar)
 
   keeps_goal(season, run, run.arrivals(:cautious), calendar)
