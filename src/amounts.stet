@@ -23,7 +23,9 @@ pub spec fn left_by(amount: Int, share: Share) -> Int {
 pub fn remainder(amount: Amount, share: Share) -> Amount {
   claim result == left_by(amount, share) and result <= amount
 
-  amount.mul_div(1_000_000 - share.units, 1_000_000, :floor) else never
+  // Splitting the amount keeps the products in 64 bits, where dividing is much quicker.
+  left = 1_000_000 - share.units
+  amount / 1_000_000 * left + amount % 1_000_000 * left / 1_000_000
 }
 
 expect remainder(7_000_000, 0.03) == 6_790_000
