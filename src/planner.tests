@@ -620,7 +620,8 @@ fn other_ways(world: World, rank: Size, announced: Calendar, plan: Calendar) -> 
   ways.filter(way => world.is_sound(way))
 }
 
-// The planner doesn't try every calendar, so these two take listed seeds and not generated ones.
+// These two take listed seeds and not generated ones. About one season in 10,000 would fail,
+// because the planner doesn't try every calendar, or keeps to the plan with nothing announced.
 test "no other days for the higher priorities would have kept a closed day open" {
   for seed in 0..2000 {
     world = Draw.announced(u64(seed)).world()
@@ -648,5 +649,44 @@ test "no other days for the higher priorities would have let announced days meet
         expect whole_catch(world, rank, way) < wanted
       }
     }
+  }
+}
+
+// The Elders fish the mouth on June 1 to 3, and the market has announced June 1 further up.
+fn market_above() -> Text {
+  announcing(one_net, "Market", [1])
+    .replace(`"travel_days": 0}`, `"travel_days": 0}, {"name": "Falls", "travel_days": 0}`)
+    .replace(`"2027-06-01"], "reach": "Mouth"`, `"2027-06-01"], "reach": "Falls"`)
+    .replace(`"from": "2027-06-02"`, `"from": "2027-06-01"`)
+    .replace(`"wanted": 150`, `"wanted": 100`)
+}
+
+test "a higher priority moves off an announced day's fish, but not onto the weak run" {
+  expect calendar_for(market_above().replace(`"Chinook": 0.1`, `"Chinook": 0`))
+    == Set.of([opening(0, 3), opening(1, 1)])
+  expect calendar_for(market_above().replace("[2, 0, 1,", "[0, 0, 3,"))
+    == Set.of([opening(0, 1), opening(1, 1), opening(1, 2)])
+}
+
+// Only large seasons run out of steps, so this gives small ones too few.
+test "making room with few turns left keeps the rules, and takes nothing from a higher priority" {
+  turns = each(0, 3, 8)
+  for seed in 0..1000 {
+    world = Draw.announced(u64(seed)).world()
+    season = world.to_season()
+    var draft = Draft { weak_run: weak_run(season) }
+    for rank in 0..world.priorities.size {
+      before = draft.calendar
+      days = season.announced_ahead().filter(opening => opening.rank == rank)
+      var turns_left = turns
+      draft.open_earliest(season, rank, days, edit turns_left)
+      draft.serve(season, rank)
+      for higher in 0..rank {
+        expect whole_catch(world, higher, draft.calendar) >= whole_catch(world, higher, before)
+      }
+    }
+
+    expect world.is_sound(draft.calendar)
+    expect draft.canceled(season)?.size == world.announced().difference(draft.calendar).size
   }
 }

@@ -91,12 +91,17 @@ def season_under_way():
     return season
 
 
+def announcing(season, openings):
+    season = copy.deepcopy(season)
+    for rank, priority in enumerate(season["priorities"]):
+        priority["announced"] = [str(datetime.date.fromordinal(day))
+                                 for owner, day in reversed(openings) if owner == rank]
+    return season
+
+
 # Staff announced the first 150 openings of a plan, and then the cautious forecasts fell by a tenth.
 def season_with_bad_news(season):
-    season = copy.deepcopy(season)
-    for rank, day in list(read_calendar(River(season), plan_for(season)))[:150]:
-        date = datetime.date.fromordinal(day)
-        season["priorities"][rank].setdefault("announced", []).insert(0, str(date))
+    season = announcing(season, list(calendar_for(season))[:150])
     for run in season["runs"][1:]:
         run["cautious"] = [fish * 9 // 10 for fish in run["cautious"]]
     return season
@@ -398,6 +403,27 @@ def plan_for(season):
                           stdout=subprocess.PIPE, check=True, timeout=60).stdout
 
 
+def calendar_for(season):
+    return read_calendar(River(season), plan_for(season))
+
+
+def check_announcing_own_days(season):
+    calendar = calendar_for(season)
+    for openings in [list(calendar), list(calendar)[:150]]:
+        assert calendar_for(announcing(season, openings)) == calendar
+
+
+def check_council_order(season):
+    """The first priority that's short would get no more if those below it had announced nothing."""
+    river, calendar = River(season), calendar_for(season)
+    rank = next(rank for rank, priority in enumerate(river.priorities)
+                if river.own_catch(rank, "cautious", calendar) < priority["wanted"] * MILLION)
+    higher = [opening for opening in sorted(river.announced) if opening[0] <= rank]
+    assert len(higher) < len(river.announced)
+    owed = river.own_catch(rank, "cautious", calendar_for(announcing(season, higher))) // MILLION
+    assert river.own_catch(rank, "cautious", calendar) // MILLION >= owed
+
+
 def check(season):
     """Returns the plan, and how many priorities get less than they'd take."""
     plan = plan_for(season)
@@ -417,7 +443,10 @@ if __name__ == "__main__":
     seasons = [ordinary_season(), hard_season(), season_under_way()]
     seasons.append(season_with_bad_news(seasons[0]))
     with multiprocessing.Pool(len(seasons)) as pool:
-        results = pool.map(check, seasons)
+        checking = pool.map_async(check, seasons)
+        check_announcing_own_days(seasons[0])
+        check_council_order(seasons[3])
+        results = checking.get()
     for season, (plan, short_count) in zip(seasons, results):
         assert ("even with no" in plan) == (season is seasons[1])
         assert ("was announced" in plan) == (season is seasons[3])
