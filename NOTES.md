@@ -23,7 +23,8 @@ None.
 9. The plan never changes the past. Nothing before `today` is opened or withdrawn, and each run's
    account includes every reported catch exactly, under both forecasts.
 10. An announced day from `today` on is never traded away just because another day would be better.
-    It's closed only for rules 2 to 4, and never without a warning.
+    It's closed only for rules 2 to 4 and 13, and never without a warning. Those come first, even for
+    a higher priority with no `wanted`.
 11. A priority that its fished and announced days already meet gets no other days.
 12. A run with no warning meets its goal under the cautious forecast, even once its excess count is
     taken off its last days.
@@ -58,10 +59,16 @@ None.
   `to` is before `today` needn't be met.
 - Where announced days can't all be opened, the higher priority's are kept first, and then the
   earlier. A later one that still fits is kept. That goes for two that announce the same gear, too.
-- A lower priority's announced day gives way only if no days are found around it that give a higher
-  one its `wanted`, or else as many whole fish as without it, none of them lessened by it.
-  Closed days then get another try beside those that were kept, but in a large season only the first
-  few do.
+- A lower priority's announced day gives way only if no days are found around it that leave each
+  higher one its announced days and as many whole fish as it had, up to its `wanted`. One that's short
+  must also get all that it could beside the new days of those above it, none of it lessened by a lower
+  one. So if making room frees a day that it can use, it takes that day, and the announced one closes.
+- The plan with nothing announced stands for the priorities above the first that announces a day which
+  it doesn't open, until that one or a lower one needs room. That comes before avoiding the weak run
+  and sparing an announced day's fish.
+- To keep an announced day open, a higher priority may be put on the weak run, but not just to spare
+  that day's fish.
+- Days aren't moved to meet a priority if a closed announced day would then be left with no reason.
 - Whether its announced days meet a priority goes by what they catch in the finished plan. So it may
   get other days if a higher priority, or another's announced day, takes some of their fish first.
   Days aren't moved at the cost of one that its fished and announced days meet.
@@ -101,4 +108,5 @@ None.
 - Warnings of runs below their goals unfished come first, then those on dates, then those on timing,
   then those on counts, each kind in the runs' order. The last three kinds change no opening.
   After them comes one for each announced day that's closed, by priority and date, with one reason.
+  That reason is never a lower priority's day, or one of its own that wasn't announced.
 - A season that leaves a priority short, or has any warning, still exits with 0.

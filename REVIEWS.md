@@ -1,4 +1,6 @@
 # Reviews
+The first review's four bugs have since been mended, and its first question is settled. The second
+review's first gap now has a warning.
 
 ## 2027-01-08, at 513668b
 **Tried,** with the built program and a separate model of the river:
