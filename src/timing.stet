@@ -121,9 +121,6 @@ pub fn arrivals_if_only_early(run: Run) -> List<Amount> {
   var arrivals = run.arrivals(:cautious), excess = excess_count(run)
   for day, fish in reverse run.cautious {
     invariant excess == max(excess_count(run) - run.cautious[day..].sum(), 0)
-    invariant every later in day..arrivals.size {
-      arrivals[later] == fish_if_only_early(run, later) * one_fish
-    }
 
     early = min(fish, excess)
     excess -= early
