@@ -116,8 +116,8 @@ fn wanted_catch(season: Season, rank: Size, calendar: Calendar) -> Int {
   min(fish, season.priorities[rank].wanted else fish)
 }
 
-// Gives each higher priority its days again. Returns none if one gets less than before, or closes a
-// required day. `crowded` gets those that got less, or that took an announced day or its fish.
+// Gives each higher priority its days again. Returns none if one does worse than before, or closes
+// a required day. `crowded` gets those that did worse, or that took an announced day or its fish.
 fn Round.play(self, season: Season, before: Draft, edit crowded: List<Size>) -> Draft? {
   var draft = Draft {
     ..before,
@@ -129,11 +129,12 @@ fn Round.play(self, season: Season, before: Draft, edit crowded: List<Size>) -> 
     open = draft.kept()
     met = @met_below(season, rank, draft.calendar)
     @serve(season, rank, edit draft)
-    has_less = not draft.has_as_much(season, rank, before)
+    is_worse = not draft.has_as_much(season, rank, before)
+      or (@spares_fish and draft.has_moved_onto_weak_run(season, rank, before))
     has_intruded =
       not draft.calendar.has_all(open) or not @met_below(season, rank, draft.calendar).has_all(met)
-    if has_less or has_intruded { crowded.push(rank) }
-    if has_less or not draft.calendar.has_all(@required) { return none }
+    if is_worse or has_intruded { crowded.push(rank) }
+    if is_worse or not draft.calendar.has_all(@required) { return none }
   }
 
   draft.open_own(season, @rank)
@@ -220,7 +221,7 @@ fn Round.with_days(
       lower.filter(next => favored.has(next) or spared.has(next)),
       falls_short,
     )
-    if usual.avoids_weak_run(season, rank) and not other.avoids_weak_run(season, rank) { continue }
+    if other.has_moved_onto_weak_run(season, rank, usual) { continue }
     if other.has_as_much(season, rank, usual) { return other }
   }
 
@@ -231,6 +232,11 @@ fn Draft.has_as_much(self, season: Season, rank: Size, other: Draft) -> Bool {
   wanted_catch(season, rank, @calendar) >= wanted_catch(season, rank, other.calendar)
 }
 
+fn Draft.has_moved_onto_weak_run(self, season: Season, rank: Size, before: Draft) -> Bool {
+  before.avoids_weak_run(season, rank) and not @avoids_weak_run(season, rank)
+}
+
+// Its announced days aren't judged.
 fn Draft.avoids_weak_run(self, season: Season, rank: Size) -> Bool {
   weak = @weak_run else return true
   var calendar = rules.without_other_days(season, rank, @calendar)
