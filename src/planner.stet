@@ -1,8 +1,7 @@
 // Chooses the open days, one priority at a time from the highest down.
 //
 // Each of a priority's days meets a different school, so their effects simply add up. That makes
-// choosing among them a knapsack problem. Its budgets are the spawners that each run can spare and
-// the fish that each priority with days already can spare, wherever on the river that one fishes.
+// choosing among them a knapsack problem.
 //
 // The days already fished aren't in a calendar, so an empty one leaves the runs "unfished". Fish
 // meet those days before any that's proposed, so no opening changes what they caught.
@@ -12,9 +11,10 @@
 part announced, reasons
 
 import ./amounts { amount_of, one_fish, whole_fish }
+import ./budgets { Budgets, Safeguard }
 import ./knapsack { Item }
 import ./ledger
-import ./river { Fates }
+import ./river
 import ./rules
 import ./season { Calendar, Forecast, Opening, Run, Season }
 
@@ -34,82 +34,7 @@ pub type Obstacle =
   | gear_in_use(rank: Size)
   | fished_below  // a lower priority's announced day would lessen its catch
 
-// Something that an opening mustn't eat into.
-pub type Safeguard =
-  | goal(run: Size)       // a run's spawners
-  | whole_run(run: Size)  // every fish of a run that misses its goal even unfished
-  | need(rank: Size)      // another priority's catch
-
-// Of the priorities that have days, only the served ones' catches are safeguarded.
-fn safeguards(season: Season, served: [Size], calendar: Calendar) -> List<Safeguard> {
-  var all = List<Safeguard>()
-  for run, unfished in river.follow_season(season, :cautious, Calendar()) {
-    can_meet_goal = unfished.spawning >= amount_of(season.runs[run].goal)
-    all.push(if can_meet_goal { :goal(run) } else { :whole_run(run) })
-  }
-
-  for rank in Set.of(calendar.keys().map(opening => opening.rank)) {
-    if served.has(rank) { all.push(:need(rank)) }
-  }
-
-  all
-}
-
 fn ranks_above(rank: Size) -> List<Size> { List.filled_by(rank, higher => Size(higher)) }
-
-// Returns how much of the safeguarded thing there is, given the fates of each run.
-fn Safeguard.level(self, season: Season, fates: [Fates]) -> Int {
-  match self {
-    :goal(run) => fates[run].spawning
-    :whole_run(run) => fates[run].spawning + fates[run].lost
-    :need(rank) => fates[season.priorities[rank].run].caught[rank]
-  }
-}
-
-// Returns how much of it can be given up.
-fn Safeguard.spare(self, season: Season, fates: [Fates]) -> Int {
-  required = match self {
-    :goal(run) => season.runs[run].goal
-    :whole_run(_) => return 0
-    :need(rank) => season.priorities[rank].wanted else return 0
-  }
-
-  max(@level(season, fates) - amount_of(required), 0)
-}
-
-// Returns a budget for each safeguard under the cautious forecast, and then under the expected one.
-fn budgets(season: Season, guarded: [Safeguard], calendar: Calendar) -> List<Int> {
-  Forecast.all.flat_map(forecast => {
-    fates = river.follow_season(season, forecast, calendar)
-    guarded.map(safeguard => safeguard.spare(season, fates))
-  })
-}
-
-// Returns what an opening would catch under the cautious forecast, and its cost to each budget.
-// The calendar is left as it was.
-fn try_opening(
-  season: Season,
-  guarded: [Safeguard],
-  opening: Opening,
-  edit calendar: Calendar,
-) -> Item {
-  priority = season.priorities[opening.rank]
-  arrival_day = season.arrival_day(opening)
-  var item = Item { gain: 0, costs: [] }
-  for forecast in Forecast.all {
-    closed = river.follow_day(season, forecast, arrival_day, calendar)
-    _ = calendar.add(opening)
-    open = river.follow_day(season, forecast, arrival_day, calendar)
-    _ = calendar.swap_remove(opening)
-
-    if forecast is :cautious { item.gain = open[priority.run].caught[opening.rank] }
-    for safeguard in guarded {
-      item.costs.push(safeguard.level(season, closed) - safeguard.level(season, open))
-    }
-  }
-
-  item
-}
 
 // Returns the rank of a priority that already has this gear in this reach on this day.
 fn gear_holder(season: Season, opening: Opening, calendar: Calendar) -> Size? {
@@ -122,32 +47,30 @@ fn gear_holder(season: Season, opening: Opening, calendar: Calendar) -> Size? {
   none
 }
 
-// What one calendar leaves of each budget, for adding announced days to it one by one.
-type Room { guarded: List<Safeguard>, spare: List<Int> }
-
-fn Room.new(season: Season, served: [Size], calendar: Calendar) -> Room {
-  guarded = safeguards(season, served, calendar)
-  Room { spare: budgets(season, guarded, calendar), guarded }
-}
-
-// Adds the opening, or else returns something that stands in its way.
-fn Room.admit(edit self, season: Season, opening: Opening, edit calendar: Calendar) -> Obstacle? {
+// Adds the opening and pays for it, or else returns something that stands in its way.
+fn admit(
+  season: Season,
+  opening: Opening,
+  edit budgets: Budgets,
+  edit calendar: Calendar,
+) -> Obstacle? {
   if gear_holder(season, opening, calendar) is some(holder) { return :gear_in_use(holder) }
-  item = try_opening(season, @guarded, opening, edit calendar)
-  if overspent(@guarded, item, @spare).keys() is [safeguard, ..] { return :protects(safeguard) }
+  item = budgets.item_for(season, opening, edit calendar)
+  if budgets.overspent_by(item) is [safeguard, ..] { return :protects(safeguard) }
 
-  for budget, cost in item.costs { @spare[budget] -= cost }
+  budgets.spend(item)
   _ = calendar.add(opening)
   none
 }
 
-// Adds announced days in order, apart from those that the goals, the gear or the served rule out.
-fn open_announced(season: Season, served: [Size], days: [Opening], edit calendar: Calendar) {
+// Adds announced days in order, apart from any that a goal, the gear or a protected catch rules
+// out.
+fn open_announced(season: Season, protected: [Size], days: [Opening], edit calendar: Calendar) {
   closed = days.filter(opening => not calendar.has(opening))
   if closed.is_empty() { return }
 
-  var room = Room(season, served, calendar)
-  for opening in closed { _ = room.admit(season, opening, edit calendar) }
+  var budgets = Budgets(season, protected, calendar)
+  for opening in closed { _ = admit(season, opening, edit budgets, edit calendar) }
 }
 
 // Returns the days left within a priority's dates on which its run is passing its reach.
@@ -232,7 +155,7 @@ type Outcome = met | short | cut_short
 fn open_days(
   season: Season,
   rank: Size,
-  served: [Size],
+  protected: [Size],
   avoided: Size?,
   edit calendar: Calendar,
   falls_short: Bool = false,
@@ -245,19 +168,19 @@ fn open_days(
   gained = cautious_catch(season, rank, calendar)
   if gained >= wanted { return :met }
 
-  guarded = safeguards(season, served, calendar)
+  budgets = Budgets(season, protected, calendar)
   var openings = List<Opening>(), items = List<Item>()
   var above = calendar.filter(opening => opening.rank <= rank)
   for opening in possible_openings(season, rank) {
     if gear_holder(season, opening, calendar) is not none { continue }
     if falls_short and is_fished_below(season, opening, edit calendar, edit above) { continue }
-    item = try_opening(season, guarded, opening, edit calendar)
+    item = budgets.item_for(season, opening, edit calendar)
     if item.gain == 0 { continue }
     openings.push(opening)
     items.push(item)
   }
 
-  spare = budgets(season, guarded, calendar)
+  spare = budgets.spare()
   var choice = knapsack.choose(items, spare, wanted, one_fish, gained: gained)
   if avoided is some(run) and priority.wanted is not none {
     catches = openings.map(opening => would_catch(season, season.runs[run], opening, edit calendar))
@@ -271,27 +194,17 @@ fn open_days(
   if choice.basket.gain >= wanted { :met } else if choice.is_best { :short } else { :cut_short }
 }
 
-// Returns the safeguards that can't afford the item, under one forecast or both.
-fn overspent(guarded: [Safeguard], item: Item, room: [Int]) -> Set<Safeguard> {
-  var found = Set<Safeguard>()
-  for budget, cost in item.costs {
-    if cost > room[budget] { _ = found.add(guarded[budget % guarded.size]) }
-  }
-
-  found
-}
-
 // A higher priority may have taken the only days that suit this one, when others would do. So this
 // lets it choose first, and returns the calendar if it and all the higher ones are then met in
 // full, apart from any whose dates are over.
 fn meet_all_around(season: Season, rank: Size, avoided: Size?, announced: Calendar) -> Calendar? {
   // Announced days stay, and so does the catch of any priority that they meet.
   var calendar = copy announced
-  var served =
+  var protected =
     ranks_above(rank).filter(higher => rules.gets_all_wanted(season, higher, :cautious, calendar))
   for next in [rank] + ranks_above(rank).filter(higher => not season.is_over_for(higher)) {
-    if open_days(season, next, served, avoided, edit calendar) is not :met { return none }
-    served.push(next)
+    if open_days(season, next, protected, avoided, edit calendar) is not :met { return none }
+    protected.push(next)
   }
 
   calendar

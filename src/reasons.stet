@@ -48,9 +48,9 @@ fn Draft.canceled(self, season: Season) -> Map<Opening, Obstacle>? {
   var canceled = Map<Opening, Obstacle>()
   for rank, closed in @announced.filter(day => not kept.has(day)).group_by(day => day.rank) {
     var fixed = @calendar.filter(day => day.rank < rank or (day.rank == rank and kept.has(day)))
-    var room = Room(season, ranks_above(rank), fixed)
+    var budgets = Budgets(season, ranks_above(rank), fixed)
     for opening in closed {
-      canceled[opening] = try room.admit(season, opening, edit fixed)
+      canceled[opening] = try admit(season, opening, edit budgets, edit fixed)
     }
   }
 
@@ -62,16 +62,16 @@ fn Draft.canceled(self, season: Season) -> Map<Opening, Obstacle>? {
 fn Draft.obstacles(self, season: Season, rank: Size) -> List<List<Obstacle>> {
   var above = @above(rank + 1).calendar
   var calendar = above.union(@kept())
-  room = Room(season, ranks_above(rank), calendar)
+  budgets = Budgets(season, ranks_above(rank), calendar)
   var days = List<List<Obstacle>>()
   for opening in possible_openings(season, rank) {
     if calendar.has(opening) { continue }
-    item = try_opening(season, room.guarded, opening, edit calendar)
+    item = budgets.item_for(season, opening, edit calendar)
     if item.gain == 0 { continue }
 
     var found = List<Obstacle>()
     if gear_holder(season, opening, calendar) is some(holder) { found.push(:gear_in_use(holder)) }
-    for safeguard in overspent(room.guarded, item, room.spare) { found.push(:protects(safeguard)) }
+    for safeguard in budgets.overspent_by(item) { found.push(:protects(safeguard)) }
     if found.is_empty() and is_fished_below(season, opening, edit calendar, edit above) {
       found.push(:fished_below)
     }
