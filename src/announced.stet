@@ -112,7 +112,7 @@ fn Draft.count_open(self, days: [Opening]) -> Int { days.count(opening => @calen
 
 // Returns a priority's whole cautious fish, as far as they're wanted.
 fn wanted_catch(season: Season, rank: Size, calendar: Calendar) -> Int {
-  fish = whole_fish(cautious_catch(season, rank, calendar))
+  fish = whole_fish(choosing.cautious_catch(season, rank, calendar))
   min(fish, season.priorities[rank].wanted else fish)
 }
 
@@ -157,13 +157,17 @@ fn Draft.open_own(edit self, season: Season, rank: Size) {
 fn Round.set_days_aside(self, season: Season, before: Calendar) -> Calendar {
   var calendar = @announced
   for at, rank in @favored {
-    var tried = copy calendar
-    falls_short = not rules.gets_all_wanted(season, rank, :cautious, before)
-    enough = wanted_catch(season, rank, before)
-    served = @met_below(season, rank, calendar).keys() + @favored[..at]
-    if open_days(season, rank, served, none, edit tried, falls_short, enough) is :met {
-      calendar = tried
+    was_met = rules.gets_all_wanted(season, rank, :cautious, before)
+    request = Request {
+      rank,
+      target: wanted_catch(season, rank, before),
+      protected: @met_below(season, rank, calendar).keys() + @favored[..at],
+      avoided: none,
+      eligible: if was_met { :any_day } else { :unshared_days },
     }
+
+    var tried = copy calendar
+    if choosing.open_days(season, request, edit tried) is :met { calendar = tried }
   }
 
   calendar
@@ -174,20 +178,20 @@ fn Round.set_days_aside(self, season: Season, before: Calendar) -> Calendar {
 fn Round.serve(self, season: Season, rank: Size, edit draft: Draft) {
   draft.calendar = rules.without_other_days(season, rank, draft.calendar)
   draft.open_own(season, rank)
-  around = @with_days(season, rank, draft)
+  request = draft.request(season, rank)
+  around = @choose_around(season, request, draft)
   if rules.gets_all_wanted(season, rank, :cautious, around.calendar) {
     draft = around
     return
   }
 
-  var alone = draft.above(rank + 1)
-  _ = alone.add_days(season, rank)
+  var alone = draft.above(rank + 1).with_days(season, request)
   if around.does_as_well(season, rank, alone) {
     draft = around
     return
   }
 
-  unshared = @with_days(season, rank, draft, falls_short: true)
+  unshared = @choose_around(season, Request { ..request, eligible: :unshared_days }, draft)
   if unshared.does_as_well(season, rank, alone) {
     draft = unshared
     return
@@ -199,33 +203,27 @@ fn Round.serve(self, season: Season, rank: Size, edit draft: Draft) {
 
 // Adds a priority's other days. To spare fish, it leaves those of every lower one's announced days
 // if it can do as well that way, or else of the days that meet their priorities.
-fn Round.with_days(
-  self,
-  season: Season,
-  rank: Size,
-  before: Draft,
-  falls_short: Bool = false,
-) -> Draft {
+fn Round.choose_around(self, season: Season, request: Request, before: Draft) -> Draft {
+  rank = request.rank
   favored = @favored.filter(next => next > rank)
-  var usual = copy before
-  _ = usual.add_days(season, rank, favored, falls_short)
+  usual = before.with_days(season, request.protecting(favored))
   if not @spares_fish { return usual }
 
   lower = ranks_above(@rank + 1).filter(next => next > rank)
   for spared in [lower, @met_below(season, rank, before.calendar).keys()] {
     if spared.all(next => usual.has_as_much(season, next, before)) { break }
-    var other = copy before
-    _ = other.add_days(
-      season,
-      rank,
-      lower.filter(next => favored.has(next) or spared.has(next)),
-      falls_short,
-    )
+    protected = lower.filter(next => favored.has(next) or spared.has(next))
+    other = before.with_days(season, request.protecting(protected))
     if other.has_moved_onto_weak_run(season, rank, usual) { continue }
     if other.has_as_much(season, rank, usual) { return other }
   }
 
   usual
+}
+
+fn Draft.with_days(take self, season: Season, request: Request) -> Draft {
+  _ = @add_days(season, request)
+  self
 }
 
 fn Draft.has_as_much(self, season: Season, rank: Size, other: Draft) -> Bool {
@@ -241,7 +239,7 @@ fn Draft.avoids_weak_run(self, season: Season, rank: Size) -> Bool {
   weak = @weak_run else return true
   var calendar = rules.without_other_days(season, rank, @calendar)
   others = @calendar.difference(calendar)
-  not others.any(opening => would_catch(season, season.runs[weak], opening, edit calendar))
+  not others.any(opening => choosing.would_catch(season, season.runs[weak], opening, edit calendar))
 }
 
 // Says whether a priority has as much, and loses none that it needs to a lower one.

@@ -10,13 +10,11 @@
 // gets as much as if those below it had announced nothing.
 part announced, reasons
 
-import ./amounts { amount_of, one_fish, whole_fish }
+import ./amounts { whole_fish }
 import ./budgets { Budgets, Safeguard }
-import ./knapsack { Item }
-import ./ledger
-import ./river
+import ./choosing { Request }
 import ./rules
-import ./season { Calendar, Forecast, Opening, Run, Season }
+import ./season { Calendar, Forecast, Opening, Season }
 
 pub data Plan {
   calendar: Calendar,
@@ -36,17 +34,6 @@ pub type Obstacle =
 
 fn ranks_above(rank: Size) -> List<Size> { List.filled_by(rank, higher => Size(higher)) }
 
-// Returns the rank of a priority that already has this gear in this reach on this day.
-fn gear_holder(season: Season, opening: Opening, calendar: Calendar) -> Size? {
-  priority = season.priorities[opening.rank]
-  for rank, other in season.priorities {
-    is_rival = other.reach == priority.reach and other.gear == priority.gear
-    if is_rival and calendar.has(Opening { rank, day: opening.day }) { return rank }
-  }
-
-  none
-}
-
 // Adds the opening and pays for it, or else returns something that stands in its way.
 fn admit(
   season: Season,
@@ -54,7 +41,7 @@ fn admit(
   edit budgets: Budgets,
   edit calendar: Calendar,
 ) -> Obstacle? {
-  if gear_holder(season, opening, calendar) is some(holder) { return :gear_in_use(holder) }
+  if choosing.gear_holder(season, opening, calendar) is some(holder) { return :gear_in_use(holder) }
   item = budgets.item_for(season, opening, edit calendar)
   if budgets.overspent_by(item) is [safeguard, ..] { return :protects(safeguard) }
 
@@ -73,127 +60,6 @@ fn open_announced(season: Season, protected: [Size], days: [Opening], edit calen
   for opening in closed { _ = admit(season, opening, edit budgets, edit calendar) }
 }
 
-// Returns the days left within a priority's dates on which its run is passing its reach.
-fn possible_openings(season: Season, rank: Size) -> List<Opening> {
-  priority = season.priorities[rank]
-  run = season.runs[priority.run]
-  var openings = List<Opening>()
-  for index in 0..run.cautious.size {
-    day = run.first_day + index + priority.days_from_mouth
-    if season.today is some(today) and day < today { continue }
-    if priority.first_day <= day <= priority.last_day { openings.push(Opening { rank, day }) }
-  }
-
-  openings
-}
-
-// Returns the place of the run whose whole cautious spawners, unfished, are the smallest share of
-// its goal, and the first among equals. There's none if every goal is 0.
-fn weak_run(season: Season) -> Size? {
-  var weakest: Size? = none, its_spawning = 0
-  for at, run in season.runs {
-    if run.goal == 0 { continue }
-    spawning = ledger.ledger(season, run, :cautious, Calendar()).spawning
-    if weakest is some(other) {
-      if i128(spawning) * season.runs[other].goal >= i128(its_spawning) * run.goal { continue }
-    }
-
-    weakest = at
-    its_spawning = spawning
-  }
-
-  weakest
-}
-
-// Says whether an opening would catch any of the run under either forecast. Its cost to the run's
-// goal doesn't tell, since a catch can cost no spawners. The calendar is left as it was.
-fn would_catch(season: Season, run: Run, opening: Opening, edit calendar: Calendar) -> Bool {
-  Forecast.all.any(forecast => catch_if_open(season, run, forecast, opening, edit calendar) > 0)
-}
-
-fn catch_if_open(
-  season: Season,
-  run: Run,
-  forecast: Forecast,
-  opening: Opening,
-  edit calendar: Calendar,
-) -> Int {
-  day = season.arrival_day(opening)
-  school = amount_of(run.arriving_on(day, forecast))
-  _ = calendar.add(opening)
-  caught = river.follow_school(season, run, school, day, calendar).caught[opening.rank]
-  _ = calendar.swap_remove(opening)
-  caught
-}
-
-// Says whether lower priorities would lessen an opening's catch under either forecast. `above` is
-// the calendar without their days. Both are left as they were.
-fn is_fished_below(
-  season: Season,
-  opening: Opening,
-  edit calendar: Calendar,
-  edit above: Calendar,
-) -> Bool {
-  run = season.runs[season.priorities[opening.rank].run]
-  Forecast.all.any(forecast => {
-    catch_if_open(season, run, forecast, opening, edit calendar)
-      < catch_if_open(season, run, forecast, opening, edit above)
-  })
-}
-
-fn cautious_catch(season: Season, rank: Size, calendar: Calendar) -> Int {
-  run = season.runs[season.priorities[rank].run]
-  river.follow_run(season, run, run.arrivals(:cautious), calendar).caught[rank]
-}
-
-// A priority that's short can't get more beside the calendar's other days.
-type Outcome = met | short | cut_short
-
-// Adds days for a priority that has only its announced ones. They catch none of the avoided run, if
-// it can get all that it wants that way. One that's known to fall short gets no day whose catch a
-// lower priority would lessen, since it needs every fish. `enough` takes the place of `wanted`.
-fn open_days(
-  season: Season,
-  rank: Size,
-  protected: [Size],
-  avoided: Size?,
-  edit calendar: Calendar,
-  falls_short: Bool = false,
-  enough: Int? = none,
-) -> Outcome {
-  // Wanting more than the whole run has is the same as wanting all that can be spared.
-  priority = season.priorities[rank]
-  own_run = season.runs[priority.run]
-  wanted = (enough else priority.wanted else (own_run.cautious.sum() + 1)) * one_fish
-  gained = cautious_catch(season, rank, calendar)
-  if gained >= wanted { return :met }
-
-  budgets = Budgets(season, protected, calendar)
-  var openings = List<Opening>(), items = List<Item>()
-  var above = calendar.filter(opening => opening.rank <= rank)
-  for opening in possible_openings(season, rank) {
-    if gear_holder(season, opening, calendar) is not none { continue }
-    if falls_short and is_fished_below(season, opening, edit calendar, edit above) { continue }
-    item = budgets.item_for(season, opening, edit calendar)
-    if item.gain == 0 { continue }
-    openings.push(opening)
-    items.push(item)
-  }
-
-  spare = budgets.spare()
-  var choice = knapsack.choose(items, spare, wanted, one_fish, gained: gained)
-  if avoided is some(run) and priority.wanted is not none {
-    catches = openings.map(opening => would_catch(season, season.runs[run], opening, edit calendar))
-    choice.avoid(catches, items, spare, wanted, gained: gained)
-  }
-
-  for index, opening in openings {
-    if choice.basket.holds[index] { _ = calendar.add(opening) }
-  }
-
-  if choice.basket.gain >= wanted { :met } else if choice.is_best { :short } else { :cut_short }
-}
-
 // A higher priority may have taken the only days that suit this one, when others would do. So this
 // lets it choose first, and returns the calendar if it and all the higher ones are then met in
 // full, apart from any whose dates are over.
@@ -203,7 +69,8 @@ fn meet_all_around(season: Season, rank: Size, avoided: Size?, announced: Calend
   var protected =
     ranks_above(rank).filter(higher => rules.gets_all_wanted(season, higher, :cautious, calendar))
   for next in [rank] + ranks_above(rank).filter(higher => not season.is_over_for(higher)) {
-    if open_days(season, next, protected, avoided, edit calendar) is not :met { return none }
+    request = Request(season, next, protected, avoided)
+    if choosing.open_days(season, request, edit calendar) is not :met { return none }
     protected.push(next)
   }
 
@@ -230,23 +97,21 @@ fn Draft.above(self, rank: Size) -> Draft {
   }
 }
 
+// Asks for all that a priority wants, short of what the higher ones need.
+fn Draft.request(self, season: Season, rank: Size) -> Request {
+  Request(season, rank, ranks_above(rank), @weak_run)
+}
+
 // Adds a priority's other days, and returns whether it's met.
-fn Draft.add_days(
-  edit self,
-  season: Season,
-  rank: Size,
-  spared: [Size] = [],
-  falls_short: Bool = false,
-) -> Bool {
-  outcome =
-    open_days(season, rank, ranks_above(rank) + spared, @weak_run, edit @calendar, falls_short)
-  if outcome is :cut_short { _ = @cut_short.add(rank) }
+fn Draft.add_days(edit self, season: Season, request: Request) -> Bool {
+  outcome = choosing.open_days(season, request, edit @calendar)
+  if outcome is :cut_short { _ = @cut_short.add(request.rank) }
   outcome is :met
 }
 
 // Adds its other days, and moves the higher priorities' if that meets them all.
 fn Draft.serve(edit self, season: Season, rank: Size) {
-  if @add_days(season, rank) { return }
+  if @add_days(season, @request(season, rank)) { return }
 
   // Days are only moved while all who can still fish are met, so nobody who is short loses by it.
   may_move = ranks_above(rank).all(higher => {
@@ -268,7 +133,7 @@ fn Draft.serve(edit self, season: Season, rank: Size) {
 // Returns the drafts that there would be with nothing announced, from before the first turn to
 // after the last.
 fn plain_drafts(season: Season) -> List<Draft> {
-  var draft = Draft { weak_run: weak_run(season) }
+  var draft = Draft { weak_run: choosing.weak_run(season) }
   var drafts: List<Draft> = [draft]
   for rank in 0..season.priorities.size {
     draft.serve(season, rank)

@@ -97,7 +97,12 @@ fn around_turn(world: World, rank: Size) -> (Calendar, Calendar) {
   calendar = propose(higher).calendar
   if season.announced_ahead().is_empty() { return (calendar, propose(season).calendar) }
 
-  var draft = Draft { weak_run: weak_run(season), calendar, announced: higher.announced_ahead() }
+  var draft = Draft {
+    weak_run: choosing.weak_run(season),
+    calendar,
+    announced: higher.announced_ahead(),
+  }
+
   draft.announce(season, rank, season.announced_ahead().filter(opening => opening.rank == rank))
   before = draft.calendar
   draft.serve(season, rank)
@@ -274,7 +279,7 @@ fn weak_run_with(sockeye_goal: Int, chinook_goal: Int, source: Str = small_seaso
   with_goals = source
     .replace(`"Sockeye", "goal": 1000`, "\"Sockeye\", \"goal\": {sockeye_goal}")
     .replace(`"Chinook", "goal": 120`, "\"Chinook\", \"goal\": {chinook_goal}")
-  weak_run(season_file.parse(with_goals))
+  choosing.weak_run(season_file.parse(with_goals))
 }
 
 test "the weak run has the smallest share of its goal, and is the first among equals" {
@@ -359,13 +364,13 @@ fn is_met_without_weak_run(world: World, rank: Size, calendar: Calendar) -> Bool
 // Adds the priorities one at a time, and returns how many take other days for the weak run's sake.
 fn count_detours(world: World) -> Int {
   season = world.to_season()
-  expect weak_run(season) == world.weak_run()
+  expect choosing.weak_run(season) == world.weak_run()
   var detours = 0
   for rank in 0..world.priorities.size {
     (before, after) = around_turn(world, rank)
     has_moved = days_above(rank, after) != days_above(rank, before)
     var heedless = copy before
-    _ = open_days(season, rank, ranks_above(rank), none, edit heedless)
+    _ = choosing.open_days(season, Request(season, rank, ranks_above(rank), none), edit heedless)
 
     must_detour = not world.avoids_weak_run(rank, heedless)
       and every_choice(world, rank, before)
@@ -674,7 +679,7 @@ test "making room with few turns left keeps the rules, and takes nothing from a 
   for seed in 0..1000 {
     world = Draw.announced(u64(seed)).world()
     season = world.to_season()
-    var draft = Draft { weak_run: weak_run(season) }
+    var draft = Draft { weak_run: choosing.weak_run(season) }
     for rank in 0..world.priorities.size {
       before = draft.calendar
       days = season.announced_ahead().filter(opening => opening.rank == rank)

@@ -64,15 +64,18 @@ fn Draft.obstacles(self, season: Season, rank: Size) -> List<List<Obstacle>> {
   var calendar = above.union(@kept())
   budgets = Budgets(season, ranks_above(rank), calendar)
   var days = List<List<Obstacle>>()
-  for opening in possible_openings(season, rank) {
+  for opening in choosing.possible_openings(season, rank) {
     if calendar.has(opening) { continue }
     item = budgets.item_for(season, opening, edit calendar)
     if item.gain == 0 { continue }
 
     var found = List<Obstacle>()
-    if gear_holder(season, opening, calendar) is some(holder) { found.push(:gear_in_use(holder)) }
+    if choosing.gear_holder(season, opening, calendar) is some(holder) {
+      found.push(:gear_in_use(holder))
+    }
+
     for safeguard in budgets.overspent_by(item) { found.push(:protects(safeguard)) }
-    if found.is_empty() and is_fished_below(season, opening, edit calendar, edit above) {
+    if found.is_empty() and choosing.is_fished_below(season, opening, edit calendar, edit above) {
       found.push(:fished_below)
     }
 
