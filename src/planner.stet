@@ -8,7 +8,7 @@
 //
 // No turn looks at what lower priorities have announced, or leaves a higher one with less. So each
 // gets as much as if those below it had announced nothing.
-part announced, reasons
+part announced, draft, moves, reasons, rounds
 
 import ./amounts { whole_fish }
 import ./budgets { Budgets, Safeguard }
@@ -31,83 +31,6 @@ pub type Obstacle =
   | protects(Safeguard)
   | gear_in_use(rank: Size)
   | fished_below  // a lower priority's announced day would lessen its catch
-
-fn ranks_above(rank: Size) -> List<Size> { List.filled_by(rank, higher => Size(higher)) }
-
-// Adds the opening and pays for it, or else returns something that stands in its way.
-fn admit(
-  season: Season,
-  opening: Opening,
-  edit budgets: Budgets,
-  edit calendar: Calendar,
-) -> Obstacle? {
-  if choosing.gear_holder(season, opening, calendar) is some(holder) { return :gear_in_use(holder) }
-  item = budgets.item_for(season, opening, edit calendar)
-  if budgets.overspent_by(item) is [safeguard, ..] { return :protects(safeguard) }
-
-  budgets.spend(item)
-  _ = calendar.add(opening)
-  none
-}
-
-// Adds announced days in order, apart from any that a goal, the gear or a protected catch rules
-// out.
-fn open_announced(season: Season, protected: [Size], days: [Opening], edit calendar: Calendar) {
-  closed = days.filter(opening => not calendar.has(opening))
-  if closed.is_empty() { return }
-
-  var budgets = Budgets(season, protected, calendar)
-  for opening in closed { _ = admit(season, opening, edit budgets, edit calendar) }
-}
-
-// A higher priority may have taken the only days that suit this one, when others would do. So this
-// lets it choose first, and returns the calendar if it and all the higher ones are then met in
-// full, apart from any whose dates are over.
-fn meet_all_around(season: Season, rank: Size, avoided: Size?, announced: Calendar) -> Calendar? {
-  // Announced days stay, and so does the catch of any priority that they meet.
-  var calendar = copy announced
-  var protected =
-    ranks_above(rank).filter(higher => rules.gets_all_wanted(season, higher, :cautious, calendar))
-  for next in [rank] + ranks_above(rank).filter(higher => not season.is_over_for(higher)) {
-    request = Request(season, next, protected, avoided)
-    if choosing.open_days(season, request, edit calendar) is not :met { return none }
-    protected.push(next)
-  }
-
-  calendar
-}
-
-// The days of the priorities that have had their turn.
-type Draft {
-  weak_run: Size?,
-  calendar: Calendar = Calendar(),
-  announced: List<Opening> = [],  // whether they're open or not
-  cut_short: Set<Size> = Set(),   // those whose search for days ran out of steps
-}
-
-// Returns the announced days that are open.
-fn Draft.kept(self) -> Calendar { Set.of(@announced).intersection(@calendar) }
-
-// Returns it with just the days of the priorities above a rank.
-fn Draft.above(self, rank: Size) -> Draft {
-  Draft {
-    ..self,
-    calendar: @calendar.filter(opening => opening.rank < rank),
-    cut_short: @cut_short.filter(higher => higher < rank),
-  }
-}
-
-// Asks for all that a priority wants, short of what the higher ones need.
-fn Draft.request(self, season: Season, rank: Size) -> Request {
-  Request(season, rank, ranks_above(rank), @weak_run)
-}
-
-// Adds a priority's other days, and returns whether it's met.
-fn Draft.add_days(edit self, season: Season, request: Request) -> Bool {
-  outcome = choosing.open_days(season, request, edit @calendar)
-  if outcome is :cut_short { _ = @cut_short.add(request.rank) }
-  outcome is :met
-}
 
 // Adds its other days, and moves the higher priorities' if that meets them all.
 fn Draft.serve(edit self, season: Season, rank: Size) {
