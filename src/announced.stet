@@ -1,67 +1,74 @@
 // Opens a priority's announced days, and makes room for them among the higher ones' other days.
 part of planner
 
-// For each priority. That's hundreds of turns in a season of a few months, and a few dozen in a
-// large year-long one.
+// The bound on making room for one priority's days. A step takes one school past one hazard.
 const steps_to_make_room = 10_000_000
 
+// Returns that bound in sweeps, each of which follows every school once. Trying announced days
+// counts as a sweep, and so does choosing a priority's days again. A season of a few months gets
+// hundreds, and a large year-long one a few dozen.
+fn sweeps_to_make_room(season: Season) -> Int {
+  steps_per_sweep = season.runs.sum(run => run.cautious.size * run.route.size)
+  steps_to_make_room / max(steps_per_sweep, 1)
+}
+
 // Opens a priority's announced days, and keeps the higher ones off their fish, as far as it can.
-fn Draft.announce(edit self, season: Season, rank: Size, days: [Opening]) {
+fn Draft.give_announced_days(edit self, season: Season, rank: Size, days: [Opening]) {
   if days.is_empty() { return }
 
-  steps_per_turn = season.runs.sum(run => run.cautious.size * run.route.size)
-  var turns_left = steps_to_make_room / max(steps_per_turn, 1)
+  var sweeps_left = sweeps_to_make_room(season)
   before = @calendar
-  @open_earliest(season, rank, days, edit turns_left)
+  @open_earliest(season, rank, days, edit sweeps_left)
 
   // Sparing their fish can cost more spawners, so it waits until the days are open.
   kept = @kept()
   has_moved = @above(rank).calendar != before
-  if has_moved
-      or is_met_by_announced(season, rank, @calendar) != is_met_by_announced(season, rank, kept) {
-    @rearrange(
-      season,
-      Round { rank, announced: kept, required: kept, spares_fish: true },
-      edit turns_left,
-    )
+  has_lost_needed_fish =
+    is_met_by_announced(season, rank, @calendar) != is_met_by_announced(season, rank, kept)
+  if has_moved or has_lost_needed_fish {
+    round = Round { rank, announced: kept, required: kept, spares_fish: true }
+    @rearrange(season, round, edit sweeps_left)
   }
 }
 
-// If the days don't all fit, they're tried one by one from the earliest while the steps last, and
+// If the days don't all fit, they're tried one by one from the earliest while the sweeps last, and
 // then the rest together.
 fn Draft.open_earliest(
   edit self,
   season: Season,
   rank: Size,
   days: [Opening],
-  edit turns_left: Int,
+  edit sweeps_left: Int,
 ) {
   var together = copy self
-  together.make_room(season, rank, days, edit turns_left)
-  if together.count_open(days) == days.size or days.size == 1 or turns_left <= 0 {
+  together.make_room(season, rank, days, edit sweeps_left)
+  if together.opens_all(days) or days.size == 1 or sweeps_left <= 0 {
     self = together
     return
   }
 
   for at, opening in days {
-    if turns_left <= 0 { return @make_room(season, rank, days[at..], edit turns_left) }
-    @make_room(season, rank, [opening], edit turns_left)
+    if sweeps_left <= 0 {
+      return @make_room(season, rank, days[at..], edit sweeps_left)
+    }
+
+    @make_room(season, rank, [opening], edit sweeps_left)
   }
 }
 
 // Opens as many of these days as fit, and looks for other days for the higher priorities if those
 // are in the way.
-fn Draft.make_room(edit self, season: Season, rank: Size, days: [Opening], edit turns_left: Int) {
+fn Draft.make_room(edit self, season: Season, rank: Size, days: [Opening], edit sweeps_left: Int) {
   required = @kept()
   @announced.extend(days)
   open_announced(season, ranks_above(rank), days, edit @calendar)
-  turns_left -= 1
-  if @count_open(days) == days.size { return }
+  sweeps_left -= 1
+  if @opens_all(days) { return }
 
   var announced = copy required
   open_announced(season, [], days, edit announced)
   if @calendar.has_all(announced) { return }
-  @rearrange(season, Round { rank, announced, required }, edit turns_left)
+  @rearrange(season, Round { rank, announced, required }, edit sweeps_left)
 }
 
 // Opens any of a priority's announced days that fit now that the higher ones have other days.

@@ -12,9 +12,7 @@ type Draft {
 // Returns the announced days that are open.
 fn Draft.kept(self) -> Calendar { Set.of(@announced).intersection(@calendar) }
 
-fn Draft.count_open(self, days: [Opening]) -> Int { days.count(opening => @calendar.has(opening)) }
-
-fn ranks_above(rank: Size) -> List<Size> { List.filled_by(rank, higher => Size(higher)) }
+fn Draft.opens_all(self, days: [Opening]) -> Bool { days.all(opening => @calendar.has(opening)) }
 
 // Returns it with just the days of the priorities above a rank.
 fn Draft.above(self, rank: Size) -> Draft {
@@ -24,6 +22,9 @@ fn Draft.above(self, rank: Size) -> Draft {
     cut_short: @cut_short.filter(higher => higher < rank),
   }
 }
+
+// Returns it with just the days of a priority and of those above it.
+fn Draft.down_to(self, rank: Size) -> Draft { @above(rank + 1) }
 
 // Asks for all that a priority wants, short of what the higher ones need.
 fn Draft.request(self, season: Season, rank: Size) -> Request {
@@ -41,3 +42,7 @@ fn Draft.with_days(take self, season: Season, request: Request) -> Draft {
   _ = @add_days(season, request)
   self
 }
+
+fn ranks_above(rank: Size) -> List<Size> { List.filled_by(rank, higher => Size(higher)) }
+
+fn ranks_down_to(rank: Size) -> List<Size> { ranks_above(rank) + [rank] }

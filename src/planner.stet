@@ -1,7 +1,5 @@
-// Chooses the open days, one priority at a time from the highest down.
-//
-// Each of a priority's days meets a different school, so their effects simply add up. That makes
-// choosing among them a knapsack problem.
+// Chooses the open days. Each priority has a turn, from the highest down, in which it gets its
+// announced days and then its other days. The "plain" plan is the one with nothing announced.
 //
 // The days already fished aren't in a calendar, so an empty one leaves the runs "unfished". Fish
 // meet those days before any that's proposed, so no opening changes what they caught.
@@ -31,76 +29,6 @@ pub type Obstacle =
   | protects(Safeguard)
   | gear_in_use(rank: Size)
   | fished_below  // a lower priority's announced day would lessen its catch
-
-// Adds its other days, and moves the higher priorities' if that meets them all.
-fn Draft.serve(edit self, season: Season, rank: Size) {
-  if @add_days(season, @request(season, rank)) { return }
-
-  // Days are only moved while all who can still fish are met, so nobody who is short loses by it.
-  may_move = ranks_above(rank).all(higher => {
-    season.is_over_for(higher) or rules.gets_all_wanted(season, higher, :cautious, @calendar)
-  })
-
-  if not may_move { return }
-
-  // Meeting them all comes before avoiding the weak run.
-  for avoided in [@weak_run, none] {
-    calendar = meet_all_around(season, rank, avoided, @kept()) else continue
-    moved = Draft { ..self, calendar }
-    if moved.canceled(season) is none { continue }
-    self = moved
-    return
-  }
-}
-
-// Returns the drafts that there would be with nothing announced, from before the first turn to
-// after the last.
-fn plain_drafts(season: Season) -> List<Draft> {
-  var draft = Draft { weak_run: choosing.weak_run(season) }
-  var drafts: List<Draft> = [draft]
-  for rank in 0..season.priorities.size {
-    draft.serve(season, rank)
-    drafts.push(draft)
-  }
-
-  drafts
-}
-
-// A day may only have made up for what a lower priority took, on a day that's now gone.
-fn Draft.close_needless_days(edit self, season: Season) {
-  loop {
-    others = @calendar.difference(@kept()).keys()
-    needless = others.last_where(opening => {
-      without = @calendar.filter(other => other != opening)
-      rules.gets_all_wanted(season, opening.rank, :cautious, without)
-    }) else return
-
-    @calendar.retain(opening => opening != needless)
-  }
-}
-
-// The plan with nothing announced stands, down to the first priority that announces a day that it
-// doesn't open. So announcing its own days changes nothing.
-fn take_turns(season: Season) -> Draft {
-  announced = season.announced_ahead()
-  plain = plain_drafts(season)
-  turns = season.priorities.size
-  first = announced.first_where(opening => not plain[turns].calendar.has(opening))?.rank
-    else return Draft { ..plain[turns], announced }
-
-  // The earliest draft that will do has the fewest days moved for the priorities from there on.
-  agreed = announced.filter(opening => opening.rank < first)
-  start = plain[first..].first_where(each_draft => each_draft.count_open(agreed) == agreed.size)
-    else panic("the last draft opens them all")
-  var draft = Draft { ..start.above(first), announced: agreed }
-  draft.close_needless_days(season)
-  for rank in first..turns {
-    draft.announce(season, rank, announced.filter(opening => opening.rank == rank))
-    draft.serve(season, rank)
-  }
-
-  draft
-}
 
 pub fn propose(season: Season) -> Plan {
   claim rules.is_sound(season, result.calendar)
@@ -149,4 +77,62 @@ pub fn propose(season: Season) -> Plan {
   }
 
   plan
+}
+
+// The plain plan stands, down to the first priority that announces a day that it doesn't open. So
+// announcing its own days changes nothing. From that priority on, the turns are taken again.
+fn take_turns(season: Season) -> Draft {
+  announced = season.announced_ahead()
+  plain = plain_drafts(season)
+  plain_plan = plain[season.priorities.size]
+  first = announced.first_where(opening => not plain_plan.calendar.has(opening))?.rank
+    else return Draft { ..plain_plan, announced }
+
+  // The earliest draft that will do has the fewest days moved for the priorities from there on.
+  agreed = announced.filter(opening => opening.rank < first)
+  start = plain[first..].first_where(each_draft => each_draft.opens_all(agreed))
+    else panic("the last draft opens them all")
+  var draft = Draft { ..start.above(first), announced: agreed }
+  draft.close_needless_days(season)
+  for rank in first..season.priorities.size {
+    draft.take_turn(season, rank, announced.filter(opening => opening.rank == rank))
+  }
+
+  draft
+}
+
+// Returns the drafts that there would be with nothing announced, from before the first turn to
+// after the last.
+fn plain_drafts(season: Season) -> List<Draft> {
+  var draft = Draft { weak_run: choosing.weak_run(season) }
+  var drafts: List<Draft> = [draft]
+  for rank in 0..season.priorities.size {
+    draft.take_turn(season, rank, [])
+    drafts.push(draft)
+  }
+
+  drafts
+}
+
+// A day may only have made up for what a lower priority took, on a day that's now gone.
+fn Draft.close_needless_days(edit self, season: Season) {
+  loop {
+    others = @calendar.difference(@kept()).keys()
+    needless = others.last_where(opening => {
+      without = @calendar.filter(other => other != opening)
+      rules.gets_all_wanted(season, opening.rank, :cautious, without)
+    }) else return
+
+    @calendar.retain(opening => opening != needless)
+  }
+}
+
+fn Draft.take_turn(edit self, season: Season, rank: Size, announced: [Opening]) {
+  @give_announced_days(season, rank, announced)
+  @give_other_days(season, rank)
+}
+
+fn Draft.give_other_days(edit self, season: Season, rank: Size) {
+  is_met = @add_days(season, @request(season, rank))
+  if not is_met { @move_days_for(season, rank) }
 }

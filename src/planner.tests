@@ -103,9 +103,13 @@ fn around_turn(world: World, rank: Size) -> (Calendar, Calendar) {
     announced: higher.announced_ahead(),
   }
 
-  draft.announce(season, rank, season.announced_ahead().filter(opening => opening.rank == rank))
+  draft.give_announced_days(
+    season,
+    rank,
+    season.announced_ahead().filter(opening => opening.rank == rank),
+  )
   before = draft.calendar
-  draft.serve(season, rank)
+  draft.give_other_days(season, rank)
   (before, draft.calendar)
 }
 
@@ -673,9 +677,9 @@ test "a higher priority moves off an announced day's fish, but not onto the weak
     == Set.of([opening(0, 1), opening(1, 1), opening(1, 2)])
 }
 
-// Only large seasons run out of steps, so this gives small ones too few.
-test "making room with few turns left keeps the rules, and takes nothing from a higher priority" {
-  turns = each(0, 3, 8)
+// Only large seasons run out of sweeps, so this gives small ones too few.
+test "making room with few sweeps left keeps the rules, and takes nothing from a higher priority" {
+  sweeps = each(0, 3, 8)
   for seed in 0..1000 {
     world = Draw.announced(u64(seed)).world()
     season = world.to_season()
@@ -683,9 +687,9 @@ test "making room with few turns left keeps the rules, and takes nothing from a 
     for rank in 0..world.priorities.size {
       before = draft.calendar
       days = season.announced_ahead().filter(opening => opening.rank == rank)
-      var turns_left = turns
-      draft.open_earliest(season, rank, days, edit turns_left)
-      draft.serve(season, rank)
+      var sweeps_left = sweeps
+      draft.open_earliest(season, rank, days, edit sweeps_left)
+      draft.give_other_days(season, rank)
       for higher in 0..rank {
         expect whole_catch(world, higher, draft.calendar) >= whole_catch(world, higher, before)
       }

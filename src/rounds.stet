@@ -1,12 +1,12 @@
 // Has the higher priorities choose their other days again, around a lower one's announced days.
 part of planner
 
-// Even once the steps are spent, the higher priorities may choose again this many times.
+// Even once the sweeps are spent, the higher priorities may choose again this many times.
 const least_rounds = 3
 
 // One try at other days for the priorities above a rank.
 type Round {
-  rank: Size,
+  rank: Size,                 // the priority whose turn it is
   announced: Calendar,        // the days that they choose around
   required: Calendar,         // those of them that can't give way
   spares_fish: Bool = false,  // whether they try to leave those days' fish alone
@@ -14,10 +14,10 @@ type Round {
 }
 
 // Takes the best of some rounds, if it's better. Each favors one more that was crowded out.
-fn Draft.rearrange(edit self, season: Season, take round: Round, edit turns_left: Int) {
+fn Draft.rearrange(edit self, season: Season, take round: Round, edit sweeps_left: Int) {
   before = self
-  while turns_left > 0 or round.favored.size < least_rounds {
-    turns_left -= round.rank + round.favored.size
+  while sweeps_left > 0 or round.favored.size < least_rounds {
+    sweeps_left -= round.rank + round.favored.size
     var crowded = List<Size>()
     if round.play(season, before, edit crowded) is some(other)
         and other.merit(season, round.rank) > @merit(season, round.rank)
@@ -30,15 +30,23 @@ fn Draft.rearrange(edit self, season: Season, take round: Round, edit turns_left
   }
 }
 
-// The number of announced days that are open counts most. Then comes what each higher priority
-// gets, and then what each priority gets on its announced days.
-fn Draft.merit(self, season: Season, rank: Size) -> (Int, List<Int>, List<Int>) {
-  in_all = ranks_above(rank).map(higher => wanted_catch(season, higher, @calendar))
-  on_announced = ranks_above(rank + 1).map(next => {
-    wanted_catch(season, next, rules.without_other_days(season, next, @calendar))
-  })
+// Drafts are compared by these fields in order, and each list from the highest priority down.
+data Merit {
+  announced_days_open: Int,
+  fish_for_higher: List<Int>,
+  fish_on_announced_days: List<Int>,
+}
 
-  (@kept().size, in_all, on_announced)
+Merit is Ordered
+
+fn Draft.merit(self, season: Season, rank: Size) -> Merit {
+  Merit {
+    announced_days_open: @kept().size,
+    fish_for_higher: ranks_above(rank).map(higher => wanted_fish(season, higher, @calendar)),
+    fish_on_announced_days: ranks_down_to(rank).map(next => {
+      wanted_fish(season, next, rules.without_other_days(season, next, @calendar))
+    }),
+  }
 }
 
 // Days may have been chosen around one that then gave way. This says that no day is left closed
@@ -65,7 +73,7 @@ fn Round.play(self, season: Season, before: Draft, edit crowded: List<Size>) -> 
   for rank in ranks_above(@rank) {
     open = draft.kept()
     met = @met_below(season, rank, draft.calendar)
-    @serve(season, rank, edit draft)
+    @choose_again(season, rank, edit draft)
     is_worse = not draft.has_as_much(season, rank, before)
       or (@spares_fish and draft.has_moved_onto_weak_run(season, rank, before))
     has_intruded =
@@ -78,10 +86,15 @@ fn Round.play(self, season: Season, before: Draft, edit crowded: List<Size>) -> 
   draft
 }
 
+// Returns the lower priorities, as far down as the one whose turn it is.
+fn Round.ranks_below(self, rank: Size) -> List<Size> {
+  ranks_down_to(@rank).filter(lower => lower > rank)
+}
+
 // Returns the lower priorities that their announced days meet, if this round spares their fish.
 fn Round.met_below(self, season: Season, rank: Size, calendar: Calendar) -> Set<Size> {
-  Set.of(ranks_above(@rank + 1))
-    .filter(lower => @spares_fish and lower > rank and is_met_by_announced(season, lower, calendar))
+  if not @spares_fish { return Set() }
+  Set.of(@ranks_below(rank).filter(lower => is_met_by_announced(season, lower, calendar)))
 }
 
 // Returns the announced days, with others that give each favored priority what it had, if any do.
@@ -91,7 +104,7 @@ fn Round.set_days_aside(self, season: Season, before: Calendar) -> Calendar {
     was_met = rules.gets_all_wanted(season, rank, :cautious, before)
     request = Request {
       rank,
-      target: wanted_catch(season, rank, before),
+      target: wanted_fish(season, rank, before),
       protected: @met_below(season, rank, calendar).keys() + @favored[..at],
       avoided: none,
       eligible: if was_met { :any_day } else { :unshared_days },
@@ -106,7 +119,7 @@ fn Round.set_days_aside(self, season: Season, before: Calendar) -> Calendar {
 
 // Chooses a priority's other days around the lower ones'. Those give way as far as it needs, to get
 // what it would without them.
-fn Round.serve(self, season: Season, rank: Size, edit draft: Draft) {
+fn Round.choose_again(self, season: Season, rank: Size, edit draft: Draft) {
   draft.calendar = rules.without_other_days(season, rank, draft.calendar)
   draft.open_own(season, rank)
   request = draft.request(season, rank)
@@ -116,7 +129,7 @@ fn Round.serve(self, season: Season, rank: Size, edit draft: Draft) {
     return
   }
 
-  var alone = draft.above(rank + 1).with_days(season, request)
+  var alone = draft.down_to(rank).with_days(season, request)
   if around.does_as_well(season, rank, alone) {
     draft = around
     return
@@ -128,7 +141,7 @@ fn Round.serve(self, season: Season, rank: Size, edit draft: Draft) {
     return
   }
 
-  open_announced(season, ranks_above(rank + 1), draft.kept().keys(), edit alone.calendar)
+  open_announced(season, ranks_down_to(rank), draft.kept().keys(), edit alone.calendar)
   draft = alone
 }
 
@@ -140,7 +153,7 @@ fn Round.choose_around(self, season: Season, request: Request, before: Draft) ->
   usual = before.with_days(season, request.protecting(favored))
   if not @spares_fish { return usual }
 
-  lower = ranks_above(@rank + 1).filter(next => next > rank)
+  lower = @ranks_below(rank)
   for spared in [lower, @met_below(season, rank, before.calendar).keys()] {
     if spared.all(next => usual.has_as_much(season, next, before)) { break }
     protected = lower.filter(next => favored.has(next) or spared.has(next))
@@ -153,13 +166,13 @@ fn Round.choose_around(self, season: Season, request: Request, before: Draft) ->
 }
 
 // Returns a priority's whole cautious fish, as far as they're wanted.
-fn wanted_catch(season: Season, rank: Size, calendar: Calendar) -> Int {
+fn wanted_fish(season: Season, rank: Size, calendar: Calendar) -> Int {
   fish = whole_fish(choosing.cautious_catch(season, rank, calendar))
   min(fish, season.priorities[rank].wanted else fish)
 }
 
 fn Draft.has_as_much(self, season: Season, rank: Size, other: Draft) -> Bool {
-  wanted_catch(season, rank, @calendar) >= wanted_catch(season, rank, other.calendar)
+  wanted_fish(season, rank, @calendar) >= wanted_fish(season, rank, other.calendar)
 }
 
 // Says whether a priority has as much, and loses none that it needs to a lower one.
