@@ -14,7 +14,7 @@ fn Draft.move_days_for(edit self, season: Season, rank: Size) {
   for avoided in [@weak_run, none] {
     calendar = meet_all_around(season, rank, avoided, @kept()) else continue
     moved = Draft { ..self, calendar }
-    if moved.canceled(season) is none { continue }
+    if not moved.justifies_its_closures(season) { continue }
     self = moved
     return
   }

@@ -56,13 +56,13 @@ pub fn propose(season: Season) -> Plan {
   draft = take_turns(season)
   plan = Plan {
     standings: List.filled_by(season.priorities.size, rank => draft.standing(season, rank)),
-    canceled: draft.canceled(season) else panic("the planner closed a day for no reason"),
+    canceled: draft.canceled(season),
     calendar: draft.calendar,
   }
 
   if season.announced_ahead()
       .any(opening => plan.calendar.has(opening) == plan.canceled.has(opening)) {
-    panic("the planner lost track of an announced day")
+    panic("the planner closed an announced day for no reason, or lost track of one")
   }
 
   if not plan.canceled.all((opening, reason) => reason.holds(season, opening, plan.calendar)) {

@@ -696,6 +696,6 @@ test "making room with few sweeps left keeps the rules, and takes nothing from a
     }
 
     expect world.is_sound(draft.calendar)
-    expect draft.canceled(season)?.size == world.announced().difference(draft.calendar).size
+    expect draft.canceled(season).size == world.announced().difference(draft.calendar).size
   }
 }

@@ -52,11 +52,11 @@ fn Draft.merit(self, season: Season, rank: Size) -> Merit {
 // Days may have been chosen around one that then gave way. This says that no day is left closed
 // for its sake, and that nobody has other days just to make up for it.
 fn Draft.is_settled(self, season: Season, rank: Size) -> Bool {
-  @canceled(season) is not none and ranks_above(rank).all(higher => {
+  @justifies_its_closures(season) and ranks_above(rank).all(higher => {
     if rules.gets_all_wanted(season, higher, :cautious, @calendar) {
       rules.is_owed_its_other_days(season, higher, @calendar)
     } else {
-      @obstacles(season, higher).all(found => not found.is_empty())
+      @closed_days(season, higher).all(day => day.is_ruled_out())
     }
   })
 }
