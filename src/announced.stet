@@ -104,5 +104,5 @@ fn admit(
 }
 
 fn is_met_by_announced(season: Season, rank: Size, calendar: Calendar) -> Bool {
-  rules.gets_all_wanted(season, rank, :cautious, rules.without_other_days(season, rank, calendar))
+  rules.check_is_met(season, rank, :cautious, rules.without_other_days(season, rank, calendar))
 }

@@ -5,7 +5,7 @@ part of planner
 fn Draft.move_days_for(edit self, season: Season, rank: Size) {
   // Days are only moved while all who can still fish are met, so nobody who is short loses by it.
   may_move = ranks_above(rank).all(higher => {
-    season.is_over_for(higher) or rules.gets_all_wanted(season, higher, :cautious, @calendar)
+    season.is_over_for(higher) or rules.check_is_met(season, higher, :cautious, @calendar)
   })
 
   if not may_move { return }
@@ -27,7 +27,7 @@ fn meet_all_around(season: Season, rank: Size, avoided: Size?, announced: Calend
   // Announced days stay, and so does the catch of any priority that they meet.
   var calendar = copy announced
   var protected =
-    ranks_above(rank).filter(higher => rules.gets_all_wanted(season, higher, :cautious, calendar))
+    ranks_above(rank).filter(higher => rules.check_is_met(season, higher, :cautious, calendar))
   for next in [rank] + ranks_above(rank).filter(higher => not season.is_over_for(higher)) {
     request = Request(season, next, copy protected, avoided)
     if choosing.open_days(season, request, edit calendar) is not :met { return none }

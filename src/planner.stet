@@ -69,9 +69,12 @@ pub fn propose(season: Season) -> Plan {
     panic("the planner gave a false reason for closing a day")
   }
 
-  if not rules.allow(season, plan.calendar) { panic("the planner broke a goal or a priority") }
+  if not rules.check_is_sound(season, plan.calendar) {
+    panic("the planner broke a goal or a priority")
+  }
+
   for rank in 0..season.priorities.size {
-    if not rules.is_owed_its_other_days(season, rank, plan.calendar) {
+    if not rules.check_needs_its_other_days(season, rank, plan.calendar) {
       panic("the planner gave more days to a priority that was met")
     }
   }
@@ -120,7 +123,7 @@ fn Draft.close_needless_days(edit self, season: Season) {
     others = @calendar.difference(@kept()).keys()
     needless = others.last_where(opening => {
       without = @calendar.filter(other => other != opening)
-      rules.gets_all_wanted(season, opening.rank, :cautious, without)
+      rules.check_is_met(season, opening.rank, :cautious, without)
     }) else return
 
     @calendar.retain(opening => opening != needless)

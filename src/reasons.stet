@@ -29,9 +29,10 @@ fn Obstacle.holds(self, season: Season, opening: Opening, calendar: Calendar) ->
         and own.gear == other.gear
         and own.reach == other.reach
     }
-    :protects(:goal(at) | :whole_run(at)) => not rules.protects(season, season.runs[at], opened)
-    :protects(:need(rank)) => not rules.gets_share(season, rank, :cautious, opened)
-      or not rules.gets_share(season, rank, :expected, opened)
+    :protects(:goal(at) | :whole_run(at)) =>
+      not rules.check_is_protected(season, season.runs[at], opened)
+    :protects(:need(rank)) => not rules.check_has_its_share(season, rank, :cautious, opened)
+      or not rules.check_has_its_share(season, rank, :expected, opened)
     :fished_below => false
   }
 }
@@ -137,6 +138,6 @@ fn count_obstacles(days: [ClosedDay]) -> Map<Obstacle, Int> {
 fn Draft.standing(self, season: Season, rank: Size) -> Standing {
   claim (result is :met) == rules.is_met(season, rank, :cautious, @calendar)
 
-  if rules.gets_all_wanted(season, rank, :cautious, @calendar) { return :met }
+  if rules.check_is_met(season, rank, :cautious, @calendar) { return :met }
   :limited(count_obstacles(@closed_days(season, rank)), not @cut_short.has(rank))
 }

@@ -53,8 +53,8 @@ fn Draft.merit(self, season: Season, rank: Size) -> Merit {
 // for its sake, and that nobody has other days just to make up for it.
 fn Draft.is_settled(self, season: Season, rank: Size) -> Bool {
   @justifies_its_closures(season) and ranks_above(rank).all(higher => {
-    if rules.gets_all_wanted(season, higher, :cautious, @calendar) {
-      rules.is_owed_its_other_days(season, higher, @calendar)
+    if rules.check_is_met(season, higher, :cautious, @calendar) {
+      rules.check_needs_its_other_days(season, higher, @calendar)
     } else {
       @closed_days(season, higher).all(day => day.is_ruled_out())
     }
@@ -101,7 +101,7 @@ fn Round.met_below(self, season: Season, rank: Size, calendar: Calendar) -> Set<
 fn Round.set_days_aside(self, season: Season, before: Calendar) -> Calendar {
   var calendar = @announced
   for at, rank in @favored {
-    was_met = rules.gets_all_wanted(season, rank, :cautious, before)
+    was_met = rules.check_is_met(season, rank, :cautious, before)
     request = Request {
       rank,
       target: wanted_fish(season, rank, before),
@@ -124,7 +124,7 @@ fn Round.choose_again(self, season: Season, rank: Size, edit draft: Draft) {
   draft.open_own(season, rank)
   request = draft.request(season, rank)
   around = @choose_around(season, request, draft)
-  if rules.gets_all_wanted(season, rank, :cautious, around.calendar) {
+  if rules.check_is_met(season, rank, :cautious, around.calendar) {
     draft = around
     return
   }
@@ -178,7 +178,7 @@ fn Draft.has_as_much(self, season: Season, rank: Size, other: Draft) -> Bool {
 // Says whether a priority has as much, and loses none that it needs to a lower one.
 fn Draft.does_as_well(self, season: Season, rank: Size, other: Draft) -> Bool {
   @has_as_much(season, rank, other)
-    and Forecast.all.all(forecast => rules.gets_share(season, rank, forecast, @calendar))
+    and Forecast.all.all(forecast => rules.check_has_its_share(season, rank, forecast, @calendar))
 }
 
 fn Draft.has_moved_onto_weak_run(self, season: Season, rank: Size, before: Draft) -> Bool {

@@ -1,19 +1,25 @@
 // The rules that a calendar has to keep. They're judged by following the whole season again, and
 // use none of the planner's sums, so that a slip in the planner can't reach the staff.
+//
+// Each rule is written twice. A spec function such as `is_sound` states it for claims, and never
+// runs. Its check has the same name after `check_`, and is proved to give the same answer.
 import ./amounts { Amount, amount_of, one_fish }
 import ./river { day_catch, run_catch, spawners }
 import ./season { Calendar, Forecast, Opening, Priority, Run, Season }
 
 // Rules 2 to 4 and 9 of NOTES.md.
 pub spec fn is_sound(season: Season, calendar: Calendar) -> Bool {
-  keeps_to_dates(season, calendar)
-    and counts_no_gear_twice(season, calendar)
+  can_be_fished(season, calendar)
     and (every run in season.runs { is_protected(season, run, calendar) })
     and (every run in season.runs { has_reported_catches(season, run, calendar) })
     and (every rank in 0..season.priorities.size {
       has_its_share(season, rank, :cautious, calendar)
         and has_its_share(season, rank, :expected, calendar)
     })
+}
+
+pub spec fn can_be_fished(season: Season, calendar: Calendar) -> Bool {
+  keeps_to_dates(season, calendar) and counts_no_gear_twice(season, calendar)
 }
 
 pub spec fn keeps_to_dates(season: Season, calendar: Calendar) -> Bool {
@@ -108,25 +114,25 @@ pub spec fn own_catch(season: Season, rank: Int, forecast: Forecast, calendar: C
   run_catch(run, run.arrivals(forecast), calendar, rank)
 }
 
-pub fn allow(season: Season, calendar: Calendar) -> Bool {
+pub fn check_is_sound(season: Season, calendar: Calendar) -> Bool {
   claim result == is_sound(season, calendar)
 
-  if not can_be_fished(season, calendar) { return false }
+  if not check_can_be_fished(season, calendar) { return false }
   for run in season.runs {
-    if not protects(season, run, calendar) { return false }
-    if not keeps_reported_catches(season, run, calendar) { return false }
+    if not check_is_protected(season, run, calendar) { return false }
+    if not check_has_reported_catches(season, run, calendar) { return false }
   }
 
   for rank in 0..season.priorities.size {
-    if not gets_share(season, rank, :cautious, calendar) { return false }
-    if not gets_share(season, rank, :expected, calendar) { return false }
+    if not check_has_its_share(season, rank, :cautious, calendar) { return false }
+    if not check_has_its_share(season, rank, :expected, calendar) { return false }
   }
 
   true
 }
 
-fn can_be_fished(season: Season, calendar: Calendar) -> Bool {
-  claim result == (keeps_to_dates(season, calendar) and counts_no_gear_twice(season, calendar))
+fn check_can_be_fished(season: Season, calendar: Calendar) -> Bool {
+  claim result == can_be_fished(season, calendar)
 
   var in_use = Set<(Size, Text, Int)>()
   for opening in calendar {
@@ -139,7 +145,7 @@ fn can_be_fished(season: Season, calendar: Calendar) -> Bool {
   true
 }
 
-fn keeps_reported_catches(season: Season, run: Run, calendar: Calendar) -> Bool {
+fn check_has_reported_catches(season: Season, run: Run, calendar: Calendar) -> Bool {
   proved require run.fits(season.priorities)
   claim result == has_reported_catches(season, run, calendar)
 
@@ -153,32 +159,33 @@ fn keeps_reported_catches(season: Season, run: Run, calendar: Calendar) -> Bool 
   true
 }
 
-pub fn protects(season: Season, run: Run, calendar: Calendar) -> Bool {
+pub fn check_is_protected(season: Season, run: Run, calendar: Calendar) -> Bool {
   claim result == is_protected(season, run, calendar)
 
-  keeps_goal(season, run, run.arrivals(:cautious), calendar)
-    and keeps_goal(season, run, run.arrivals(:expected), calendar)
-    and is_spared_if_below_goal(season, run, calendar)
+  check_is_safe(season, run, run.arrivals(:cautious), calendar)
+    and check_is_safe(season, run, run.arrivals(:expected), calendar)
+    and check_is_untouched_if_below_goal(season, run, calendar)
 }
 
-fn keeps_goal(season: Season, run: Run, arrivals: [Amount], calendar: Calendar) -> Bool {
+fn check_is_safe(season: Season, run: Run, arrivals: [Amount], calendar: Calendar) -> Bool {
   claim result == is_safe(run, arrivals, calendar)
 
-  fished = river.follow_run(season, run, arrivals, calendar).spawning
-  unfished = river.follow_run(season, run, arrivals, Calendar()).spawning
-  fished >= min(amount_of(run.goal), unfished)
+  with_openings = river.follow_run(season, run, arrivals, calendar).spawning
+  without_openings = river.follow_run(season, run, arrivals, Calendar()).spawning
+  with_openings >= min(amount_of(run.goal), without_openings)
 }
 
 // A catch can cost no spawners, or come only in a better year, so spawners alone don't show this.
-fn is_spared_if_below_goal(season: Season, run: Run, calendar: Calendar) -> Bool {
+fn check_is_untouched_if_below_goal(season: Season, run: Run, calendar: Calendar) -> Bool {
   cautious = river.follow_run(season, run, run.arrivals(:cautious), calendar)
   if cautious.spawning >= amount_of(run.goal) { return true }
 
-  is_spared(season, run, run.arrivals(:cautious), calendar)
-    and is_spared(season, run, run.arrivals(:expected), calendar)
+  check_adds_no_catch(season, run, run.arrivals(:cautious), calendar)
+    and check_adds_no_catch(season, run, run.arrivals(:expected), calendar)
 }
 
-fn is_spared(season: Season, run: Run, arrivals: [Amount], calendar: Calendar) -> Bool {
+// Checks it for every priority at once.
+fn check_adds_no_catch(season: Season, run: Run, arrivals: [Amount], calendar: Calendar) -> Bool {
   claim result
     == every rank in 0..season.priorities.size { adds_no_catch(run, arrivals, calendar, rank) }
 
@@ -186,7 +193,7 @@ fn is_spared(season: Season, run: Run, arrivals: [Amount], calendar: Calendar) -
     == river.follow_run(season, run, arrivals, Calendar()).caught
 }
 
-pub fn gets_all_wanted(season: Season, rank: Size, forecast: Forecast, calendar: Calendar) -> Bool {
+pub fn check_is_met(season: Season, rank: Size, forecast: Forecast, calendar: Calendar) -> Bool {
   claim result == is_met(season, rank, forecast, calendar)
 
   season.priorities[rank].wanted is some(wanted)
@@ -200,10 +207,15 @@ fn follow_own_catch(season: Season, rank: Size, forecast: Forecast, calendar: Ca
   river.follow_run(season, run, run.arrivals(forecast), calendar).caught[rank]
 }
 
-pub fn gets_share(season: Season, rank: Size, forecast: Forecast, calendar: Calendar) -> Bool {
+pub fn check_has_its_share(
+  season: Season,
+  rank: Size,
+  forecast: Forecast,
+  calendar: Calendar,
+) -> Bool {
   claim result == has_its_share(season, rank, forecast, calendar)
 
-  if gets_all_wanted(season, rank, forecast, calendar) { return true }
+  if check_is_met(season, rank, forecast, calendar) { return true }
 
   // The lower ones can do no better for it than to stay ashore.
   without_lower = calendar.filter(opening => opening.rank <= rank)
@@ -236,9 +248,9 @@ pub fn without_other_days(season: Season, rank: Int, calendar: Calendar) -> Cale
   calendar.filter(opening => opening.rank != rank or season.is_announced(opening))
 }
 
-pub fn is_owed_its_other_days(season: Season, rank: Size, calendar: Calendar) -> Bool {
+pub fn check_needs_its_other_days(season: Season, rank: Size, calendar: Calendar) -> Bool {
   claim result == needs_its_other_days(season, rank, calendar)
 
   calendar.all(opening => opening.rank != rank or season.is_announced(opening))
-    or not gets_all_wanted(season, rank, :cautious, without_other_days(season, rank, calendar))
+    or not check_is_met(season, rank, :cautious, without_other_days(season, rank, calendar))
 }

@@ -7,7 +7,7 @@ import ./season { Opening }
 import ./season_file
 
 fn allows(openings: [Opening], source: Str = small_season) -> Bool {
-  allow(season_file.parse(source), Set.of(openings))
+  check_is_sound(season_file.parse(source), Set.of(openings))
 }
 
 test "a run may be fished down to its goal, and no further" {
@@ -59,9 +59,13 @@ test "two priorities may share a reach's day only with different gear" {
 test "a priority needs other days only if its announced ones fall short in that calendar" {
   // The ceremony's June 4 gives it 180 fish, or 90 after the market's June 2.
   season = season_file.parse(announcing(small_season, "Ceremony", [4, 9]))
-  expect is_owed_its_other_days(season, 0, Set.of([opening(0, 4), opening(0, 9)]))
-  expect not is_owed_its_other_days(season, 0, Set.of([opening(0, 4), opening(0, 5)]))
-  expect is_owed_its_other_days(season, 0, Set.of([opening(0, 4), opening(0, 5), opening(1, 2)]))
+  expect check_needs_its_other_days(season, 0, Set.of([opening(0, 4), opening(0, 9)]))
+  expect not check_needs_its_other_days(season, 0, Set.of([opening(0, 4), opening(0, 5)]))
+  expect check_needs_its_other_days(season, 0, Set.of([
+    opening(0, 4),
+    opening(0, 5),
+    opening(1, 2),
+  ]))
 }
 
 test "the rules agree with the model's" (draw: Draw, openings: List<(ZeroToFour, Day)>) {
@@ -69,7 +73,7 @@ test "the rules agree with the model's" (draw: Draw, openings: List<(ZeroToFour,
   season = world.to_season()
   for count in 0..=min(openings.size, 6) {
     calendar = world.any_calendar(openings[..count])
-    expect allow(season, calendar) == world.is_sound(calendar)
+    expect check_is_sound(season, calendar) == world.is_sound(calendar)
   }
 }
 
@@ -84,7 +88,7 @@ test "the rules agree with the model's when a proposal gets one more opening" (
   for rank in 0..season.priorities.size {
     for nearby in max(day - 2, 0)..=day + 2 {
       calendar = Set.of(proposed.keys() + [opening_on(rank, nearby)])
-      expect allow(season, calendar) == world.is_sound(calendar)
+      expect check_is_sound(season, calendar) == world.is_sound(calendar)
     }
   }
 }

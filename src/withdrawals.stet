@@ -54,13 +54,13 @@ fn tightest_first(season: Season, calendar: Calendar) -> List<Size> {
 // Returns each run's spawners that closing would save, for each fish that the priority gives up.
 fn spawners_saved(season: Season, opening: Opening, open: Calendar, closed: Calendar) -> List<F64> {
   day = season.arrival_day(opening)
-  fished = river.follow_day(season, :cautious, day, open)
-  spared = river.follow_day(season, :cautious, day, closed)
-  given_up = fished[season.priorities[opening.rank].run].caught[opening.rank]
+  if_open = river.follow_day(season, :cautious, day, open)
+  if_closed = river.follow_day(season, :cautious, day, closed)
+  given_up = if_open[season.priorities[opening.rank].run].caught[opening.rank]
   if given_up == 0 { panic("each chosen day catches some of its run") }
   List.filled_by(
-    fished.size,
-    run => F64(spared[run].spawning - fished[run].spawning) / F64(given_up),
+    if_open.size,
+    run => F64(if_closed[run].spawning - if_open[run].spawning) / F64(given_up),
   )
 }
 
