@@ -11,6 +11,7 @@ part announced, draft, moves, reasons, rounds
 import ./amounts { whole_fish }
 import ./budgets { Budgets, Safeguard }
 import ./choosing { Request }
+import ./final_check
 import ./rules
 import ./season { Calendar, Forecast, Opening, Season }
 
@@ -50,7 +51,7 @@ pub fn propose(season: Season) -> Plan {
   }
 
   claim every opening, reason in result.canceled {
-    reason.is_true_of(season, opening, result.calendar)
+    final_check.is_true_reason(season, reason, opening, result.calendar)
   }
 
   draft = take_turns(season)
@@ -60,25 +61,7 @@ pub fn propose(season: Season) -> Plan {
     calendar: draft.calendar,
   }
 
-  if season.announced_ahead()
-      .any(opening => plan.calendar.has(opening) == plan.canceled.has(opening)) {
-    panic("the planner closed an announced day for no reason, or lost track of one")
-  }
-
-  if not plan.canceled.all((opening, reason) => reason.holds(season, opening, plan.calendar)) {
-    panic("the planner gave a false reason for closing a day")
-  }
-
-  if not rules.check_is_sound(season, plan.calendar) {
-    panic("the planner broke a goal or a priority")
-  }
-
-  for rank in 0..season.priorities.size {
-    if not rules.check_needs_its_other_days(season, rank, plan.calendar) {
-      panic("the planner gave more days to a priority that was met")
-    }
-  }
-
+  final_check.verify(season, plan)
   plan
 }
 

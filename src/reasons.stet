@@ -2,46 +2,6 @@
 // move the opening that first stood in a day's way.
 part of planner
 
-// Rule 14 of NOTES.md: adding the opening to the calendar would break the rule that's named.
-spec fn Obstacle.is_true_of(self, season: Season, opening: Opening, calendar: Calendar) -> Bool {
-  opened = with_opening(calendar, opening)
-  match self {
-    :gear_in_use(rank) => calendar.has(Opening { ..opening, rank })
-      and rules.share_gear(season, opening, Opening { ..opening, rank })
-    :protects(:goal(at) | :whole_run(at)) =>
-      season.runs.get(at) is some(run) and not rules.is_protected(season, run, opened)
-    :protects(:need(rank)) => not rules.has_its_share(season, rank, :cautious, opened)
-      or not rules.has_its_share(season, rank, :expected, opened)
-    :fished_below => false
-  }
-}
-
-// It follows the whole season again, and uses none of the planner's sums.
-fn Obstacle.holds(self, season: Season, opening: Opening, calendar: Calendar) -> Bool {
-  claim result == @is_true_of(season, opening, calendar)
-
-  opened = with_opening(calendar, opening)
-  match self {
-    :gear_in_use(rank) => {
-      own = season.priorities[opening.rank]
-      other = season.priorities[rank]
-      calendar.has(Opening { ..opening, rank })
-        and own.gear == other.gear
-        and own.reach == other.reach
-    }
-    :protects(:goal(at) | :whole_run(at)) =>
-      not rules.check_is_protected(season, season.runs[at], opened)
-    :protects(:need(rank)) => not rules.check_has_its_share(season, rank, :cautious, opened)
-      or not rules.check_has_its_share(season, rank, :expected, opened)
-    :fished_below => false
-  }
-}
-
-fn with_opening(take calendar: Calendar, opening: Opening) -> Calendar {
-  _ = calendar.add(opening)
-  calendar
-}
-
 // Returns each announced day that's closed for a reason, with that reason.
 fn Draft.canceled(self, season: Season) -> Map<Opening, Obstacle> {
   var canceled = Map<Opening, Obstacle>()
