@@ -3,6 +3,7 @@ import time { Date }
 import unicode { Align }
 import zone
 import ./amounts { Share, one_fish, whole_fish }
+import ./counts
 import ./ledger { Ledger }
 import ./planner { Obstacle, Plan, Standing }
 import ./river
@@ -134,12 +135,12 @@ fn spawners_if_only_early(season: Season, run: Run, calendar: Calendar) -> Int? 
 
   // Rule 12 of NOTES.md. A run that misses its goal unfished has a warning of its own.
   spec unfished = river.spawners(run, run.arrivals(:cautious), Calendar()) / one_fish
-  spec early = river.spawners(run, timing.arrivals_if_only_early(run), calendar) / one_fish
+  spec early = river.spawners(run, counts.arrivals_if_only_early(run), calendar) / one_fish
   claim (result is none) == (unfished < run.goal or early >= run.goal)
-  claim if result is some(fish) { fish == early and timing.excess_count(run) > 0 }
+  claim if result is some(fish) { fish == early and counts.excess_count(run) > 0 }
 
   if spawners_if_short(season, run, proof_only(calendar)) is not none { return none }
-  fates = river.follow_run(season, run, timing.arrivals_if_only_early(run), calendar)
+  fates = river.follow_run(season, run, counts.arrivals_if_only_early(run), calendar)
   spawning = whole_fish(fates.spawning)
   if spawning < run.goal { spawning } else { none }
 }
@@ -151,16 +152,15 @@ fn count_warnings(season: Season, calendar: Calendar) -> Text {
   for run in season.runs {
     if spawners_if_only_early(season, run, calendar) is some(spawning) {
       text.add(
-        "WARNING: the count of {run.name} is {timing.excess_count(run).with_commas()} ahead of "
+        "WARNING: the count of {run.name} is {counts.excess_count(run).with_commas()} ahead of "
           + "the cautious forecast. If it's only early, {spawning.with_commas()} would spawn "
           + "against its goal of {run.goal.with_commas()}.\n"
       )
     }
 
-    count = run.cautious[..run.counted_days].sum()
-    if count >= run.forecast_so_far { continue }
+    if not counts.is_behind(run) { continue }
     text.add(
-      "WARNING: the count of {run.name} so far is {count.with_commas()}, "
+      "WARNING: the count of {run.name} so far is {counts.so_far(run).with_commas()}, "
         + "against a cautious forecast of {run.forecast_so_far.with_commas()}.\n"
     )
   }
@@ -187,8 +187,8 @@ fn fished_section(season: Season) -> Text {
   cautious = ledgers(season, :cautious, Calendar())
   var rows: List<List<Text>> = [["Priority", "Days"] + season.runs.map(run => run.name)]
   for rank, priority in season.priorities {
-    counts = [season.days_fished(rank)] + cautious.map(account => account.caught[rank])
-    rows.push([priority.name] + counts.map(count => count.with_commas()))
+    figures = [season.days_fished(rank)] + cautious.map(account => account.caught[rank])
+    rows.push([priority.name] + figures.map(count => count.with_commas()))
   }
 
   "FISHED BEFORE {Date.from_day_number(today)}\n"
@@ -317,8 +317,8 @@ fn runs_section(season: Season, calendar: Calendar) -> Text {
   for run in season.runs {
     for forecast in Forecast.all {
       account = ledger.ledger(season, run, forecast, calendar)
-      counts = [account.arriving, account.caught.sum(), account.lost, account.spawning, run.goal]
-      rows.push([run.name, forecast.name] + counts.map(count => count.with_commas()))
+      figures = [account.arriving, account.caught.sum(), account.lost, account.spawning, run.goal]
+      rows.push([run.name, forecast.name] + figures.map(count => count.with_commas()))
     }
   }
 
@@ -362,11 +362,11 @@ fn low_runs_section(season: Season, order: [Opening]) -> Text {
 
   var rows: List<List<Text>> = [["Run"] + shortfall_headings()]
   for run in season.runs {
-    counts = shortfall_percents.map(percent => {
+    figures = shortfall_percents.map(percent => {
       withdrawals.count_needed(season, run, order, Share.units(percent * 10_000))
     })
 
-    rows.push([run.name] + counts.map(count => count_text(count)))
+    rows.push([run.name] + figures.map(count => count_text(count)))
   }
 
   "IF A RUN COMES IN BELOW THE CAUTIOUS FORECAST\n"
