@@ -1,8 +1,8 @@
 // Small generated seasons, and a slow model of the river that moves fish along a day at a time.
 // It works from the season as staff would describe it, and calls none of the program's code.
 import random { Rng }
-import time { Date }
 import ./amounts { Fish, Share }
+import ./samples { day_in_june, june, opening }
 import ./season { Calendar, Opening, Season }
 import ./season_file { FishedEntry, GearEntry, PriorityEntry, ReachEntry, RunEntry, SeasonFile }
 
@@ -14,9 +14,11 @@ pub type Count = Int where 0 <= it <= 60
 pub type ZeroOrOne = Int where 0 <= it <= 1
 pub type ZeroToTwo = Int where 0 <= it <= 2
 pub type ZeroToFour = Int where 0 <= it <= 4
+pub type ZeroToFifteen = Int where 0 <= it <= 15
 
-// All the fish have passed by day 14.
-pub type Day = Int where 0 <= it <= 15
+// A day in June. All the fish have passed by June 15.
+pub type Day = Int where 1 <= it <= 16
+pub type StartDay = Int where 1 <= it <= 3
 
 // Tenths land exactly on goals and needs. Sevenths and millionths have to be rounded.
 pub type Rate = tenths(Tenths) | sevenths(ZeroToFour) | millionths(Millionths)
@@ -39,7 +41,7 @@ pub data SmallDay { cautious: Count, extra: Count }  // `extra` is how many more
 
 pub data SmallRun {
   goal: Count,
-  start: ZeroToTwo,
+  start: StartDay,
   days: SmallDays,
   rates: [Rate; 2],  // by gear
   final_loss: Rate,
@@ -54,7 +56,7 @@ pub data SmallPriority {
   run: ZeroToTwo,
   wanted: Count?,
   from: Day,
-  days_cut: Day,
+  days_cut: ZeroToFifteen,  // how long before June 16 its dates end
   announced: SmallAnnounced = [],
 }
 
@@ -96,10 +98,10 @@ pub fn Draw.as_reported(self) -> World {
 // A crowded world, some days into its season.
 fn world_under_way(seed: u64) -> World {
   var rng = random.new(~seed)
-  var world = World { ..crowded_world(seed), today: 1 + rng.below(6) }
+  var world = World { ..crowded_world(seed), today: 2 + rng.below(6) }
   world.fished = List.filled_by(rng.below(9), _ => SmallFished {
     rank: rng.below(5),
-    day: rng.below(6),
+    day: 1 + rng.below(6),
     caught: [some_catch(edit rng), some_catch(edit rng), some_catch(edit rng)],
   })
 
@@ -131,12 +133,12 @@ fn some_catch(edit rng: Rng) -> Count? {
 // fished days in the order in which fish meet them.
 fn World.with_possible_days(self) -> World {
   var days = @fished
-    .filter(entry => entry.rank < @priorities.size and entry.day < (@today else 0))
+    .filter(entry => entry.rank < @priorities.size and entry.day < @first_day_ahead())
     .sorted_by(entry => (entry.day, @reach_of(entry.rank), entry.rank))
   days.dedup_by(entry => (entry.day, entry.rank))
   var world = World { ..self, fished: days }
   for edit run in world.runs {
-    run.counted.truncate(((@today else 0) - run.start).clamp(0, run.days.size))
+    run.counted.truncate((@first_day_ahead() - run.start).clamp(0, run.days.size))
   }
 
   for rank, priority in @priorities {
@@ -174,7 +176,7 @@ fn crowded_world(seed: u64) -> World {
       gear: rng.below(2),
       run: rng.below(3),
       wanted: if rng.chance(0.2) { none } else { 1 + rng.below(12) },
-      from: rng.below(6),
+      from: 1 + rng.below(6),
       days_cut: rng.below(14),
     }),
   }
@@ -190,7 +192,7 @@ fn crowded_world(seed: u64) -> World {
 fn some_run(edit rng: Rng) -> SmallRun {
   SmallRun {
     goal: 0,
-    start: rng.below(3),
+    start: 1 + rng.below(3),
     days: List.filled_by(3 + rng.below(3), _ => SmallDay {
       cautious: if rng.chance(0.2) { 0 } else { rng.below(40) },
       extra: if rng.chance(0.3) { 0 } else { rng.below(20) },
@@ -206,16 +208,14 @@ fn some_rate(edit rng: Rng, most: Tenths) -> Rate {
   :millionths(rng.below(most * 100_000 + 1))
 }
 
-pub fn date(day: Int) -> Date { Date.of(2027, 6, 1 + day) else panic("June has that day") }
+pub fn SmallPriority.to(self) -> Int { max(@from, 16 - @days_cut) }
 
-pub fn opening_on(rank: Size, day: Int) -> Opening {
-  Opening { rank, day: date(0).day_number() + day }
-}
-
-pub fn SmallPriority.to(self) -> Int { max(@from, 15 - @days_cut) }
+pub fn World.first_day_ahead(self) -> Day { @today else 1 }
 
 // Returns the first day that may be opened for a priority. It's after its dates if none is left.
-pub fn World.first_day_left(self, rank: Size) -> Int { max(@priorities[rank].from, @today else 0) }
+pub fn World.first_day_left(self, rank: Size) -> Int {
+  max(@priorities[rank].from, @first_day_ahead())
+}
 
 pub fn World.last_reach(self, run: SmallRun) -> Int {
   run.turns_off_after.map(reach => reach % @reaches.size) else (@reaches.size - 1)
@@ -237,7 +237,7 @@ pub fn World.announced(self) -> Calendar {
   var calendar = Calendar()
   for rank, priority in @priorities {
     for day in priority.announced {
-      if day >= (@today else 0) { _ = calendar.add(opening_on(rank, day)) }
+      if day >= @first_day_ahead() { _ = calendar.add(opening(rank, day)) }
     }
   }
 
@@ -248,9 +248,8 @@ pub fn World.announced(self) -> Calendar {
 pub fn World.announcing(self, days: Calendar) -> World {
   var world = copy self
   for rank, edit priority in world.priorities {
-    priority.announced = days.keys()
-      .filter(opening => opening.rank == rank)
-      .map(opening => opening.day - opening_on(rank, 0).day)
+    priority.announced =
+      days.keys().filter(opening => opening.rank == rank).map(opening => day_in_june(opening))
   }
 
   world
@@ -292,7 +291,7 @@ pub fn World.to_season(self) -> Season {
 
 pub fn World.to_file(self) -> SeasonFile {
   var file = SeasonFile { reaches: [], runs: [], gear: [], priorities: [] }
-  file.today = @today.map(day => date(day))
+  file.today = @today.map(day => june(day))
   for i, reach in @reaches {
     file.reaches.push(ReachEntry {
       name: "reach {i}",
@@ -313,7 +312,7 @@ pub fn World.to_file(self) -> SeasonFile {
       goal: run.goal,
       last_reach: run.turns_off_after.map(_ => "reach {@last_reach(run)}"),
       final_loss: run.final_loss.share(),
-      first_day: date(run.start),
+      first_day: june(run.start),
       expected: run.days.map(day => day.cautious + day.extra),
       cautious: run.days.map(day => day.cautious),
       counted: run.counted.map(fish => fish),
@@ -327,9 +326,9 @@ pub fn World.to_file(self) -> SeasonFile {
       gear: "gear {priority.gear}",
       run: "run {@run_of(rank)}",
       wanted: priority.wanted.map(fish => fish),
-      from: date(priority.from),
-      to: date(priority.to()),
-      announced: priority.announced.map(day => date(day)),
+      from: june(priority.from),
+      to: june(priority.to()),
+      announced: priority.announced.map(day => june(day)),
     })
   }
 
@@ -341,7 +340,7 @@ pub fn World.to_file(self) -> SeasonFile {
 
     file.fished.push(FishedEntry {
       priority: "priority {entry.rank}",
-      date: date(entry.day),
+      date: june(entry.day),
       caught,
     })
   }
@@ -376,7 +375,7 @@ pub fn World.swim(
     hauls: List.filled(@fished.size, 0),
   }
 
-  var due = [[0; 21]; 4]  // the fish that are due at each reach on each day, from day -3 on
+  var due = [[0; 21]; 4]  // the fish that are due at each reach on each day, from May 29 on
   for i, day in run.days {
     var fish = (day.cautious + if is_cautious { 0 } else { day.extra }) * million
     fish -= shortfall.of(fish)
@@ -387,12 +386,12 @@ pub fn World.swim(
     }
 
     outcome.arriving += fish
-    due[0][3 + arrival + @reaches[0].travel_days] += fish
+    due[0][2 + arrival + @reaches[0].travel_days] += fish
   }
 
-  for day in -3..18 {
+  for day in -2..19 {
     for at, reach in @reaches {
-      var fish = due[at][3 + day]
+      var fish = due[at][2 + day]
       if fish == 0 { continue }
       outcome.lost += reach.loss.of(fish)
       fish -= reach.loss.of(fish)
@@ -402,7 +401,7 @@ pub fn World.swim(
         if @fished.find_where(entry => entry.rank == rank and entry.day == day) is some(entry) {
           if @fished[entry].caught[run_index] is some(whole) { taken = min(whole * million, fish) }
           outcome.hauls[entry] = taken
-        } else if calendar.has(opening_on(rank, day)) {
+        } else if calendar.has(opening(rank, day)) {
           outcome.caught_ahead[rank] += taken
         } else {
           continue
@@ -413,7 +412,7 @@ pub fn World.swim(
       }
 
       if at < @last_reach(run) {
-        due[at + 1][3 + day + @reaches[at + 1].travel_days] = fish
+        due[at + 1][2 + day + @reaches[at + 1].travel_days] = fish
       } else {
         outcome.lost += run.final_loss.of(fish)
         outcome.spawning += fish - run.final_loss.of(fish)
@@ -458,14 +457,14 @@ fn World.can_fish(self, opening: Opening, calendar: Calendar) -> Bool {
       and @priorities[other.rank].gear == priority.gear
   )
   rivals == 1
-    and date(@first_day_left(opening.rank)).day_number()
+    and june(@first_day_left(opening.rank)).day_number()
       <= opening.day
-      <= date(priority.to()).day_number()
+      <= june(priority.to()).day_number()
 }
 
 pub fn World.any_calendar(self, openings: [(ZeroToFour, Day)]) -> Calendar {
   if @priorities.is_empty() { return Calendar() }
-  Set.of(openings.map(((rank, day)) => opening_on(rank % @priorities.size, day)))
+  Set.of(openings.map(((rank, day)) => opening(rank % @priorities.size, day)))
 }
 
 // The counts are small enough for floats to order their shares exactly.

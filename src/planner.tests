@@ -1,7 +1,8 @@
 import random
-import ./model { Draw, World, million, opening_on }
+import ./model { Draw, World, million }
 import ./samples {
-  announcing, chinook_that_may_recover, doomed_chinook, opening, small_season, under_way,
+  announcing, chinook_that_may_recover, day_in_june, doomed_chinook, opening, small_season,
+  under_way,
 }
 import ./season_file
 
@@ -73,7 +74,7 @@ test "every proposal is sound by the model" (draw: Draw) {
 test "a proposal changes nothing in the past" (seed: u64) {
   world = Draw.under_way(seed).world()
   calendar = propose(world.to_season()).calendar
-  expect calendar.all(opening => opening.day >= opening_on(0, world.today else 0).day)
+  expect calendar.all(opening => day_in_june(opening) >= world.first_day_ahead())
   for run in 0..world.runs.size {
     for is_cautious in [true, false] {
       hauls = world.swim(run, is_cautious, calendar).hauls
@@ -123,7 +124,7 @@ fn count_fair_moves(world: World) -> Int {
     expect after.has_all(before.intersection(world.announced()))
     for each_rank, priority in world.priorities[..rank + 1] {
       expect not has_moved
-        or priority.to() < (world.today else 0)
+        or priority.to() < world.first_day_ahead()
         or (priority.wanted is some(wanted)
           and world.catch_of(each_rank, true, after) >= wanted * million)
     }
@@ -215,7 +216,7 @@ test "each closed day with fish to catch is counted under just the reasons for i
     around = calendar.union(plan.calendar.intersection(world.announced()))
     var least = Map<Obstacle, Int>(), most = Map<Obstacle, Int>()
     for day in world.first_day_left(rank)..=priority.to() {
-      added = opening_on(rank, day)
+      added = opening(rank, day)
       gains = gains_by(world, added, calendar)
       if gains[0] == 0 { continue }
       obstacles = obstacles_to(world, added, calendar)
@@ -253,7 +254,7 @@ fn every_choice(world: World, rank: Size, higher: Calendar) -> List<Calendar> {
   first_day = world.first_day_with_fish(rank)
   List.filled_by(32, days => {
     chosen = [0, 1, 2, 3, 4].filter(i => ((days >> i) & 1) == 1)
-    Set.of(higher.keys() + chosen.map(i => opening_on(rank, first_day + i)))
+    Set.of(higher.keys() + chosen.map(i => opening(rank, first_day + i)))
   })
 }
 

@@ -1,6 +1,7 @@
-import ./model { Draw, World, million, opening_on }
+import ./model { Draw, World, million }
 import ./samples {
-  announcing, chinook_that_may_recover, doomed_chinook, small_season, under_way, with_counts,
+  announcing, chinook_that_may_recover, doomed_chinook, opening, small_season, under_way,
+  with_counts,
 }
 import ./season_file
 
@@ -71,7 +72,7 @@ test "a note that no other day has fish is true of each forecast that it covers"
       if not is_cautious and note.contains("under the cautious forecast") { continue }
       caught = world.catch_of(rank, is_cautious, calendar)
       for day in world.first_day_left(rank)..=priority.to() {
-        opened = Set.of(calendar.keys() + [opening_on(rank, day)])
+        opened = Set.of(calendar.keys() + [opening(rank, day)])
         expect world.catch_of(rank, is_cautious, opened) == caught
       }
     }

@@ -1,4 +1,4 @@
-import ./model { Day, Draw, ZeroToFour, opening_on }
+import ./model { Day, Draw, ZeroToFour }
 import ./planner
 import ./samples {
   announcing, chinook_that_may_recover, doomed_chinook, opening, small_season, under_way,
@@ -86,8 +86,8 @@ test "the rules agree with the model's when a proposal gets one more opening" (
   season = world.to_season()
   proposed = planner.propose(season).calendar
   for rank in 0..season.priorities.size {
-    for nearby in max(day - 2, 0)..=day + 2 {
-      calendar = Set.of(proposed.keys() + [opening_on(rank, nearby)])
+    for nearby in max(day - 2, 1)..=day + 2 {
+      calendar = Set.of(proposed.keys() + [opening(rank, nearby)])
       expect check_is_sound(season, calendar) == world.is_sound(calendar)
     }
   }

@@ -55,8 +55,11 @@ pub fn announcing(source: Str, priority: Str, days: [Int]) -> Text {
   source.replace(name, "{name}, \"announced\": [{dates}]")
 }
 
+// Every test numbers its days this way, so June 1 is day 1.
 pub fn june(day: Int) -> Date { Date.of(2027, 6, day) else panic("June has that day") }
 
-pub fn opening(rank: Size, day_in_june: Int) -> Opening {
-  Opening { rank, day: june(day_in_june).day_number() }
-}
+const may_31 = june(1).day_number() - 1
+
+pub fn opening(rank: Size, day: Int) -> Opening { Opening { rank, day: may_31 + day } }
+
+pub fn day_in_june(open: Opening) -> Int { open.day - may_31 }

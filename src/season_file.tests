@@ -1,5 +1,5 @@
-import ./model { Draw, date, million }
-import ./samples { announcing, small_season, under_way, with_counts }
+import ./model { Draw, million }
+import ./samples { announcing, june, small_season, under_way, with_counts }
 
 // Returns what's said of the small season after one piece of its text is changed.
 fn complaint(before: Str, after: Str) -> Text {
@@ -151,7 +151,7 @@ test "a season is refused just if the model can't make a reported catch" (draw: 
       reported = entry.caught[run] else continue
       if world.swim(run, true, Calendar()).hauls[at] == reported * million { continue }
       _ = world.to_file().to_season() catch e {
-        expect e.message.contains("'priority {entry.rank}' on {date(entry.day)}: it caught")
+        expect e.message.contains("'priority {entry.rank}' on {june(entry.day)}: it caught")
         return
       }
 

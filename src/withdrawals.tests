@@ -1,6 +1,6 @@
 import ./model { Draw, Rate, World, million }
 import ./planner
-import ./samples { announcing, opening, small_season }
+import ./samples { announcing, day_in_june, opening, small_season }
 import ./season_file
 
 test "the lowest priority goes first, starting with the day that's hardest on the weak run" {
@@ -39,8 +39,7 @@ test "of days that save as much, the latest goes first" {
 // The market's days in June, in their order of withdrawal, if it fishes all four.
 fn market_order(source: Str) -> List<Int> {
   calendar = Set.of([1, 2, 3, 4].map(day => opening(1, day)))
-  june_1 = opening(1, 1).day
-  order(season_file.parse(source), calendar).map(withdrawn => withdrawn.day - june_1 + 1)
+  order(season_file.parse(source), calendar).map(withdrawn => day_in_june(withdrawn))
 }
 
 test "announced days go after the others, the latest first, however hard they are" {
