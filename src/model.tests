@@ -484,7 +484,12 @@ pub fn World.avoids_weak_run(self, rank: Size, calendar: Calendar) -> Bool {
 }
 
 // Returns a priority's cautious catch, as far as it's wanted.
-pub fn World.wanted_catch(self, rank: Size, calendar: Calendar) -> Int {
+pub fn World.wanted_millionths(self, rank: Size, calendar: Calendar) -> Int {
   caught = @catch_of(rank, true, calendar)
   if @priorities[rank].wanted is some(wanted) { min(caught, wanted * million) } else { caught }
+}
+
+// The same, in whole fish.
+pub fn World.wanted_fish(self, rank: Size, calendar: Calendar) -> Int {
+  @wanted_millionths(rank, calendar) / million
 }

@@ -2,7 +2,7 @@ import random
 import ./model { Draw, World, million }
 import ./samples {
   announcing, chinook_that_may_recover, day_in_june, doomed_chinook, opening, small_season,
-  under_way,
+  under_way, with_goals, with_opening,
 }
 import ./season_file
 
@@ -90,6 +90,10 @@ fn days_above(rank: Int, calendar: Calendar) -> Calendar {
   calendar.filter(opening => opening.rank < rank)
 }
 
+fn days_down_to(rank: Int, calendar: Calendar) -> Calendar {
+  calendar.filter(opening => opening.rank <= rank)
+}
+
 // Returns the calendar once a priority has its announced days, and once it has its others too. With
 // announced days, what it wants has a say in the first as well, so no season's plan shows that one.
 fn around_turn(world: World, rank: Size) -> (Calendar, Calendar) {
@@ -175,7 +179,7 @@ test "a day whose gear is in use is counted under its other reasons too" {
 
 // Returns everything that stands in the way of one more opening, by the model.
 fn obstacles_to(world: World, added: Opening, calendar: Calendar) -> Set<Obstacle> {
-  opened = Set.of(calendar.keys() + [added])
+  opened = with_opening(calendar, added)
   var found = Set<Obstacle>()
   for is_cautious in [true, false] {
     for index, run in world.runs {
@@ -212,7 +216,7 @@ test "each closed day with fish to catch is counted under just the reasons for i
   plan = propose(world.to_season())
   for rank, priority in world.priorities {
     :limited(closed_days, _) = plan.standings[rank] else continue
-    calendar = days_above(rank + 1, plan.calendar)
+    calendar = days_down_to(rank, plan.calendar)
     around = calendar.union(plan.calendar.intersection(world.announced()))
     var least = Map<Obstacle, Int>(), most = Map<Obstacle, Int>()
     for day in world.first_day_left(rank)..=priority.to() {
@@ -241,7 +245,7 @@ test "each closed day with fish to catch is counted under just the reasons for i
 
 // Returns what an opening would add to its priority's cautious and expected catch.
 fn gains_by(world: World, added: Opening, calendar: Calendar) -> List<Int> {
-  opened = Set.of(calendar.keys() + [added])
+  opened = with_opening(calendar, added)
   [true, false].map(is_cautious => {
     world.catch_of(added.rank, is_cautious, opened)
       - world.catch_of(added.rank, is_cautious, calendar)
@@ -260,7 +264,7 @@ fn every_choice(world: World, rank: Size, higher: Calendar) -> List<Calendar> {
 
 // Returns the higher priorities' days and this one's announced ones, with none of the lower ones'.
 fn fixed_for(world: World, rank: Size, calendar: Calendar) -> Calendar {
-  announced = days_above(rank + 1, calendar).intersection(world.announced())
+  announced = days_down_to(rank, calendar).intersection(world.announced())
   days_above(rank, calendar).union(announced)
 }
 
@@ -281,10 +285,7 @@ test "a priority is only left short if no choice of its days catches more" (draw
 
 // Unfished, 2,700 Sockeye and 135 Chinook spawn.
 fn weak_run_with(sockeye_goal: Int, chinook_goal: Int, source: Str = small_season) -> Size? {
-  with_goals = source
-    .replace(`"Sockeye", "goal": 1000`, "\"Sockeye\", \"goal\": {sockeye_goal}")
-    .replace(`"Chinook", "goal": 120`, "\"Chinook\", \"goal\": {chinook_goal}")
-  choosing.weak_run(season_file.parse(with_goals))
+  choosing.weak_run(season_file.parse(with_goals(source, sockeye_goal, chinook_goal)))
 }
 
 test "the weak run has the smallest share of its goal, and is the first among equals" {
@@ -388,7 +389,8 @@ fn count_detours(world: World) -> Int {
     }
 
     for each_rank in 0..=rank {
-      expect world.wanted_catch(each_rank, after) >= world.wanted_catch(each_rank, heedless)
+      expect world.wanted_millionths(each_rank, after)
+        >= world.wanted_millionths(each_rank, heedless)
     }
   }
 
@@ -502,7 +504,7 @@ fn count_canceled(world: World) -> Int {
 
     // It isn't closed for the sake of that priority's other days, or of a lower one's days.
     fixed = fixed_for(world, closed.rank, plan.calendar)
-    expect not world.is_sound(Set.of(fixed.keys() + [closed]))
+    expect not world.is_sound(with_opening(fixed, closed))
     expect obstacles_to(world, closed, fixed).has(reason)
   }
 
@@ -539,7 +541,7 @@ test "a day that was crowded out by one that's canceled later is opened after al
     world = Draw.announced(u64(seed)).world()
     plan = propose(world.to_season())
     for closed, _ in plan.canceled {
-      days = Set.of(plan.calendar.intersection(world.announced()).keys() + [closed])
+      days = with_opening(plan.calendar.intersection(world.announced()), closed)
       expect not propose(world.announcing(days).to_season()).canceled.is_empty()
     }
   }
@@ -551,16 +553,12 @@ test "announcing a whole proposal and planning again loses none of its days" (dr
   expect propose(world.announcing(proposed).to_season()).calendar.has_all(proposed)
 }
 
-fn whole_catch(world: World, rank: Size, calendar: Calendar) -> Int {
-  world.wanted_catch(rank, calendar) / million
-}
-
 fn check_council_order(world: World) {
   calendar = propose(world.to_season()).calendar
   for rank in 0..world.priorities.size {
-    without_lower = world.announcing(days_above(rank + 1, world.announced()))
-    expect whole_catch(world, rank, calendar)
-      >= whole_catch(world, rank, propose(without_lower.to_season()).calendar)
+    without_lower = world.announcing(days_down_to(rank, world.announced()))
+    expect world.wanted_fish(rank, calendar)
+      >= world.wanted_fish(rank, propose(without_lower.to_season()).calendar)
   }
 }
 
@@ -611,17 +609,17 @@ fn other_ways(world: World, rank: Size, announced: Calendar, plan: Calendar) -> 
   for next in 0..rank {
     so_far = world.first(next + 1)
     ways = ways.flat_map(way => {
-      var owed = world.wanted_catch(next, plan)
-      for alone in every_choice(world, next, days_above(next + 1, way)) {
-        caught = whole_catch(world, next, alone) * million
+      var owed = world.wanted_millionths(next, plan)
+      for alone in every_choice(world, next, days_down_to(next, way)) {
+        caught = world.wanted_fish(next, alone) * million
         if caught > owed and so_far.is_sound(alone) { owed = caught }
       }
 
       choices = every_choice(world, next, Calendar()).filter(days => not days.has_any(way))
       choices.map(days => days.union(way)).filter(other => {
-        world.wanted_catch(next, other) >= owed
+        world.wanted_millionths(next, other) >= owed
           and other.difference(way)
-            .all(day => world.wanted_catch(next, other.filter(kept => kept != day)) < owed)
+            .all(day => world.wanted_millionths(next, other.filter(kept => kept != day)) < owed)
           and so_far.is_sound(other)
       })
     })
@@ -637,9 +635,8 @@ test "no other days for the higher priorities would have kept a closed day open"
     world = Draw.announced(u64(seed)).world()
     plan = propose(world.to_season())
     for closed, _ in plan.canceled {
-      var days = days_above(closed.rank + 1, plan.calendar).intersection(world.announced())
-      _ = days.add(closed)
-      expect other_ways(world, closed.rank, days, plan.calendar).is_empty()
+      kept = days_down_to(closed.rank, plan.calendar).intersection(world.announced())
+      expect other_ways(world, closed.rank, with_opening(kept, closed), plan.calendar).is_empty()
     }
   }
 }
@@ -654,9 +651,9 @@ test "no other days for the higher priorities would have let announced days meet
     kept = calendar.intersection(world.announced())
     for rank, priority in world.priorities {
       wanted = priority.wanted else continue
-      if whole_catch(world, rank, fixed_for(world, rank, calendar)) == wanted { continue }
+      if world.wanted_fish(rank, fixed_for(world, rank, calendar)) == wanted { continue }
       for way in other_ways(world, rank, kept, calendar) {
-        expect whole_catch(world, rank, way) < wanted
+        expect world.wanted_fish(rank, way) < wanted
       }
     }
   }
@@ -692,7 +689,7 @@ test "making room with few sweeps left keeps the rules, and takes nothing from a
       draft.open_earliest(season, rank, days, edit sweeps_left)
       draft.give_other_days(season, rank)
       for higher in 0..rank {
-        expect whole_catch(world, higher, draft.calendar) >= whole_catch(world, higher, before)
+        expect world.wanted_fish(higher, draft.calendar) >= world.wanted_fish(higher, before)
       }
     }
 

@@ -1,7 +1,7 @@
 import ./model { Draw, World, million }
 import ./samples {
   announcing, chinook_that_may_recover, doomed_chinook, opening, small_season, under_way,
-  with_counts,
+  with_counts, with_opening,
 }
 import ./season_file
 
@@ -72,7 +72,7 @@ test "a note that no other day has fish is true of each forecast that it covers"
       if not is_cautious and note.contains("under the cautious forecast") { continue }
       caught = world.catch_of(rank, is_cautious, calendar)
       for day in world.first_day_left(rank)..=priority.to() {
-        opened = Set.of(calendar.keys() + [opening(rank, day)])
+        opened = with_opening(calendar, opening(rank, day))
         expect world.catch_of(rank, is_cautious, opened) == caught
       }
     }

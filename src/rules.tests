@@ -2,6 +2,7 @@ import ./model { Day, Draw, ZeroToFour }
 import ./planner
 import ./samples {
   announcing, chinook_that_may_recover, doomed_chinook, opening, small_season, under_way,
+  with_opening,
 }
 import ./season { Opening }
 import ./season_file
@@ -87,7 +88,7 @@ test "the rules agree with the model's when a proposal gets one more opening" (
   proposed = planner.propose(season).calendar
   for rank in 0..season.priorities.size {
     for nearby in max(day - 2, 1)..=day + 2 {
-      calendar = Set.of(proposed.keys() + [opening(rank, nearby)])
+      calendar = with_opening(proposed, opening(rank, nearby))
       expect check_is_sound(season, calendar) == world.is_sound(calendar)
     }
   }

@@ -1,6 +1,6 @@
 // Seasons that the tests share.
 import time { Date }
-import ./season { Opening }
+import ./season { Calendar, Opening }
 
 // The sums for this one can be done by hand. Chinook are weak, and come early.
 pub const small_season = """
@@ -43,6 +43,13 @@ pub fn under_way(today: Int, fished: Str = "") -> Text {
   small_season.replace(`"reaches"`, fields + `"reaches"`)
 }
 
+// Gives the small season's runs other goals.
+pub fn with_goals(source: Str, sockeye: Int, chinook: Int) -> Text {
+  source
+    .replace(`"Sockeye", "goal": 1000`, "\"Sockeye\", \"goal\": {sockeye}")
+    .replace(`"Chinook", "goal": 120`, "\"Chinook\", \"goal\": {chinook}")
+}
+
 // Gives the small season's Sockeye their counts.
 pub fn with_counts(source: Str, counts: [Int]) -> Text {
   source.replace(`"goal": 1000`, "\"goal\": 1000, \"counted\": {counts}")
@@ -63,3 +70,7 @@ const may_31 = june(1).day_number() - 1
 pub fn opening(rank: Size, day: Int) -> Opening { Opening { rank, day: may_31 + day } }
 
 pub fn day_in_june(open: Opening) -> Int { open.day - may_31 }
+
+pub fn with_opening(calendar: Calendar, added: Opening) -> Calendar {
+  Set.of(calendar.keys() + [added])
+}

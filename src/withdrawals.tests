@@ -1,6 +1,6 @@
 import ./model { Draw, Rate, World, million }
 import ./planner
-import ./samples { announcing, day_in_june, opening, small_season }
+import ./samples { announcing, day_in_june, opening, small_season, with_goals }
 import ./season_file
 
 test "the lowest priority goes first, starting with the day that's hardest on the weak run" {
@@ -12,9 +12,7 @@ test "the lowest priority goes first, starting with the day that's hardest on th
 // The market's June 1 is its hardest day on Chinook. Its June 3 is the hardest on Sockeye, since
 // the ceremony would catch some of those that closing June 1 spared.
 fn first_to_go(sockeye_goal: Int, chinook_goal: Int) -> Opening {
-  source = small_season
-    .replace(`"Sockeye", "goal": 1000`, "\"Sockeye\", \"goal\": {sockeye_goal}")
-    .replace(`"Chinook", "goal": 120`, "\"Chinook\", \"goal\": {chinook_goal}")
+  source = with_goals(small_season, sockeye_goal, chinook_goal)
   order(season_file.parse(source), Set.of([opening(1, 1), opening(1, 3), opening(0, 3)]))[0]
 }
 
