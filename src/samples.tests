@@ -28,6 +28,26 @@ pub const small_season = """
   }
   """
 
+// Two priorities share one net. Its large days, June 1 and 3, are the ones with Chinook.
+pub const one_net = """
+  \{
+    "reaches": [\{"name": "Mouth", "travel_days": 0}],
+    "runs": [
+      \{"name": "Sockeye", "goal": 2700, "first_day": "2027-06-01",
+        "expected": [1000, 500, 1000, 500], "cautious": [1000, 500, 1000, 500]},
+      \{"name": "Chinook", "goal": 990, "first_day": "2027-06-01",
+        "expected": [2, 0, 1, 0, 997], "cautious": [2, 0, 1, 0, 997]}
+    ],
+    "gear": [\{"name": "net", "catch_rates": \{"Sockeye": 0.1, "Chinook": 0.1}}],
+    "priorities": [
+      \{"name": "Elders", "reach": "Mouth", "gear": "net", "run": "Sockeye",
+        "wanted": 150, "from": "2027-06-01", "to": "2027-06-03"},
+      \{"name": "Market", "reach": "Mouth", "gear": "net", "run": "Sockeye",
+        "wanted": 100, "from": "2027-06-02", "to": "2027-06-04"}
+    ]
+  }
+  """
+
 // No Chinook would spawn, so catching them costs no spawners.
 pub fn doomed_chinook() -> Text {
   small_season.replace(`"goal": 120`, `"goal": 120, "final_loss": 1`)
