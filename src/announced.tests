@@ -120,9 +120,10 @@ test "announced days do clash with the rules in crowded seasons" {
   expect canceled >= 100
 }
 
-// Few seasons have such a day, so some that do are listed. The search isn't exhaustive: a retry can
-// make room for a higher priority's canceled day, which crowds it out again, as with seed 56718.
-test "a day that was crowded out by one that's canceled later is opened after all" {
+// The seeds are listed because the planner doesn't try every calendar. In about one season in
+// 8,000, as with seed 56718, a closed day would have opened if the other closed ones weren't
+// announced.
+test "an announced day isn't crowded out by others that are closed too" {
   for seed in List.filled_by(500, seed => seed) + [4016, 6482, 9037, 12324, 13378, 14243] {
     world = Draw.announced(u64(seed)).world()
     plan = propose(world.to_season())
