@@ -267,6 +267,13 @@ pub fn World.first(self, priority_count: Size) -> World {
   world
 }
 
+// The same, with one more priority that has its announced days but wants no others.
+pub fn World.before_wanting(self, rank: Size) -> World {
+  var world = @first(rank + 1)
+  world.priorities[rank].wanted = 0
+  world
+}
+
 // Returns how many more fish were counted than the cautious forecast had for those days.
 pub fn SmallRun.excess(self) -> Int {
   @counted.sum() - @days[..@counted.size].sum(day => day.cautious)
@@ -481,6 +488,10 @@ pub fn World.avoids_weak_run(self, rank: Size, calendar: Calendar) -> Bool {
   announced = @announced()
   judged = calendar.filter(opening => opening.rank != rank or not announced.has(opening))
   [true, false].all(is_cautious => @swim(weak, is_cautious, judged).caught_ahead[rank] == 0)
+}
+
+pub fn World.is_met(self, rank: Size, calendar: Calendar) -> Bool {
+  @priorities[rank].wanted is some(wanted) and @catch_of(rank, true, calendar) >= wanted * million
 }
 
 // Returns a priority's cautious catch, as far as it's wanted.

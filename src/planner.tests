@@ -1,7 +1,5 @@
 import ./model { Draw, World, million }
-import ./planner_helpers {
-  calendar_for, days_above, days_down_to, every_choice, fixed_for, obstacles_to,
-}
+import ./planner_helpers { calendar_for, days_down_to, every_choice, fixed_for, obstacles_to }
 import ./samples {
   day_in_june, one_net, opening, small_season, under_way, with_goals, with_opening,
 }
@@ -83,60 +81,6 @@ test "a proposal changes nothing in the past" (seed: u64) {
       }
     }
   }
-}
-
-// Returns the calendar once a priority has its announced days, and once it has its others too. With
-// announced days, what it wants has a say in the first as well, so no season's plan shows that one.
-fn around_turn(world: World, rank: Size) -> (Calendar, Calendar) {
-  season = world.first(rank + 1).to_season()
-  higher = world.first(rank).to_season()
-  calendar = propose(higher).calendar
-  if season.announced_ahead().is_empty() { return (calendar, propose(season).calendar) }
-
-  var draft = Draft {
-    weak_run: choosing.weak_run(season),
-    calendar,
-    announced: higher.announced_ahead(),
-  }
-
-  draft.give_announced_days(
-    season,
-    rank,
-    season.announced_ahead().filter(opening => opening.rank == rank),
-  )
-  before = draft.calendar
-  draft.give_other_days(season, rank)
-  (before, draft.calendar)
-}
-
-// Adds the priorities one at a time, and returns how many of them changed a higher one's days.
-fn count_fair_moves(world: World) -> Int {
-  var moves = 0
-  for rank in 0..world.priorities.size {
-    (before, after) = around_turn(world, rank)
-    has_moved = days_above(rank, after) != days_above(rank, before)
-    if has_moved { moves += 1 }
-    expect after.has_all(before.intersection(world.announced()))
-    for each_rank, priority in world.priorities[..rank + 1] {
-      expect not has_moved
-        or priority.to() < world.first_day_ahead()
-        or (priority.wanted is some(wanted)
-          and world.catch_of(each_rank, true, after) >= wanted * million)
-    }
-  }
-
-  moves
-}
-
-test "a lower priority changes a higher one's days only if all of them are then met" (draw: Draw) {
-  _ = count_fair_moves(draw.world())
-}
-
-// Days move in few generated seasons, so these make sure that every run of the tests sees some.
-test "days do move in crowded seasons" {
-  var moves = 0
-  for seed in 0..1000 { moves += count_fair_moves(Draw.crowded(u64(seed)).world()) }
-  expect moves >= 5
 }
 
 test "a higher priority moves to another day if that meets both, and otherwise stays" {
@@ -280,65 +224,4 @@ test "a priority that isn't met stops days from moving only until its dates are 
     == Set.of([opening(1, 2), opening(1, 3), opening(2, 4)])
   expect calendar_for(source.replace("TODAY", "2027-06-01"))
     == Set.of([opening(1, 1), opening(1, 3), opening(2, 2), opening(2, 4)])
-}
-
-fn is_met_without_weak_run(world: World, rank: Size, calendar: Calendar) -> Bool {
-  world.priorities[rank].wanted is some(wanted)
-    and world.catch_of(rank, true, calendar) >= wanted * million
-    and world.avoids_weak_run(rank, calendar)
-    and world.is_sound(calendar)
-}
-
-// Adds the priorities one at a time, and returns how many take other days for the weak run's sake.
-fn count_detours(world: World) -> Int {
-  season = world.to_season()
-  expect choosing.weak_run(season) == world.weak_run()
-  var detours = 0
-  for rank in 0..world.priorities.size {
-    (before, after) = around_turn(world, rank)
-    has_moved = days_above(rank, after) != days_above(rank, before)
-    var heedless = copy before
-    _ = choosing.open_days(season, Request(season, rank, ranks_above(rank), none), edit heedless)
-
-    must_detour = not world.avoids_weak_run(rank, heedless)
-      and every_choice(world, rank, before)
-        .any(other => is_met_without_weak_run(world, rank, other))
-    if must_detour {
-      expect is_met_without_weak_run(world, rank, after) and not has_moved
-      detours += 1
-    } else {
-      expect after == heedless or has_moved
-    }
-
-    for each_rank in 0..=rank {
-      expect world.wanted_millionths(each_rank, after)
-        >= world.wanted_millionths(each_rank, heedless)
-    }
-  }
-
-  detours
-}
-
-test "a priority avoids the weak run if it can, and neither it nor a higher one loses" (
-  draw: Draw,
-) {
-  _ = count_detours(draw.world())
-}
-
-test "priorities do change days for the weak run in crowded seasons" {
-  var detours = 0
-  for seed in 0..2000 { detours += count_detours(Draw.crowded(u64(seed)).world()) }
-  expect detours >= 5
-}
-
-// Few generated seasons under way move days or avoid the weak run, so these make sure that some do.
-test "days move, and avoid the weak run, in crowded seasons under way" {
-  var moves = 0, detours = 0
-  for seed in 0..2000 {
-    world = Draw.under_way(u64(seed)).world()
-    moves += count_fair_moves(world)
-    detours += count_detours(world)
-  }
-
-  expect moves >= 5 and detours >= 5
 }
