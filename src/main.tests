@@ -57,8 +57,11 @@ test "a mistake in the season ends with 1, and one in the command with 2" with s
   with_tool(() => {
     expect run_command("-", input: small_season.replace("Market", "Ceremony"))
       == CommandResult { exit_code: 1, stderr: "openings: priority 'Ceremony' is listed twice\n" }
-    expect run_command("x")
-      == CommandResult { exit_code: 2, stderr: "openings: \"x\": no such file or folder\n" }
+    expect run_command("missing.json") == CommandResult {
+      exit_code: 2,
+      stderr: "openings: \"missing.json\": no such file or folder\n",
+    }
+
     expect run_command("").exit_code == 2
     expect run_command("--help").stdout.contains("usage")
   })
@@ -152,6 +155,22 @@ test "warnings of goals come first, then those on dates, then those on timing" w
 
   plan = check_plan("order_of_warnings", season.json())
   expect plan.starts_with("WARNING: Pink misses its goal") and plan.count("WARNING") == 4
+}
+
+test "a run that would miss its goal by coming early is warned of" with scenarios {
+  season = Sketch {
+    runs: [
+      Run { goal: 500, cautious: [1000] },
+      Run { name: "Chinook", goal: 95, cautious: [0, 0, 100] },
+    ],
+    priorities: [Priority { name: "Ceremony", wanted: 100, from: 10, to: 10 }],
+  }
+
+  plan = check_plan("early_run", season.json())
+  expect plan.contains("if Chinook comes 2 days early")
+  with_tool(() => {
+    expect run_command("-", input: season.json()) == CommandResult { stdout: plan }
+  })
 }
 
 // ---- The weak run ----
@@ -360,6 +379,18 @@ test "warnings of high and low counts come together, in the runs' order" with sc
   expect plan.count("ahead of") == 2 and plan.count("so far is") == 1
 }
 
+test "a warning names the whole excess, even if the uncounted days have fewer" with scenarios {
+  season = Sketch {
+    today: 11,
+    reaches: [mouth, falls],
+    runs: [Run { goal: 950, cautious: [200, 100, 300], counted: [1000] }],
+    priorities: [Priority { name: "Ceremony", reach: "Falls", wanted: 100, from: 12, to: 12 }],
+  }
+
+  plan = check_plan("count_beyond_forecast", season.json())
+  expect plan.contains("the count of Sockeye is 800 ahead")
+}
+
 // ---- Announced days that are kept ----
 
 test "announced days count toward what's wanted, and are withdrawn last" with scenarios {
@@ -441,6 +472,21 @@ test "a higher priority doesn't move onto an announced day's fish" with scenario
   expect days_of("Ceremony", plan) == [10] and days_of("Elders", plan) == [11]
 }
 
+test "an announced day stays if it costs a higher priority only part of a fish" with scenarios {
+  season = Sketch {
+    reaches: [mouth, falls],
+    runs: [Run { goal: 500, cautious: [1000, 5] }],
+    gear: [Gear {}, Gear { name: "seine", rate: 0.4 }],
+    priorities: [
+      Priority { name: "Ceremony", reach: "Falls", wanted: 150, from: 12, to: 13 },
+      Priority { name: "Market", gear: "seine", wanted: 2, from: 11, to: 11, announced: [11] },
+    ],
+  }
+
+  plan = check_plan("announced_day_fishes_below", season.json())
+  expect plan.contains("1 day closed while a lower priority meets the same fish first")
+}
+
 // ---- Announced days that are closed ----
 
 test "a lower priority's announced day doesn't push one higher priority onto another's day"
@@ -485,6 +531,45 @@ test "a closed day isn't blamed on an opening that has since moved" with scenari
   expect plan.contains("but is closed for the Sockeye spawning goal")
 }
 
+test "an announced day downstream closes to leave fish for a higher priority" with scenarios {
+  season = Sketch {
+    reaches: [mouth, falls],
+    runs: [Run { goal: 1000, cautious: [1000, 1000] }],
+    priorities: [
+      Priority { name: "Ceremony", reach: "Falls", wanted: 190, from: 12, to: 13 },
+      Priority { name: "Market", wanted: 100, from: 10, to: 11, announced: [10, 11] },
+    ],
+  }
+
+  plan = check_plan("closed_to_leave_fish", season.json())
+  expect plan.contains("2027-06-11 was announced for Market, but is closed to leave fish")
+}
+
+test "of two that announce the same gear, the lower gets another day" with scenarios {
+  season = Sketch {
+    runs: [Run { goal: 1000, cautious: [1000, 1000] }],
+    priorities: [
+      Priority { name: "Elders", wanted: 100, from: 10, to: 11, announced: [11] },
+      Priority { name: "Market", wanted: 100, from: 10, to: 11, announced: [11] },
+    ],
+  }
+
+  plan = check_plan("closed_for_same_gear", season.json())
+  expect days_of("Elders", plan) == [11] and days_of("Market", plan) == [10]
+}
+
+test "a later announced day that fits is kept after one closes for a goal" with scenarios {
+  season = Sketch {
+    runs: [steady_sockeye, Run { name: "Chinook", goal: 158, cautious: [100, 50, 20] }],
+    priorities: [
+      Priority { name: "Market", wanted: 200, from: 10, to: 12, announced: [12, 11, 10] },
+    ],
+  }
+
+  plan = check_plan("closed_for_a_goal", season.json())
+  expect days_of("Market", plan) == [10, 12]
+}
+
 // ---- Seasons that are refused ----
 
 test "a catch of more fish than passed names the day that they reached the mouth" with scenarios {
@@ -527,4 +612,16 @@ test "a day that's announced twice is refused" with scenarios {
   }
 
   check_refusal(season.json(), "priority 'Elders': the announced day 2027-06-11 is listed twice")
+}
+
+test "names that differ only in case are refused" with scenarios {
+  season = Sketch {
+    runs: [Run { goal: 500, cautious: [1000] }],
+    priorities: [
+      Priority { name: "Elders", wanted: 100, from: 10, to: 10 },
+      Priority { name: "elders", wanted: 100, from: 10, to: 10 },
+    ],
+  }
+
+  check_refusal(season.json(), "priority 'elders' is listed twice")
 }
