@@ -78,7 +78,7 @@ test "a short priority doesn't cancel an announced day for part of a fish" {
   expect plan.standings[0] == :limited(Map.of_pairs([(:fished_below, 2)]), true)
 }
 
-// Checks rules 10 and 11 of NOTES.md by the model, and returns how many days were canceled.
+// Checks rules 9 and 11 of NOTES.md by the model, and returns how many days were canceled.
 fn count_canceled(world: World) -> Int {
   season = world.to_season()
   plan = propose(season)

@@ -41,7 +41,8 @@ pub fn verify(season: Season, plan: Plan) {
   }
 }
 
-// Rule 14 of NOTES.md: adding the opening to the calendar would break the rule that's named.
+// The true reason that rule 9 of NOTES.md asks for: adding the opening to the calendar would break
+// the rule that's named.
 pub spec fn is_true_reason(
   season: Season,
   reason: Obstacle,

@@ -435,7 +435,7 @@ pub fn World.catch_of(self, rank: Size, is_cautious: Bool, calendar: Calendar) -
   @swim(@run_of(rank), is_cautious, calendar).caught[rank]
 }
 
-// Says whether the calendar keeps rules 2 to 4 and 9 of NOTES.md.
+// Says whether the calendar keeps rules 2 to 5 of NOTES.md.
 pub fn World.is_sound(self, calendar: Calendar) -> Bool {
   for is_cautious in [true, false] {
     for index, run in @runs {

@@ -133,7 +133,7 @@ fn timing_warnings(season: Season, calendar: Calendar) -> Text {
 fn spawners_if_only_early(season: Season, run: Run, calendar: Calendar) -> Int? {
   proved require rules.is_protected(season, run, calendar)
 
-  // Rule 12 of NOTES.md. A run that misses its goal unfished has a warning of its own.
+  // Rule 7 of NOTES.md. A run that misses its goal unfished has a warning of its own.
   spec unfished = river.spawners(run, run.arrivals(:cautious), Calendar()) / one_fish
   spec early = river.spawners(run, counts.arrivals_if_only_early(run), calendar) / one_fish
   claim (result is none) == (unfished < run.goal or early >= run.goal)

@@ -7,7 +7,7 @@ import ./amounts { Amount, amount_of, one_fish }
 import ./river { day_catch, run_catch, spawners }
 import ./season { Calendar, Forecast, Opening, Priority, Run, Season }
 
-// Rules 2 to 4 and 9 of NOTES.md.
+// Rules 2 to 5 of NOTES.md.
 pub spec fn is_sound(season: Season, calendar: Calendar) -> Bool {
   can_be_fished(season, calendar)
     and (every run in season.runs { is_protected(season, run, calendar) })
