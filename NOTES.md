@@ -20,9 +20,9 @@
 9. An announced day from `today` on is never traded for a better one. It's closed only for rules 2 to 4
    and 10, which come first even for a higher priority with no `wanted`. It then gets a warning, whose
    reason is true of the printed plan.
-10. Announcing days costs no higher priority anything: each gets at least as many whole cautious fish,
-    up to its `wanted`, as if those below it had announced nothing. Announcing only days that the plan
-    with nothing announced opens leaves that calendar as it is.
+10. A priority gets at least as many whole cautious fish, up to its `wanted`, as if those below it had
+    announced nothing. If the plan with nothing announced opens every announced day from `today` on,
+    announcing them leaves its calendar as it is.
 11. A priority that its fished and announced days meet in the finished plan gets no other days.
 
 ## Other rules
